@@ -1,0 +1,14 @@
+# Notes
+
+## Open questions
+- **Which crossing is positive?** The spec doesn't say, and books differ. Here it's the left strand going over the right one, so half twists and layers are made of those.
+- **In what unit does a pair wind?** Two strands that trade places have gone only halfway round each other, so windings are counted in half turns. They have a sign, and opposite turns cancel.
+
+## Rules that must always hold
+1. Two tangles that can be slid into each other, with the ends held, have the same normal form.
+2. Two tangles that can't never do. So strands that merely end in their starting order are never called untangled.
+3. The normal form is Garside's: a count of half twists, followed by standard simple layers.
+4. A product is one tangle followed by the other, and a braid times its inverse is untangled.
+5. Where each strand ends, and how often each pair winds, is what I'd find by following the strands through my crossings.
+6. Removing strands leaves the others tangled just as they were among themselves.
+7. A crossing or a strand that isn't there is refused, and a refusal changes nothing.

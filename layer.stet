@@ -19,6 +19,12 @@ internal fn Layer.straight(strands: Size) -> Layer {
   Layer { ends, starts: ends }
 }
 
+// The layer in which every pair crosses.
+internal fn Layer.half_twist(strands: Size) -> Layer {
+  ends: List<Size> = List.filled_by(strands, i => strands - 1 - i)
+  Layer { ends, starts: ends }
+}
+
 // The layer whose only crossing is at `position`.
 internal fn Layer.single(strands: Size, position: Size) -> Layer {
   require position + 1 < strands
@@ -63,6 +69,22 @@ fn Layer.swap_ends(edit self, position: Size) {
 
   @ends.swap(@starts[position], @starts[position + 1])
   @starts.swap(position, position + 1)
+}
+
+// Turns the layer over, so that left and right trade places. That's what happens to it when a half
+// twist is slid past it.
+internal fn Layer.flip(edit self) {
+  last = @strands() - 1
+  @ends.reverse()
+  @starts.reverse()
+  for edit end in @ends { end = last - end }
+  for edit start in @starts { start = last - start }
+}
+
+// The layer that makes a half twist when this one is put after it.
+internal fn Layer.complement(self) -> Layer {
+  last = @strands() - 1
+  Layer { ends: @starts.reversed(), starts: List.filled_by(@strands(), i => last - @ends[i]) }
 }
 
 // Slides crossings from the beginning of `next` onto the end of this layer, for as long as this one

@@ -52,3 +52,20 @@ test "pulling loses no crossing, moves no end, and leaves nothing more to pull" 
     }
   }
 }
+
+test "a complement followed by its layer is a half twist" {
+  for layer in all_layers() {
+    var first = layer.complement(), second = copy layer
+    _ = first.pull_from(edit second)
+    expect first == Layer.half_twist(4) and second == Layer.straight(4)
+  }
+}
+
+test "a half twist flips the layer that it's slid past" {
+  for layer in all_layers() {
+    var first = copy layer, second = Layer.half_twist(4), flipped = copy layer
+    _ = first.pull_from(edit second)
+    flipped.flip()
+    expect first.is_half_twist() and second == flipped
+  }
+}

@@ -1,0 +1,55 @@
+import braids { Braid, left_over, right_over }
+import ./words { braid }
+
+// The count of half twists, and where each layer's strands end.
+fn form(strands: Size, letters: [Int]) -> Text {
+  made = braid(strands, letters)
+  "{made.half_twists} {made.layers().map(layer => layer.ends)}"
+}
+
+test form {
+  3, []                 => "0 []"
+  3, [1]                => "0 [[1, 0, 2]]"
+  3, [1, 1]             => "0 [[1, 0, 2], [1, 0, 2]]"
+  3, [1, 2]             => "0 [[2, 0, 1]]"
+  3, [1, 2, 1]          => "1 []"
+  3, [1, 1, 2, 1]       => "1 [[0, 2, 1]]"
+  3, [-1]               => "-1 [[2, 0, 1]]"
+  3, [1, -2]            => "-1 [[0, 2, 1], [1, 2, 0]]"
+  3, [1, 2, 1, 2, 1, 2] => "2 []"
+  4, [1, 1, 3]          => "0 [[1, 0, 3, 2], [1, 0, 2, 3]]"
+  2, [1, 1, 1]          => "3 []"
+  2, [-1, -1]           => "-2 []"
+  1, []                 => "0 []"
+  0, []                 => "0 []"
+}
+
+test "each way of sliding keeps the braid" {
+  expect braid(3, [1, -1]).is_untangled() and braid(3, [-2, 2]).is_untangled()
+  expect braid(4, [1, -3]) == braid(4, [-3, 1])
+  expect braid(3, [1, 2, 1]) == braid(3, [2, 1, 2])
+  expect braid(3, [1, 2, -1]) == braid(3, [-2, 1, 2])
+}
+
+test "strands that end in their starting order may be tangled" {
+  expect not braid(2, [1, 1]).is_untangled()
+  expect not braid(3, [1, -2, 1, -2, 1, -2]).is_untangled()
+}
+
+test "braids of different numbers of strands differ" {
+  expect Braid.untangled(2) != Braid.untangled(3)
+}
+
+test "a crossing that isn't there is refused, and changes nothing" {
+  position = each(-1, 2, Int.max_value(), Int.min_value())
+  bad = each(left_over(position), right_over(position))
+  expect Braid.of(3, [left_over(0), bad]) fails :no_such_crossing(bad)
+
+  var made = braid(3, [1, -2])
+  expect made.cross(bad) fails :no_such_crossing(bad)
+  expect made == braid(3, [1, -2])
+}
+
+test "it takes two strands to cross" {
+  expect Braid.of(each(0, 1), [left_over(0)]) fails :no_such_crossing(_)
+}

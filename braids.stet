@@ -56,6 +56,20 @@ pub fn Braid.layers(self) -> List<Layer> {
   layers
 }
 
+// Spells out the normal form, so that `Braid.of` gives this braid back. The list is seldom the
+// shortest, since each half twist has a crossing for every pair of strands.
+pub fn Braid.crossings(self) -> List<Crossing> {
+  var crossings = List<Crossing>()
+  if @half_twists != 0 {
+    var twist = Layer.half_twist(@strands).crossings()
+    if @half_twists < 0 { twist = twist.reversed().map(crossing => crossing.inverse()) }
+    for _ in 0..@half_twists.abs() { crossings.extend(twist) }
+  }
+
+  for layer in @layers() { crossings.append(layer.crossings()) }
+  crossings
+}
+
 // Adds one crossing at the end.
 pub fn Braid.cross(edit self, crossing: Crossing) fails Problem {
   if not crossing.fits(@strands) { fail :no_such_crossing(crossing) }

@@ -1,6 +1,7 @@
 // Ways to write and to generate lists of crossings.
 
-import braids { Braid, Crossing, left_over, right_over }
+import braids { Braid, Crossing, Side, left_over, right_over }
+import random
 
 // Reads the notation of the textbooks, where k is left_over(k - 1), and -k undoes it.
 pub fn word(letters: [Int]) -> List<Crossing> {
@@ -8,3 +9,35 @@ pub fn word(letters: [Int]) -> List<Crossing> {
 }
 
 pub fn braid(strands: Size, letters: [Int]) -> Braid { Braid.of(strands, word(letters)) }
+
+// Every list of at most `length` crossings.
+pub fn all_words(strands: Size, length: Size) -> List<List<Crossing>> {
+  var words: List<List<Crossing>> = [[]], at = 0
+  while at < words.size and words[at].size < length {
+    for position in 0..strands - 1 {
+      words.push(words[at] + [left_over(position)])
+      words.push(words[at] + [right_over(position)])
+    }
+
+    at += 1
+  }
+
+  words
+}
+
+type Strands = Int where 2 <= it <= 7
+type Picks = List<(u8, Side)> where it.size <= 20
+
+// A generated list of crossings. It's short, since the model's loops grow exponentially.
+pub data Sample { strands: Strands, picks: Picks }
+
+pub fn Sample.crossings(self) -> List<Crossing> {
+  @picks.map(((pick, over)) => Crossing { position: Int(pick) % (@strands - 1), over })
+}
+
+pub fn random_word(edit rng: random.Rng, strands: Size, length: Size) -> List<Crossing> {
+  List.filled_by(length, _ => {
+    position = rng.below(strands - 1)
+    if rng.below(2) == 0 { left_over(position) } else { right_over(position) }
+  })
+}

@@ -1,0 +1,68 @@
+import braids { Braid, Crossing }
+import random
+import ./model
+import ./words { Sample, all_words, random_word }
+
+test "short tangles have the same normal form exactly when they leave the same loops" {
+  (strands, length) = each((2, 8), (3, 6), (4, 5), (5, 4))
+  var by_loops = Map<List<List<Int>>, Braid>(), by_braid = Map<Braid, List<List<Int>>>()
+  for crossings in all_words(strands, length) {
+    braid = Braid.of(strands, crossings)
+    loops = model.loops(strands, crossings)
+    expect by_loops.get_or_insert(loops, braid) == braid
+    expect by_braid.get_or_insert(braid, loops) == loops
+  }
+}
+
+test "the normal form spells the tangle that it was made from" (sample: Sample) {
+  braid = Braid.of(sample.strands, sample.crossings())
+  spelled = braid.crossings()
+  expect model.loops(sample.strands, spelled) == model.loops(sample.strands, sample.crossings())
+  expect Braid.of(sample.strands, spelled) == braid
+}
+
+test "no layer is straight or full, or could give a crossing to the one before" (sample: Sample) {
+  strands = sample.strands
+  layers = Braid.of(strands, sample.crossings()).layers()
+  for at, layer in layers {
+    expect 0 < layer.crossings().size < strands * (strands - 1) / 2
+    if at == 0 { continue }
+
+    // Neighbors that cross in this layer have already crossed in the one before.
+    before = layers[at - 1]
+    for i in 0..strands - 1 {
+      if layer.ends[i] > layer.ends[i + 1] { expect before.starts[i] > before.starts[i + 1] }
+    }
+  }
+}
+
+// Slides the crossings from `at` on in some way that they allow, or else adds two that cancel.
+fn slide(edit crossings: List<Crossing>, at: Size, spare: Crossing) {
+  match copy crossings[at..min(at + 3, crossings.size)] {
+    [a, b, ..] if a == b.inverse() => crossings.remove_range(at, at + 2)
+    [a, b, ..] if (a.position - b.position).abs() > 1 => crossings.swap(at, at + 1)
+    [a, b, c] if a == c and a.over == b.over and a != b => {
+      (crossings[at], crossings[at + 1], crossings[at + 2]) = (b, a, b)
+    }
+    else => {
+      crossings.insert(at, spare)
+      crossings.insert(at, spare.inverse())
+    }
+  }
+}
+
+test "a long tangle keeps its normal form through much sliding, but not a change" (seed: u64) {
+  var rng = random.new(seed)
+  strands = 3 + rng.below(10)
+  var crossings = random_word(edit rng, strands, 200)
+  braid = Braid.of(strands, crossings)
+  for spare in random_word(edit rng, strands, 500) {
+    slide(edit crossings, rng.below(crossings.size), spare)
+  }
+
+  expect Braid.of(strands, crossings) == braid
+
+  at = rng.below(crossings.size)
+  crossings[at] = crossings[at].inverse()
+  expect Braid.of(strands, crossings) != braid
+}

@@ -16,20 +16,27 @@ pub fn left_over(position: Int) -> Crossing { Crossing { position, over: :left }
 // The strand at `position` passes under its neighbor on the right.
 pub fn right_over(position: Int) -> Crossing { Crossing { position, over: :right } }
 
-pub type Problem = no_such_crossing(Crossing)
+pub type Problem = no_such_crossing(Crossing) | strand_counts_differ(Size, Size) | too_twisted
 
 pub Problem is Shown {
   fn text(self) -> Text {
     match self {
       :no_such_crossing(crossing) => "no two strands can cross at position {crossing.position}"
+      :strand_counts_differ(first, second) => "can't join {first} strands to {second}"
+      :too_twisted => "the braid could have more half twists than an Int can count"
     }
   }
 }
+
+// Multiplying a braid by itself some 60 times can outgrow an Int. The limit is the same in both
+// directions, and counts the layers too, so that every braid has an inverse.
+const max_half_twists = Int.max_value()
 
 // The normal form is a count of half twists followed by layers. But a Braid is kept the other way
 // round, as `stack` followed by the half twists. Sliding a half twist past a layer flips it, so
 // this way a change at the braid's end doesn't have to touch all the layers before it.
 pub type Braid { pub readonly strands: Size, stack: List<Layer>, pub readonly half_twists: Int }
+  claim -max_half_twists <= @half_twists and @half_twists + @stack.size <= max_half_twists
 
 pub Braid is Equal
 
@@ -73,11 +80,39 @@ pub fn Braid.crossings(self) -> List<Crossing> {
 // Adds one crossing at the end.
 pub fn Braid.cross(edit self, crossing: Crossing) fails Problem {
   if not crossing.fits(@strands) { fail :no_such_crossing(crossing) }
+  if not @has_room_for(if crossing.over is :left { 0 } else { -1 }, 1) { fail :too_twisted }
   layer = Layer.single(@strands, crossing.position)
   match crossing.over {
     :left => @add_layer(layer)
     :right => @add_inverse_of(layer)
   }
+}
+
+// Adds all of another braid at the end.
+pub fn Braid.append(edit self, other: Braid) fails Problem {
+  if other.strands != @strands { fail :strand_counts_differ(@strands, other.strands) }
+  if not @has_room_for(other.half_twists, other.stack.size) { fail :too_twisted }
+  @half_twists += other.half_twists
+  for layer in other.layers() { @add_layer(layer) }
+}
+
+// Returns this braid followed by the other.
+pub fn Braid.times(take self, other: Braid) -> Braid fails Problem {
+  @append(other)
+  self
+}
+
+// Returns the braid that undoes this one, whether it's put before or after.
+pub fn Braid.inverse(self) -> Braid {
+  var inverse = Braid { strands: @strands, stack: [], half_twists: -@half_twists }
+  for layer in reverse @stack { inverse.add_inverse_of(layer) }
+  inverse
+}
+
+// Whether this many more half twists and layers are sure to stay within the limit.
+fn Braid.has_room_for(self, half_twists: Int, layers: Size) -> Bool {
+  least = i128(@half_twists) + half_twists
+  -max_half_twists <= least and least + @stack.size + layers <= max_half_twists
 }
 
 // Layers only have crossings of one sign. So to undo one, this twists the whole braid back by a

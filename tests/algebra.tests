@@ -1,0 +1,66 @@
+import braids { Braid, left_over, right_over }
+import random
+import ./words { Sample, braid, random_word }
+
+test "a product is one list of crossings followed by the other" (sample: Sample) {
+  crossings = sample.crossings()
+  for cut in 0..=crossings.size {
+    product =
+      Braid.of(sample.strands, crossings[..cut]).times(Braid.of(sample.strands, crossings[cut..]))
+    expect product == Braid.of(sample.strands, crossings)
+  }
+}
+
+test "an inverse undoes each crossing, from the last to the first" (sample: Sample) {
+  undoing = sample.crossings().reversed().map(crossing => crossing.inverse())
+  expect Braid.of(sample.strands, sample.crossings()).inverse() == Braid.of(sample.strands, undoing)
+}
+
+test "long braids obey the laws of a group" (seed: u64) {
+  var rng = random.new(seed)
+  strands = 2 + rng.below(12)
+  a = Braid.of(strands, random_word(edit rng, strands, 100))
+  b = Braid.of(strands, random_word(edit rng, strands, 100))
+  c = Braid.of(strands, random_word(edit rng, strands, 100))
+  expect a.times(a.inverse()).is_untangled() and a.inverse().times(a).is_untangled()
+  expect a.times(b).times(c) == a.times(b.times(c))
+  expect a.times(b).inverse() == b.inverse().times(a.inverse())
+  expect a.times(Braid.untangled(strands)) == a and a.inverse().inverse() == a
+}
+
+test "order matters" {
+  expect braid(3, [1]).times(braid(3, [2])) != braid(3, [2]).times(braid(3, [1]))
+}
+
+test "braids too thin to cross still multiply and invert" {
+  thin = Braid.untangled(each(0, 1))
+  expect thin.times(thin.inverse()) == thin
+}
+
+test "braids of different numbers of strands can't be joined" {
+  var made = braid(3, [1])
+  expect made.append(braid(4, [1])) fails :strand_counts_differ(3, 4)
+  expect made == braid(3, [1])
+}
+
+// As many half twists as an Int can count, by repeated squaring.
+fn most_twisted() -> Braid {
+  twist = braid(3, [1, 2, 1])
+  var made = copy twist
+  for _ in 0..62 { made = made.times(made).times(twist) }
+  made
+}
+
+test "a braid at the limit has an inverse, and refuses to go past it" {
+  var most = most_twisted(), least = most.inverse()
+  expect most.half_twists == Int.max_value() and least.half_twists == -Int.max_value()
+  expect most.times(least).is_untangled()
+  expect most.cross(left_over(0)) fails :too_twisted
+  expect least.cross(right_over(0)) fails :too_twisted
+  expect most.append(most_twisted()) fails :too_twisted
+  expect most == most_twisted() and least == most.inverse()
+
+  most.cross(right_over(0))
+  least.cross(left_over(0))
+  expect most.inverse().times(most).is_untangled() and least.times(least.inverse()).is_untangled()
+}

@@ -16,12 +16,20 @@ pub fn left_over(position: Int) -> Crossing { Crossing { position, over: :left }
 // The strand at `position` passes under its neighbor on the right.
 pub fn right_over(position: Int) -> Crossing { Crossing { position, over: :right } }
 
-pub type Problem = no_such_crossing(Crossing) | strand_counts_differ(Size, Size) | too_twisted
+// How often the strands that start at `first` and `second` go round each other.
+pub data Winding { first: Size, second: Size, half_turns: Int }
+
+pub type Problem =
+  | no_such_crossing(Crossing)
+  | no_such_strand(Int)
+  | strand_counts_differ(Size, Size)
+  | too_twisted
 
 pub Problem is Shown {
   fn text(self) -> Text {
     match self {
       :no_such_crossing(crossing) => "no two strands can cross at position {crossing.position}"
+      :no_such_strand(strand) => "no strand starts at position {strand}"
       :strand_counts_differ(first, second) => "can't join {first} strands to {second}"
       :too_twisted => "the braid could have more half twists than an Int can count"
     }
@@ -107,6 +115,59 @@ pub fn Braid.inverse(self) -> Braid {
   var inverse = Braid { strands: @strands, stack: [], half_twists: -@half_twists }
   for layer in reverse @stack { inverse.add_inverse_of(layer) }
   inverse
+}
+
+// Returns the position where the strand that starts at `strand` ends.
+pub fn Braid.end_of(self, strand: Int) -> Size fails Problem { @follow(@checked_strand(strand)) }
+
+// Returns where each strand ends. Strands can end where they started and still be tangled.
+pub fn Braid.ends(self) -> List<Size> { List.filled_by(@strands, strand => @follow(strand)) }
+
+// Returns how often two strands cross with the left one over, less how often with the right one
+// over. Two half turns take one strand right round the other. A strand doesn't wind round itself.
+pub fn Braid.half_turns(self, first: Int, second: Int) -> Int fails Problem {
+  @count_half_turns(@checked_strand(first), @checked_strand(second))
+}
+
+// Returns the pairs whose half turns don't come to 0, in order. There may be none in a braid that's
+// tangled, such as a plait.
+pub fn Braid.windings(self) -> List<Winding> {
+  var windings = List<Winding>()
+  for first in 0..@strands {
+    for second in first + 1..@strands {
+      half_turns = @count_half_turns(first, second)
+      if half_turns != 0 { windings.push(Winding { first, second, half_turns }) }
+    }
+  }
+
+  windings
+}
+
+fn Braid.checked_strand(self, strand: Int) -> Size fails Problem {
+  if 0 <= strand < @strands { strand } else { fail :no_such_strand(strand) }
+}
+
+fn Braid.follow(self, strand: Size) -> Size {
+  require strand < @strands
+
+  var at = strand
+  for layer in @stack { at = layer.ends[at] }
+  if @half_twists % 2 != 0 { @strands - 1 - at } else { at }
+}
+
+fn Braid.count_half_turns(self, first: Size, second: Size) -> Int {
+  require first < @strands, second < @strands
+
+  if first == second { return 0 }
+
+  // Every pair crosses once in each half twist.
+  var half_turns = @half_twists, a = first, b = second
+  for layer in @stack {
+    if (a < b) != (layer.ends[a] < layer.ends[b]) { half_turns += 1 }
+    (a, b) = (layer.ends[a], layer.ends[b])
+  }
+
+  half_turns
 }
 
 // Whether this many more half twists and layers are sure to stay within the limit.

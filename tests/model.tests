@@ -3,7 +3,7 @@
 // Put a loop round each strand at the start, and drag the loops to the end. Artin showed that two
 // tangles can be slid into each other exactly when they leave the same loops.
 
-import braids { Crossing }
+import braids { Crossing, Side }
 
 // A loop is the strands that it goes round, numbered from 1, and negative when it goes backward.
 pub fn loops(strands: Size, crossings: [Crossing]) -> List<List<Int>> {
@@ -29,4 +29,23 @@ fn tightened(path: [Int]) -> List<Int> {
   }
 
   tight
+}
+
+// Who is on each side of each crossing, by where they started, and their order at the end.
+pub data Trace { meetings: List<(Size, Size, Side)>, order: List<Size> }
+
+pub fn follow(strands: Size, crossings: [Crossing]) -> Trace {
+  var trace = Trace { meetings: [], order: List.filled_by(strands, i => i) }
+  for crossing in crossings {
+    at = crossing.position
+    trace.meetings.push((trace.order[at], trace.order[at + 1], crossing.over))
+    trace.order.swap(at, at + 1)
+  }
+
+  trace
+}
+
+pub fn Trace.half_turns(self, a: Size, b: Size) -> Int {
+  @meetings.count(met => met == (a, b, :left) or met == (b, a, :left))
+    - @meetings.count(met => met == (a, b, :right) or met == (b, a, :right))
 }

@@ -1,0 +1,44 @@
+import braids { Braid, Winding }
+import ./model
+import ./words { Sample, braid }
+
+test "a strand is named by where it starts" {
+  made = braid(3, [1, 2, 2, 2])
+  expect made.ends() == [2, 0, 1] and made.end_of(0) == 2
+  expect made.windings() == [
+    Winding { first: 0, second: 1, half_turns: 1 },
+    Winding { first: 0, second: 2, half_turns: 3 },
+  ]
+}
+
+test "a plait is tangled, though its strands end in order and no pair winds" {
+  plait = braid(3, [1, -2, 1, -2, 1, -2])
+  expect plait.ends() == [0, 1, 2] and plait.windings().is_empty()
+  expect not plait.is_untangled()
+}
+
+test "ends and windings are what following the crossings finds" (sample: Sample) {
+  made = Braid.of(sample.strands, sample.crossings())
+  trace = model.follow(sample.strands, sample.crossings())
+  expect made.ends().map(end => trace.order[end]) == List.filled_by(sample.strands, i => i)
+
+  var windings = List<Winding>()
+  for first in 0..sample.strands {
+    expect made.end_of(first) == trace.order.find(first)
+    for second in 0..sample.strands {
+      half_turns = trace.half_turns(first, second)
+      expect made.half_turns(first, second) == half_turns
+      if first < second and half_turns != 0 { windings.push(Winding { first, second, half_turns }) }
+    }
+  }
+
+  expect made.windings() == windings
+}
+
+test "a strand that isn't there is refused" {
+  made = braid(3, [1])
+  bad = each(-1, 3, Int.max_value())
+  expect made.end_of(bad) fails :no_such_strand(bad)
+  expect made.half_turns(0, bad) fails :no_such_strand(bad)
+  expect made.half_turns(bad, bad) fails :no_such_strand(bad)
+}

@@ -143,6 +143,24 @@ pub fn Braid.windings(self) -> List<Winding> {
   windings
 }
 
+// Returns what's left when the strands that start at these positions are pulled out. The others
+// close up, and keep their order. Naming a strand twice is the same as naming it once.
+pub fn Braid.without(self, removed: [Int]) -> Braid fails Problem {
+  var is_kept = List.filled(@strands, true)
+  for strand in removed { is_kept[@checked_strand(strand)] = false }
+
+  var rest = Braid.untangled(is_kept.count(kept => kept))
+  if rest.strands < 2 { return rest }
+  for layer in @stack {
+    rest.add_layer(layer.keeping(is_kept))
+    is_kept = layer.starts.map(start => is_kept[start])
+  }
+
+  // A half twist of all the strands is also one of those that are left.
+  rest.half_twists += @half_twists
+  rest
+}
+
 fn Braid.checked_strand(self, strand: Int) -> Size fails Problem {
   if 0 <= strand < @strands { strand } else { fail :no_such_strand(strand) }
 }

@@ -87,6 +87,23 @@ internal fn Layer.complement(self) -> Layer {
   Layer { ends: @starts.reversed(), starts: List.filled_by(@strands(), i => last - @ends[i]) }
 }
 
+// The layer of just the strands that enter where `is_kept` is true.
+internal fn Layer.keeping(self, is_kept: [Bool]) -> Layer {
+  require is_kept.size == @strands()
+
+  // Where each strand that's kept will enter, once the gaps have closed.
+  var closed_up = List<Size>(), kept: Size = 0
+  for keeps in is_kept {
+    closed_up.push(kept)
+    if keeps { kept += 1 }
+  }
+
+  starts = @starts.filter(start => is_kept[start]).map(start => closed_up[start])
+  var ends = List.filled(kept, Size(0))
+  for end, start in starts { ends[start] = end }
+  Layer { ends, starts }
+}
+
 // Slides crossings from the beginning of `next` onto the end of this layer, for as long as this one
 // stays simple. Returns whether any moved.
 internal fn Layer.pull_from(edit self, edit next: Layer) -> Bool {

@@ -49,3 +49,19 @@ pub fn Trace.half_turns(self, a: Size, b: Size) -> Int {
   @meetings.count(met => met == (a, b, :left) or met == (b, a, :left))
     - @meetings.count(met => met == (a, b, :right) or met == (b, a, :right))
 }
+
+// The crossings between strands that aren't removed, at their positions among those strands.
+pub fn without(strands: Size, crossings: [Crossing], removed: [Int]) -> List<Crossing> {
+  var order = List.filled_by(strands, i => i), rest = List<Crossing>()
+  for crossing in crossings {
+    at = crossing.position
+    if not removed.has(order[at]) and not removed.has(order[at + 1]) {
+      position = order[..at].count(strand => not removed.has(strand))
+      rest.push(Crossing { position, over: crossing.over })
+    }
+
+    order.swap(at, at + 1)
+  }
+
+  rest
+}

@@ -1,0 +1,36 @@
+import braids { Braid }
+import ./model
+import ./words { Sample, braid }
+
+test "a plait falls apart when any one strand is removed" {
+  expect braid(3, [1, -2, 1, -2, 1, -2]).without([each(0..3)]) == Braid.untangled(2)
+}
+
+test "the strands that are left close up, and stay wound" {
+  made = braid(4, [1, 2, 3, 3, 3])
+  expect made.without([1, 2]) == braid(2, [1, 1, 1])
+  expect made.without([2, 1, 2]) == braid(2, [1, 1, 1])
+  expect made.without([0]) == Braid.untangled(3)
+  expect made.without([]) == made
+}
+
+test "one strand, or none, has no twists" {
+  twisted = braid(2, [-1, -1, -1])
+  expect twisted.without([0]) == Braid.untangled(1)
+  expect twisted.without([0, 1]) == Braid.untangled(0)
+}
+
+test "removing any set of strands is the same as leaving out their crossings" (sample: Sample) {
+  strands = sample.strands
+  made = Braid.of(strands, sample.crossings())
+  for bits in 0..1 << strands {
+    removed = List.filled_by(strands, i => Int(i)).filter(i => (bits >> i) & 1 == 1)
+    left = model.without(strands, sample.crossings(), removed)
+    expect made.without(removed) == Braid.of(strands - removed.size, left)
+  }
+}
+
+test "a strand that isn't there can't be removed" {
+  bad = each(-1, 3, Int.min_value())
+  expect braid(3, [1]).without([0, bad]) fails :no_such_strand(bad)
+}

@@ -40,6 +40,9 @@ pub Problem is Shown {
 // directions, and counts the layers too, so that every braid has an inverse.
 const max_half_twists = Int.max_value()
 
+// The most crossings that are added one at a time.
+const short_run = 32
+
 // The normal form is a count of half twists followed by layers. But a Braid is kept the other way
 // round, as `stack` followed by the half twists. Sliding a half twist past a layer flips it, so
 // this way a change at the braid's end doesn't have to touch all the layers before it.
@@ -52,6 +55,15 @@ pub fn Braid.untangled(strands: Size) -> Braid { Braid { strands, stack: [], hal
 
 // Returns the braid that these crossings leave, taken in order.
 pub fn Braid.of(strands: Size, crossings: [Crossing]) -> Braid fails Problem {
+  decreases crossings.size
+
+  // A layer costs about as much to slide into place as one crossing does. So a long list goes
+  // faster in halves, as the second half's crossings are then gathered into layers first.
+  if crossings.size > short_run {
+    middle = crossings.size / 2
+    return Braid.of(strands, crossings[..middle]).times(Braid.of(strands, crossings[middle..]))
+  }
+
   var braid = Braid.untangled(strands)
   for crossing in crossings { braid.cross(crossing) }
   braid

@@ -64,3 +64,12 @@ test "a braid at the limit has an inverse, and refuses to go past it" {
   least.cross(left_over(0))
   expect most.inverse().times(most).is_untangled() and least.times(least.inverse()).is_untangled()
 }
+
+test "a long list gives the same braid as its crossings added one at a time" (seed: u64) {
+  var rng = random.new(seed)
+  strands = 2 + rng.below(12)
+  crossings = random_word(edit rng, strands, rng.below(300))
+  var made = Braid.untangled(strands)
+  for crossing in crossings { made.cross(crossing) }
+  expect made == Braid.of(strands, crossings)
+}

@@ -51,6 +51,15 @@ pub type Braid { pub readonly strands: Size, stack: List<Layer>, pub readonly ha
 
 pub Braid is Equal
 
+// Prints the normal form, with each layer as its strands' ends: "-1 half twists, then [2, 0, 1]".
+pub Braid is Shown {
+  fn text(self) -> Text {
+    var text = @half_twists.with_noun("half twist", "half twists")
+    for layer in @layers() { text.add(", then {layer.ends}") }
+    text
+  }
+}
+
 pub fn Braid.untangled(strands: Size) -> Braid { Braid { strands, stack: [], half_twists: 0 } }
 
 // Returns the braid that these crossings leave, taken in order.

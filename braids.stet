@@ -6,6 +6,8 @@ pub module
 import ./crossing
 import ./layer
 
+pub type Strands = layer.Strands
+
 pub type Side = crossing.Side
 pub type Crossing = crossing.Crossing
 pub type Layer = layer.Layer
@@ -174,7 +176,7 @@ pub fn Braid.without(self, removed: [Int]) -> Braid fails Problem {
   if rest.strands < 2 { return rest }
   for layer in @stack {
     rest.add_layer(layer.keeping(is_kept))
-    is_kept = layer.starts.map(start => is_kept[start])
+    is_kept = layer.carry(is_kept)
   }
 
   // A half twist of all the strands is also one of those that are left.

@@ -1,6 +1,10 @@
 // Simple layers, which are what a normal form is made of.
 
+import ./closing_up { closed_up, fits_in, kept_count, nth_kept, rank, rank_is_undone }
 import ./crossing { Crossing }
+
+// A layer has an item for each strand, and this is as many as a List can hold.
+pub type Strands = Int where 0 <= it <= 1 << 48
 
 // A stretch of braid in which no two strands cross twice, and the left one always goes over. Such a
 // stretch is settled by where its strands end, so that's all that is kept.
@@ -10,38 +14,50 @@ pub type Layer {
   // The strand that leaves at position i entered at `starts[i]`.
   pub readonly starts: List<Size>,
 }
+  claim @starts.size == @ends.size
+  claim every i, end in @ends { end < @ends.size and @starts[end] == i }
+  claim every i, start in @starts { start < @ends.size and @ends[start] == i }
 
 pub Layer is Equal
 
 // The layer in which nothing crosses.
-internal fn Layer.straight(strands: Size) -> Layer {
+internal fn Layer.straight(strands: Strands) -> Layer {
+  claim result == straight(strands)
+
   ends: List<Size> = List.filled_by(strands, i => i)
   Layer { ends, starts: ends }
 }
 
 // The layer in which every pair crosses.
-internal fn Layer.half_twist(strands: Size) -> Layer {
+internal fn Layer.half_twist(strands: Strands) -> Layer {
+  claim result == half_twist(strands)
+
   ends: List<Size> = List.filled_by(strands, i => strands - 1 - i)
   Layer { ends, starts: ends }
 }
 
 // The layer whose only crossing is at `position`.
-internal fn Layer.single(strands: Size, position: Size) -> Layer {
+internal fn Layer.single(strands: Strands, position: Size) -> Layer {
   require position + 1 < strands
+  claim result == straight(strands).starts_swapped(position)
 
   var layer = Layer.straight(strands)
   layer.swap_starts(position)
   layer
 }
 
-pub fn Layer.strands(self) -> Size { @ends.size }
+pub fn Layer.strands(self) -> Strands { @ends.size }
 
 internal fn Layer.is_straight(self) -> Bool {
+  claim result == (self == straight(@ends.size))
+
   every i, end in @ends { end == i }
 }
 
 // Whether every pair crosses.
 internal fn Layer.is_half_twist(self) -> Bool {
+  claim result == (self == half_twist(@ends.size))
+
   every i, end in @ends { end == @strands() - 1 - i }
 }
 
@@ -58,6 +74,7 @@ internal fn Layer.can_finish_at(self, position: Size) -> Bool {
 // Takes a crossing off the beginning if the layer can begin with it, and otherwise adds it there.
 fn Layer.swap_starts(edit self, position: Size) {
   require position + 1 < @strands()
+  claim self == (old self).starts_swapped(position)
 
   @starts.swap(@ends[position], @ends[position + 1])
   @ends.swap(position, position + 1)
@@ -66,6 +83,7 @@ fn Layer.swap_starts(edit self, position: Size) {
 // Takes a crossing off the end if the layer can finish with it, and otherwise adds it there.
 fn Layer.swap_ends(edit self, position: Size) {
   require position + 1 < @strands()
+  claim self == (old self).ends_swapped(position)
 
   @ends.swap(@starts[position], @starts[position + 1])
   @starts.swap(position, position + 1)
@@ -74,6 +92,8 @@ fn Layer.swap_ends(edit self, position: Size) {
 // Turns the layer over, so that left and right trade places. That's what happens to it when a half
 // twist is slid past it.
 internal fn Layer.flip(edit self) {
+  claim self == (old self).flipped()
+
   last = @strands() - 1
   @ends.reverse()
   @starts.reverse()
@@ -83,24 +103,41 @@ internal fn Layer.flip(edit self) {
 
 // The layer that makes a half twist when this one is put after it.
 internal fn Layer.complement(self) -> Layer {
+  claim result == @rest_of_twist()
+
   last = @strands() - 1
   Layer { ends: @starts.reversed(), starts: List.filled_by(@strands(), i => last - @ends[i]) }
+}
+
+// Given which strands are kept as they enter, returns which are as they leave.
+internal fn Layer.carry(self, is_kept: [Bool]) -> List<Bool> {
+  require is_kept.size == @strands()
+  claim result == @carried(is_kept)
+
+  @starts.map(start => is_kept[start])
 }
 
 // The layer of just the strands that enter where `is_kept` is true.
 internal fn Layer.keeping(self, is_kept: [Bool]) -> Layer {
   require is_kept.size == @strands()
+  claim is_kept_part(result, self, is_kept)
 
-  // Where each strand that's kept will enter, once the gaps have closed.
-  var closed_up = List<Size>(), kept: Size = 0
-  for keeps in is_kept {
-    closed_up.push(kept)
-    if keeps { kept += 1 }
+  leaving = @carry(is_kept)
+  ends = closed_up(@ends, is_kept, leaving)
+  starts = closed_up(@starts, leaving, is_kept)
+  prove every at in 0..ends.size { ends[at] < starts.size and starts[ends[at]] == at } by {
+    rank_is_undone(leaving, @ends[nth_kept(is_kept, at)])
   }
 
-  starts = @starts.filter(start => is_kept[start]).map(start => closed_up[start])
-  var ends = List.filled(kept, Size(0))
-  for end, start in starts { ends[start] = end }
+  prove every at in 0..starts.size { starts[at] < ends.size and ends[starts[at]] == at } by {
+    rank_is_undone(is_kept, @starts[nth_kept(leaving, at)])
+  }
+
+  proof {
+    fits_in(ends, starts)
+    fits_in(starts, ends)
+  }
+
   Layer { ends, starts }
 }
 
@@ -108,9 +145,16 @@ internal fn Layer.keeping(self, is_kept: [Bool]) -> Layer {
 // stays simple. Returns whether any moved.
 internal fn Layer.pull_from(edit self, edit next: Layer) -> Bool {
   require next.strands() == @strands()
+  claim @ends.size == old @ends.size and next.ends.size == @ends.size
+  claim if not result { self == old self and next == old next }
+  claim is_settled_pair(self, next)
 
   var position: Size = 0, has_moved = false
   while position + 1 < @strands() {
+    invariant @ends.size == old @ends.size and next.ends.size == @ends.size
+    invariant if not has_moved { self == old self and next == old next }
+    invariant every earlier in 0..position { not can_pull(self, next, earlier) }
+
     if next.can_begin_at(position) and not @can_finish_at(position) {
       next.swap_starts(position)
       @swap_ends(position)
@@ -140,4 +184,129 @@ pub fn Layer.crossings(self) -> List<Crossing> {
   }
 
   crossings
+}
+
+// The claims are written in these terms, which are never compiled.
+
+pub spec fn Layer.begins_at(self, position: Int) -> Bool {
+  0 <= position < @ends.size - 1 and @ends[position] > @ends[position + 1]
+}
+
+pub spec fn Layer.finishes_at(self, position: Int) -> Bool {
+  0 <= position < @ends.size - 1 and @starts[position] > @starts[position + 1]
+}
+
+// Whether `next` can give up its crossing at `position`, and leave `layer` simple.
+pub spec fn can_pull(layer: Layer, next: Layer, position: Int) -> Bool {
+  next.begins_at(position) and not layer.finishes_at(position)
+}
+
+// Books call such a pair left-weighted.
+pub spec fn is_settled_pair(layer: Layer, next: Layer) -> Bool {
+  every position in 0..next.ends.size - 1 { not can_pull(layer, next, position) }
+}
+
+// Where a crossing at `position` takes the strand that's at `at`.
+pub spec fn across(position: Int, at: Int) -> Int {
+  if at == position { position + 1 } else if at == position + 1 { position } else { at }
+}
+
+pub spec fn straight(strands: Strands) -> Layer {
+  opaque
+
+  claim result.ends.size == strands
+  claim every i in 0..strands { result.ends[i] == i }
+  claim every i in 0..strands { result.starts[i] == i }
+
+  ends = range_list(0, strands).map(i => Size(i))
+  Layer { ends, starts: ends }
+}
+
+pub spec fn half_twist(strands: Strands) -> Layer {
+  opaque
+
+  claim result.ends.size == strands
+  claim every i in 0..strands { result.ends[i] == strands - 1 - i }
+  claim every i in 0..strands { result.starts[i] == strands - 1 - i }
+
+  ends = range_list(0, strands).map(i => Size(strands - 1 - i))
+  Layer { ends, starts: ends }
+}
+
+pub spec fn Layer.starts_swapped(self, position: Int) -> Layer {
+  opaque
+
+  require 0 <= position < @ends.size - 1
+  claim result.ends.size == @ends.size
+  claim every i in 0..@ends.size { result.ends[i] == @ends[across(position, i)] }
+  claim every i in 0..@ends.size { result.starts[i] == across(position, @starts[i]) }
+
+  Layer {
+    ends: range_list(0, @ends.size).map(i => @ends[across(position, i)]),
+    starts: @starts.map(start => Size(across(position, start))),
+  }
+}
+
+pub spec fn Layer.ends_swapped(self, position: Int) -> Layer {
+  opaque
+
+  require 0 <= position < @ends.size - 1
+  claim result.ends.size == @ends.size
+  claim every i in 0..@ends.size { result.ends[i] == across(position, @ends[i]) }
+  claim every i in 0..@ends.size { result.starts[i] == @starts[across(position, i)] }
+
+  Layer {
+    ends: @ends.map(end => Size(across(position, end))),
+    starts: range_list(0, @ends.size).map(i => @starts[across(position, i)]),
+  }
+}
+
+pub spec fn Layer.flipped(self) -> Layer {
+  opaque
+
+  claim result.ends.size == @ends.size
+  claim every i in 0..@ends.size { result.ends[i] == @ends.size - 1 - @ends[@ends.size - 1 - i] }
+  claim every i in 0..@ends.size {
+    result.starts[i] == @ends.size - 1 - @starts[@ends.size - 1 - i]
+  }
+
+  last = @ends.size - 1
+  Layer {
+    ends: range_list(0, @ends.size).map(i => Size(last - @ends[last - i])),
+    starts: range_list(0, @ends.size).map(i => Size(last - @starts[last - i])),
+  }
+}
+
+pub spec fn Layer.rest_of_twist(self) -> Layer {
+  opaque
+
+  claim result.ends.size == @ends.size
+  claim every i in 0..@ends.size { result.ends[i] == @starts[@ends.size - 1 - i] }
+  claim every i in 0..@ends.size { result.starts[i] == @ends.size - 1 - @ends[i] }
+
+  last = @ends.size - 1
+  Layer {
+    ends: range_list(0, @ends.size).map(i => @starts[last - i]),
+    starts: @ends.map(end => Size(last - end)),
+  }
+}
+
+pub spec fn Layer.carried(self, is_kept: [Bool]) -> [Bool] {
+  opaque
+
+  require is_kept.size == @ends.size
+  claim result.size == @ends.size
+  claim every i in 0..@ends.size { result[i] == is_kept[@starts[i]] }
+
+  @starts.map(start => is_kept[start])
+}
+
+// Whether `kept` takes the strands that are kept where `whole` does, once the gaps have closed.
+pub spec fn is_kept_part(kept: Layer, whole: Layer, is_kept: [Bool]) -> Bool {
+  require is_kept.size == whole.ends.size
+
+  leaving = whole.carried(is_kept)
+  kept.ends.size == kept_count(is_kept) == kept_count(leaving) and every at in 0..kept.ends.size {
+    kept.ends[at] == rank(leaving, whole.ends[nth_kept(is_kept, at)])
+  }
 }

@@ -3,8 +3,10 @@
 
 pub module
 
+import ./closing_up { count_kept, kept_count }
 import ./crossing
 import ./layer
+import ./stack { flip_all, flipping_keeps_normal, is_normal, push_and_settle }
 
 pub type Strands = layer.Strands
 
@@ -48,7 +50,9 @@ const short_run = 32
 // The normal form is a count of half twists followed by layers. But a Braid is kept the other way
 // round, as `stack` followed by the half twists. Sliding a half twist past a layer flips it, so
 // this way a change at the braid's end doesn't have to touch all the layers before it.
-pub type Braid { pub readonly strands: Size, stack: List<Layer>, pub readonly half_twists: Int }
+pub type Braid { pub readonly strands: Strands, stack: List<Layer>, pub readonly half_twists: Int }
+  claim is_normal(@strands, @stack)
+  claim if @strands < 2 { @half_twists == 0 }
   claim -max_half_twists <= @half_twists and @half_twists + @stack.size <= max_half_twists
 
 pub Braid is Equal
@@ -62,10 +66,10 @@ pub Braid is Shown {
   }
 }
 
-pub fn Braid.untangled(strands: Size) -> Braid { Braid { strands, stack: [], half_twists: 0 } }
+pub fn Braid.untangled(strands: Strands) -> Braid { Braid { strands, stack: [], half_twists: 0 } }
 
 // Returns the braid that these crossings leave, taken in order.
-pub fn Braid.of(strands: Size, crossings: [Crossing]) -> Braid fails Problem {
+pub fn Braid.of(strands: Strands, crossings: [Crossing]) -> Braid fails Problem {
   decreases crossings.size
 
   // A layer costs about as much to slide into place as one crossing does. So a long list goes
@@ -86,11 +90,11 @@ pub fn Braid.is_untangled(self) -> Bool { @half_twists == 0 and @stack.is_empty(
 // Returns the layers that follow the half twists in the normal form. None is straight or a half
 // twist, and no crossing can be slid from one into the one before it.
 pub fn Braid.layers(self) -> List<Layer> {
-  var layers = copy @stack
-  if @half_twists % 2 != 0 {
-    for edit layer in layers { layer.flip() }
-  }
+  claim is_normal(@strands, result) and result.size == @stack.size
 
+  var layers = copy @stack
+  if @half_twists % 2 != 0 { flip_all(edit layers) }
+  proof flipping_keeps_normal(@strands, @stack)
   layers
 }
 
@@ -124,7 +128,13 @@ pub fn Braid.append(edit self, other: Braid) fails Problem {
   if other.strands != @strands { fail :strand_counts_differ(@strands, other.strands) }
   if not @has_room_for(other.half_twists, other.stack.size) { fail :too_twisted }
   @half_twists += other.half_twists
-  for layer in other.layers() { @add_layer(layer) }
+  for done, layer in other.layers() {
+    invariant @strands == other.strands
+    invariant @half_twists + @stack.size
+      <= old (@half_twists + @stack.size) + other.half_twists + done
+
+    @add_layer(layer)
+  }
 }
 
 // Returns this braid followed by the other.
@@ -136,7 +146,14 @@ pub fn Braid.times(take self, other: Braid) -> Braid fails Problem {
 // Returns the braid that undoes this one, whether it's put before or after.
 pub fn Braid.inverse(self) -> Braid {
   var inverse = Braid { strands: @strands, stack: [], half_twists: -@half_twists }
-  for layer in reverse @stack { inverse.add_inverse_of(layer) }
+  for at, layer in reverse @stack {
+    invariant inverse.strands == @strands
+    invariant inverse.half_twists >= at - @half_twists - @stack.size
+    invariant inverse.half_twists + inverse.stack.size <= -@half_twists
+
+    inverse.add_inverse_of(layer)
+  }
+
   inverse
 }
 
@@ -172,9 +189,12 @@ pub fn Braid.without(self, removed: [Int]) -> Braid fails Problem {
   var is_kept = List.filled(@strands, true)
   for strand in removed { is_kept[@checked_strand(strand)] = false }
 
-  var rest = Braid.untangled(is_kept.count(kept => kept))
+  var rest = Braid.untangled(count_kept(is_kept))
   if rest.strands < 2 { return rest }
-  for layer in @stack {
+  for done, layer in @stack {
+    invariant is_kept.size == @strands and 2 <= rest.strands == kept_count(is_kept)
+    invariant 0 <= rest.half_twists and rest.half_twists + rest.stack.size <= done
+
     rest.add_layer(layer.keeping(is_kept))
     is_kept = layer.carry(is_kept)
   }
@@ -220,36 +240,19 @@ fn Braid.has_room_for(self, half_twists: Int, layers: Size) -> Bool {
 // Layers only have crossings of one sign. So to undo one, this twists the whole braid back by a
 // half turn, and puts back the crossings that the layer doesn't have.
 fn Braid.add_inverse_of(edit self, layer: Layer) {
+  proved require layer.ends.size == @strands >= 2, @half_twists > -max_half_twists
+  claim @strands == old @strands and @half_twists >= old @half_twists - 1
+  claim @half_twists + @stack.size <= old (@half_twists + @stack.size)
+
   @half_twists -= 1
   @add_layer(layer.complement())
 }
 
 fn Braid.add_layer(edit self, take layer: Layer) {
+  proved require layer.ends.size == @strands, @half_twists + @stack.size < max_half_twists
+  claim @strands == old @strands and @half_twists >= old @half_twists
+  claim @half_twists + @stack.size <= old (@half_twists + @stack.size) + 1
+
   if @half_twists % 2 != 0 { layer.flip() }
   @half_twists += push_and_settle(edit @stack, layer)
-}
-
-// Adds a layer to a stack that's in normal form, and slides crossings toward the front until it's
-// in normal form again. Any layer that fills up is slid off the end, and the result is how many
-// did.
-fn push_and_settle(edit stack: List<Layer>, take layer: Layer) -> Size {
-  var at = stack.size, half_twists: Size = 0
-  stack.push(layer)
-
-  // The layers before `at` are in normal form.
-  while at < stack.size {
-    if stack[at].is_straight() {
-      _ = stack.remove(at)
-    } else if stack[at].is_half_twist() {
-      _ = stack.remove(at)
-      for edit later in stack[at..] { later.flip() }
-      half_twists += 1
-    } else if at > 0 and stack[at - 1].pull_from(edit stack[at]) {
-      at -= 1
-    } else {
-      at += 1
-    }
-  }
-
-  half_twists
 }

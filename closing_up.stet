@@ -10,8 +10,14 @@ pub spec fn rank(is_kept: [Bool], at: Int) -> Int {
 
 pub spec fn kept_count(is_kept: [Bool]) -> Int { rank(is_kept, is_kept.size) }
 
+pub fn count_kept(is_kept: [Bool]) -> Size {
+  claim result == kept_count(is_kept)
+
+  ranks(is_kept)[is_kept.size]
+}
+
 // Returns where each strand is once the gaps have closed, and last of all, how many are kept.
-pub fn ranks(is_kept: [Bool]) -> List<Size> {
+fn ranks(is_kept: [Bool]) -> List<Size> {
   claim result.size == is_kept.size + 1
   claim every at in 0..result.size { result[at] == rank(is_kept, at) }
 

@@ -1,0 +1,50 @@
+// The crossings that layers and half twists stand for. None of this is compiled.
+
+import ./crossing { Crossing }
+import ./layer { Layer, Strands, across, can_pull, half_twist, straight }
+import ./sliding { all_fit, back, basic, chain, inside, left, slides, stays, then }
+
+part proofs/layer_slides
+
+// A layer's crossings, always taking the leftmost one that can come next.
+pub spec fn spelled(layer: Layer) -> [Crossing] {
+  opaque
+
+  decreases disorder(layer)
+  claim all_fit(layer.ends.size, result)
+
+  position = first_crossing(layer) else return []
+  proof disorder_falls(layer, position)
+  left(position) + spelled(layer.starts_swapped(position))
+}
+
+pub spec fn first_crossing(layer: Layer) -> Int? {
+  opaque
+
+  claim if result is some(position) { layer.begins_at(position) }
+  claim if result is none {
+    every position in 0..layer.ends.size - 1 { not layer.begins_at(position) }
+  }
+
+  range_list(0, layer.ends.size).first_where(position => layer.begins_at(position))
+}
+
+// A number that falls whenever a crossing is taken off a layer.
+pub spec fn disorder(layer: Layer) -> Int {
+  opaque
+
+  claim result >= 0
+
+  disorder_before(layer.ends, layer.ends.size)
+}
+
+spec fn disorder_before(ends: [Size], end: Int) -> Int {
+  require 0 <= end <= ends.size
+  claim result >= 0
+
+  if end == 0 {
+    0
+  } else {
+    disorder_before(ends, end - 1) + (ends.size - end) * ends[end - 1]
+  }
+}

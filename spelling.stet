@@ -2,9 +2,13 @@
 
 import ./crossing { Crossing }
 import ./layer { Layer, Strands, across, can_pull, half_twist, straight }
-import ./sliding { all_fit, back, basic, chain, inside, left, slides, stays, then }
+import ./sliding {
+  all_fit, back, basic, chain, inside, left, slides, stays, then, undoing, undoing_cancels,
+  undoing_fits, move_across,
+}
+import ./stack { all_flipped, all_have }
 
-part proofs/layer_slides
+part proofs/layer_slides, proofs/twist_slides
 
 // A layer's crossings, always taking the leftmost one that can come next.
 pub spec fn spelled(layer: Layer) -> [Crossing] {
@@ -16,6 +20,31 @@ pub spec fn spelled(layer: Layer) -> [Crossing] {
   position = first_crossing(layer) else return []
   proof disorder_falls(layer, position)
   left(position) + spelled(layer.starts_swapped(position))
+}
+
+pub spec fn all_spelled(layers: [Layer]) -> [Crossing] { layers.flat_map(layer => spelled(layer)) }
+
+// A count of half twists, which are undone if it's negative.
+pub spec fn twists(strands: Strands, count: Int) -> [Crossing] {
+  opaque
+
+  decreases count.abs()
+  claim all_fit(strands, result)
+
+  twist = spelled(half_twist(strands))
+  proof undoing_fits(strands, twist)
+  if count > 0 {
+    twists(strands, count - 1) + twist
+  } else if count < 0 {
+    twists(strands, count + 1) + undoing(twist)
+  } else {
+    []
+  }
+}
+
+// What layers become when a count of half twists is slid past them.
+pub spec fn turned(layers: [Layer], count: Int) -> [Layer] {
+  if count % 2 == 0 { layers } else { all_flipped(layers) }
 }
 
 pub spec fn first_crossing(layer: Layer) -> Int? {

@@ -83,6 +83,25 @@ pub proof fn then(
   chain(strands, start, above + a + below, above + b + below)
 }
 
+pub proof fn undoing_fits(strands: Int, tangle: [Crossing]) {
+  require all_fit(strands, tangle)
+  decreases tangle.size
+  claim all_fit(strands, undoing(tangle))
+
+  if tangle.size > 0 { undoing_fits(strands, tangle[1..]) }
+}
+
+// If a tangle followed by `last` slides into another, then undoing `last` takes that one back.
+pub proof fn move_across(strands: Int, a: [Crossing], last: [Crossing], b: [Crossing]) {
+  require all_fit(strands, last), slides(strands, a + last, b)
+  claim slides(strands, a, b + undoing(last))
+
+  undoing_cancels(strands, last)
+  stays(strands, a)
+  then(strands, a, a, [], last + undoing(last), [])
+  then(strands, a, [], a + last, b, undoing(last))
+}
+
 pub proof fn undoing_cancels(strands: Int, tangle: [Crossing]) {
   require all_fit(strands, tangle)
   decreases tangle.size

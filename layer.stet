@@ -2,6 +2,8 @@
 
 import ./closing_up { closed_up, fits_in, kept_count, nth_kept, rank, rank_is_undone }
 import ./crossing { Crossing }
+import ./sliding { chain, slides, stays }
+import ./spelling { disorder, disorder_falls, first_crossing, pulling_slides, spelled }
 
 // A layer has an item for each strand, and this is as many as a List can hold.
 pub type Strands = Int where 0 <= it <= 1 << 48
@@ -148,16 +150,28 @@ internal fn Layer.pull_from(edit self, edit next: Layer) -> Bool {
   claim @ends.size == old @ends.size and next.ends.size == @ends.size
   claim if not result { self == old self and next == old next }
   claim is_settled_pair(self, next)
+  claim slides(@ends.size, spelled(old self) + spelled(old next), spelled(self) + spelled(next))
+  claim spelled(self).size + spelled(next).size == spelled(old self).size + spelled(old next).size
+  claim if result { spelled(next).size < spelled(old next).size }
 
+  spec start = spelled(self) + spelled(next)
+  proof stays(@ends.size, start)
   var position: Size = 0, has_moved = false
   while position + 1 < @strands() {
     invariant @ends.size == old @ends.size and next.ends.size == @ends.size
     invariant if not has_moved { self == old self and next == old next }
     invariant every earlier in 0..position { not can_pull(self, next, earlier) }
+    invariant slides(@ends.size, start, spelled(self) + spelled(next))
+    invariant spelled(self).size + spelled(next).size == start.size
+    invariant spelled(next).size + Int(has_moved) <= spelled(old next).size
+    decreases (spelled(next).size, @ends.size - position)
 
     if next.can_begin_at(position) and not @can_finish_at(position) {
+      spec so_far = spelled(self) + spelled(next)
+      proof pulling_slides(self, next, position)
       next.swap_starts(position)
       @swap_ends(position)
+      proof chain(@ends.size, start, so_far, spelled(self) + spelled(next))
       has_moved = true
 
       // That may have freed the crossing on its left.
@@ -172,9 +186,21 @@ internal fn Layer.pull_from(edit self, edit next: Layer) -> Bool {
 
 // Returns the layer's crossings in order, always choosing the leftmost one that can come next.
 pub fn Layer.crossings(self) -> List<Crossing> {
+  claim result == spelled(self)
+
   var rest = copy self, crossings = List<Crossing>(), position: Size = 0
   while position + 1 < @strands() {
+    invariant rest.ends.size == @ends.size and crossings + spelled(rest) == spelled(self)
+    invariant every earlier in 0..position { not rest.begins_at(earlier) }
+    decreases (disorder(rest), @ends.size - position)
+
     if rest.can_begin_at(position) {
+      prove first_crossing(rest) == position by { unfold first_crossing(rest) }
+      proof {
+        unfold spelled(rest)
+        disorder_falls(rest, position)
+      }
+
       rest.swap_starts(position)
       crossings.push(Crossing { position, over: :left })
       if position > 0 { position -= 1 }
@@ -183,6 +209,7 @@ pub fn Layer.crossings(self) -> List<Crossing> {
     }
   }
 
+  prove spelled(rest) == [] by { unfold spelled(rest) }
   crossings
 }
 

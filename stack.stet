@@ -1,6 +1,14 @@
 // Keeps a list of layers in normal form.
 
 import ./layer { Layer, Strands, can_pull, half_twist, is_settled_pair, straight }
+import ./crossing { Crossing }
+import ./sliding { slides, stays, then }
+import ./spelling {
+  all_spelled, no_twists, spelled, spelling_joins, straight_is_empty, twist_passes, twists,
+  twists_add,
+}
+
+part proofs/stack_steps
 
 // Adds a layer to a stack that's in normal form, and slides crossings toward the front until it's
 // in normal form again. Any layer that fills up is slid off the end, and the result is how many
@@ -10,8 +18,11 @@ pub fn push_and_settle(edit stack: List<Layer>, take layer: Layer) -> Size {
   claim is_normal(layer.ends.size, stack)
   claim stack.size + result <= old stack.size + 1
   claim if layer.ends.size < 2 { result == 0 }
+  claim amounts_to(layer.ends.size, all_spelled(old stack) + spelled(layer), stack, result)
 
   spec strands = layer.ends.size
+  spec start = all_spelled(stack) + spelled(layer)
+  proof pushing(strands, stack, layer)
   var at = stack.size, half_twists: Size = 0
   stack.push(layer)
   while at < stack.size {
@@ -19,16 +30,23 @@ pub fn push_and_settle(edit stack: List<Layer>, take layer: Layer) -> Size {
     invariant every i in 0..at { is_in_place(strands, stack, i) }
     invariant stack.size + half_twists <= old stack.size + 1
     invariant if strands < 2 { half_twists == 0 }
+    invariant amounts_to(strands, start, stack, half_twists)
+    decreases (stack.size, backlog(stack), stack.size - at)
 
+    spec before = stack
     if stack[at].is_straight() {
+      proof dropping_straight(strands, stack, at)
       _ = stack.remove(at)
     } else if stack[at].is_half_twist() {
       _ = stack.remove(at)
       flip_all(edit stack[at..])
+      proof dropping_twist(strands, start, before, at, stack, half_twists)
       half_twists += 1
     } else if at > 0 and stack[at - 1].pull_from(edit stack[at]) {
+      proof changing_pair(strands, start, before, at, stack, half_twists)
       at -= 1
     } else {
+      prove stack == before
       at += 1
     }
   }
@@ -62,32 +80,20 @@ pub spec fn all_have(strands: Strands, layers: [Layer]) -> Bool {
 
 pub spec fn all_flipped(layers: [Layer]) -> [Layer] { layers.map(layer => layer.flipped()) }
 
-pub proof fn flipping_keeps_normal(strands: Strands, layers: [Layer]) {
-  require is_normal(strands, layers)
-  claim is_normal(strands, all_flipped(layers))
-
-  prove every at in 0..layers.size { is_in_place(strands, all_flipped(layers), at) } by {
-    prove is_in_place(strands, layers, at)
-    flipping_keeps_proper(strands, layers[at])
-    if at > 0 { flipping_keeps_settled(layers[at - 1], layers[at]) }
-  }
+// Whether a tangle slides into these layers, followed by this many half twists.
+pub spec fn amounts_to(
+  strands: Strands,
+  tangle: [Crossing],
+  layers: [Layer],
+  half_twists: Int,
+) -> Bool {
+  slides(strands, tangle, all_spelled(layers) + twists(strands, half_twists))
 }
 
-proof fn flipping_keeps_proper(strands: Strands, layer: Layer) {
-  require layer.ends.size == strands
-  claim if layer.flipped() == straight(strands) { layer == straight(strands) }
-  claim if layer.flipped() == half_twist(strands) { layer == half_twist(strands) }
+// How many layers lie ahead of each crossing, in all. It falls whenever one is pulled forward.
+pub spec fn backlog(layers: [Layer]) -> Int {
+  claim result >= 0
 
-  prove layer.flipped().flipped() == layer
-  prove straight(strands).flipped() == straight(strands)
-  prove half_twist(strands).flipped() == half_twist(strands)
-}
-
-proof fn flipping_keeps_settled(layer: Layer, next: Layer) {
-  require layer.ends.size == next.ends.size, is_settled_pair(layer, next)
-  claim is_settled_pair(layer.flipped(), next.flipped())
-
-  prove every at in 0..next.ends.size - 1 { not can_pull(layer.flipped(), next.flipped(), at) } by {
-    prove not can_pull(layer, next, next.ends.size - 2 - at)
-  }
+  last = layers.size - 1
+  if last < 0 { 0 } else { backlog(layers[..last]) + last * spelled(layers[last]).size }
 }

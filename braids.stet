@@ -5,8 +5,19 @@ pub module
 
 import ./closing_up { count_kept, kept_count }
 import ./crossing
-import ./layer
-import ./stack { flip_all, flipping_keeps_normal, is_normal, push_and_settle }
+import ./layer { half_twist }
+import ./sliding {
+  all_fit, back, basic, chain, inside, left, move_across, opposite, slides, stays, then, undoing,
+  undoing_cancels, undoing_reverses,
+}
+import ./spelling {
+  all_spelled, completes_a_twist, drop_last, flipping_twice, no_twists, one_more_twist,
+  single_is_one_crossing, spelled, spelling_fits, spelling_joins, turned, twists, twists_add,
+  twists_pass,
+}
+import ./stack { flip_all, flipping_keeps_normal, is_normal, push_and_settle, all_have, amounts_to }
+
+part proofs/braid_steps
 
 pub type Strands = layer.Strands
 
@@ -66,21 +77,53 @@ pub Braid is Shown {
   }
 }
 
-pub fn Braid.untangled(strands: Strands) -> Braid { Braid { strands, stack: [], half_twists: 0 } }
+// The crossings that the braid is kept as.
+pub spec fn Braid.tangle(self) -> [Crossing] {
+  all_spelled(@stack) + twists(@strands, @half_twists)
+}
+
+// Whether these crossings can be slid into this braid, with the ends held.
+pub spec fn Braid.stands_for(self, crossings: [Crossing]) -> Bool {
+  slides(@strands, crossings, @tangle())
+}
+
+pub fn Braid.untangled(strands: Strands) -> Braid {
+  claim result.strands == strands and result.tangle() == []
+
+  proof no_twists(strands)
+  Braid { strands, stack: [], half_twists: 0 }
+}
 
 // Returns the braid that these crossings leave, taken in order.
 pub fn Braid.of(strands: Strands, crossings: [Crossing]) -> Braid fails Problem {
   decreases crossings.size
+  claim succeeds == all_fit(strands, crossings)
+  claim if succeeds { result.strands == strands and result.stands_for(crossings) }
+  claim if succeeds { result.is_within(crossings.size) }
 
   // A layer costs about as much to slide into place as one crossing does. So a long list goes
   // faster in halves, as the second half's crossings are then gathered into layers first.
   if crossings.size > short_run {
     middle = crossings.size / 2
-    return Braid.of(strands, crossings[..middle]).times(Braid.of(strands, crossings[middle..]))
+    first = Braid.of(strands, crossings[..middle])
+    second = Braid.of(strands, crossings[middle..])
+    spec before = first
+    product = first.times(second)
+    proof joining(before, crossings[..middle], second, crossings[middle..], product)
+    return product
   }
 
   var braid = Braid.untangled(strands)
-  for crossing in crossings { braid.cross(crossing) }
+  proof stays(strands, [])
+  for done, crossing in crossings {
+    invariant braid.strands == strands and braid.is_within(done)
+    invariant all_fit(strands, crossings[..done]) and braid.stands_for(crossings[..done])
+
+    spec before = braid
+    braid.cross(crossing)
+    proof extending(before, crossings[..done], [crossing], braid)
+  }
+
   braid
 }
 
@@ -91,32 +134,68 @@ pub fn Braid.is_untangled(self) -> Bool { @half_twists == 0 and @stack.is_empty(
 // twist, and no crossing can be slid from one into the one before it.
 pub fn Braid.layers(self) -> List<Layer> {
   claim is_normal(@strands, result) and result.size == @stack.size
+  claim result == turned(@stack, @half_twists)
+  claim @stands_for(twists(@strands, @half_twists) + all_spelled(result))
 
   var layers = copy @stack
   if @half_twists % 2 != 0 { flip_all(edit layers) }
   proof flipping_keeps_normal(@strands, @stack)
+  proof twists_go_first(self)
   layers
 }
 
 // Spells out the normal form, so that `Braid.of` gives this braid back. The list is seldom the
 // shortest, since each half twist has a crossing for every pair of strands.
 pub fn Braid.crossings(self) -> List<Crossing> {
-  var crossings = List<Crossing>()
-  if @half_twists != 0 {
-    var twist = Layer.half_twist(@strands).crossings()
-    if @half_twists < 0 { twist = twist.reversed().map(crossing => crossing.inverse()) }
-    for _ in 0..@half_twists.abs() { crossings.extend(twist) }
+  claim @stands_for(result)
+
+  var crossings = spell_twists(@strands, @half_twists)
+  layers = @layers()
+  for done, layer in layers {
+    invariant crossings == twists(@strands, @half_twists) + all_spelled(layers[..done])
+
+    crossings.append(layer.crossings())
   }
 
-  for layer in @layers() { crossings.append(layer.crossings()) }
+  crossings
+}
+
+fn spell_twists(strands: Strands, count: Int) -> List<Crossing> {
+  require count >= -max_half_twists
+  claim result == twists(strands, count)
+
+  var crossings = List<Crossing>()
+  proof no_twists(strands)
+  if count == 0 { return crossings }
+
+  forward = Layer.half_twist(strands).crossings()
+  twist = if count > 0 { forward } else { forward.reversed().map(crossing => crossing.inverse()) }
+  proof undoing_reverses(spelled(half_twist(strands)))
+  for done in 0..count.abs() {
+    invariant crossings == twists(strands, if count > 0 { done } else { -done })
+
+    proof unfold twists(strands, if count > 0 { done + 1 } else { -done - 1 })
+    crossings.extend(twist)
+  }
+
   crossings
 }
 
 // Adds one crossing at the end.
 pub fn Braid.cross(edit self, crossing: Crossing) fails Problem {
+  claim if fails { self == old self }
+  claim if not all_fit(old @strands, [crossing]) { fails :no_such_crossing(_) }
+  claim if all_fit(old @strands, [crossing]) and (old self).is_within(max_half_twists - 1) {
+    succeeds
+  }
+
+  claim if succeeds { @follows(old self, [crossing]) and @is_near(old self, -1, 1) }
+
   if not crossing.fits(@strands) { fail :no_such_crossing(crossing) }
   if not @has_room_for(if crossing.over is :left { 0 } else { -1 }, 1) { fail :too_twisted }
   layer = Layer.single(@strands, crossing.position)
+  proof single_is_one_crossing(@strands, crossing.position)
+  prove undoing(spelled(layer)) == [opposite(spelled(layer)[0])]
   match crossing.over {
     :left => @add_layer(layer)
     :right => @add_inverse_of(layer)
@@ -125,35 +204,69 @@ pub fn Braid.cross(edit self, crossing: Crossing) fails Problem {
 
 // Adds all of another braid at the end.
 pub fn Braid.append(edit self, other: Braid) fails Problem {
+  claim if fails { self == old self }
+  claim succeeds == (old self).can_take(other)
+  claim if succeeds { @follows(old self, other.tangle()) }
+  claim if succeeds {
+    @is_near(old self, other.half_twists, other.half_twists + other.stack.size)
+  }
+
   if other.strands != @strands { fail :strand_counts_differ(@strands, other.strands) }
   if not @has_room_for(other.half_twists, other.stack.size) { fail :too_twisted }
-  @half_twists += other.half_twists
-  for done, layer in other.layers() {
-    invariant @strands == other.strands
-    invariant @half_twists + @stack.size
-      <= old (@half_twists + @stack.size) + other.half_twists + done
+  @add_half_twists(other.half_twists)
+  layers = other.layers()
+  spec passing = twists(@strands, other.half_twists)
+  for done, layer in layers {
+    invariant @follows(old self, passing + all_spelled(layers[..done]))
+    invariant @is_near(old self, other.half_twists, other.half_twists + done)
 
+    spec before = self
     @add_layer(layer)
+    proof extending(
+      before,
+      (old self).tangle() + passing + all_spelled(layers[..done]),
+      spelled(layer),
+      self,
+    )
+    prove all_spelled(layers[..done + 1]) == all_spelled(layers[..done]) + spelled(layer)
   }
+
+  proof replacing_end(self, (old self).tangle(), passing + all_spelled(layers), other.tangle())
 }
 
 // Returns this braid followed by the other.
 pub fn Braid.times(take self, other: Braid) -> Braid fails Problem {
+  claim succeeds == @can_take(other)
+  claim if succeeds { result.follows(self, other.tangle()) }
+  claim if succeeds {
+    result.is_near(self, other.half_twists, other.half_twists + other.stack.size)
+  }
+
   @append(other)
   self
 }
 
 // Returns the braid that undoes this one, whether it's put before or after.
 pub fn Braid.inverse(self) -> Braid {
+  claim result.strands == @strands and slides(@strands, result.tangle() + @tangle(), [])
+  claim result.half_twists >= -@half_twists - @stack.size
+    and result.half_twists + result.stack.size <= -@half_twists
+
   var inverse = Braid { strands: @strands, stack: [], half_twists: -@half_twists }
+  spec untwisting = twists(@strands, -@half_twists)
+  proof stays(@strands, untwisting)
   for at, layer in reverse @stack {
     invariant inverse.strands == @strands
     invariant inverse.half_twists >= at - @half_twists - @stack.size
     invariant inverse.half_twists + inverse.stack.size <= -@half_twists
+    invariant slides(@strands, untwisting, inverse.tangle() + all_spelled(@stack[at..]))
 
+    spec before = inverse
     inverse.add_inverse_of(layer)
+    proof undoing_one_more(untwisting, before, @stack[at..], inverse)
   }
 
+  proof all_undone(self, inverse.tangle())
   inverse
 }
 
@@ -200,7 +313,7 @@ pub fn Braid.without(self, removed: [Int]) -> Braid fails Problem {
   }
 
   // A half twist of all the strands is also one of those that are left.
-  rest.half_twists += @half_twists
+  rest.add_half_twists(@half_twists)
   rest
 }
 
@@ -241,18 +354,61 @@ fn Braid.has_room_for(self, half_twists: Int, layers: Size) -> Bool {
 // half turn, and puts back the crossings that the layer doesn't have.
 fn Braid.add_inverse_of(edit self, layer: Layer) {
   proved require layer.ends.size == @strands >= 2, @half_twists > -max_half_twists
-  claim @strands == old @strands and @half_twists >= old @half_twists - 1
-  claim @half_twists + @stack.size <= old (@half_twists + @stack.size)
+  claim @follows(old self, undoing(spelled(layer))) and @is_near(old self, -1, 0)
 
-  @half_twists -= 1
+  @add_half_twists(-1)
+  spec untwisted = self
   @add_layer(layer.complement())
+  proof complement_undoes(old self, untwisted, layer, self)
 }
 
 fn Braid.add_layer(edit self, take layer: Layer) {
   proved require layer.ends.size == @strands, @half_twists + @stack.size < max_half_twists
-  claim @strands == old @strands and @half_twists >= old @half_twists
-  claim @half_twists + @stack.size <= old (@half_twists + @stack.size) + 1
+  claim @follows(old self, spelled(layer)) and @is_near(old self, 0, 1)
 
   if @half_twists % 2 != 0 { layer.flip() }
   @half_twists += push_and_settle(edit @stack, layer)
+  proof layer_passes_twists(old self, old layer, self)
+}
+
+fn Braid.add_half_twists(edit self, count: Int) {
+  proved require @has_room(count, 0), @strands >= 2 or count == 0
+  claim @follows(old self, twists(@strands, count)) and @is_near(old self, count, count)
+
+  proof twists_add(@strands, @half_twists, count)
+  proof inside(
+    @strands,
+    all_spelled(@stack),
+    twists(@strands, @half_twists) + twists(@strands, count),
+    twists(@strands, @half_twists + count),
+    [],
+  )
+  @half_twists += count
+}
+
+// Whether this braid is the other one, followed by these crossings.
+pub spec fn Braid.follows(self, other: Braid, crossings: [Crossing]) -> Bool {
+  @strands == other.strands and @stands_for(other.tangle() + crossings)
+}
+
+// Whether the two braids can be joined, without passing the limit.
+pub spec fn Braid.can_take(self, other: Braid) -> Bool {
+  @strands == other.strands and @has_room(other.half_twists, other.stack.size)
+}
+
+spec fn Braid.has_room(self, half_twists: Int, layers: Int) -> Bool {
+  least = @half_twists + half_twists
+  -max_half_twists <= least and least + @stack.size + layers <= max_half_twists
+}
+
+// Whether the braid would keep a lower limit than `max_half_twists`.
+pub spec fn Braid.is_within(self, limit: Int) -> Bool {
+  -limit <= @half_twists and @half_twists + @stack.size <= limit
+}
+
+// Whether the half twists have gone up by at least `least`, and together with the layers, by at
+// most `most`.
+spec fn Braid.is_near(self, other: Braid, least: Int, most: Int) -> Bool {
+  @half_twists >= other.half_twists + least
+    and @half_twists + @stack.size <= other.half_twists + other.stack.size + most
 }

@@ -83,6 +83,14 @@ pub proof fn then(
   chain(strands, start, above + a + below, above + b + below)
 }
 
+pub proof fn undoing_reverses(tangle: [Crossing]) {
+  decreases tangle.size
+  claim undoing(tangle).size == tangle.size
+  claim every i in 0..tangle.size { undoing(tangle)[i] == opposite(tangle[tangle.size - 1 - i]) }
+
+  if tangle.size > 0 { undoing_reverses(tangle[1..]) }
+}
+
 pub proof fn undoing_fits(strands: Int, tangle: [Crossing]) {
   require all_fit(strands, tangle)
   decreases tangle.size

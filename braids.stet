@@ -6,16 +6,19 @@ pub module
 import ./closing_up { count_kept, kept_count }
 import ./crossing
 import ./layer { half_twist }
+import ./proofs/uniqueness { forms_are_unique }
 import ./sliding {
-  all_fit, back, basic, chain, inside, left, move_across, opposite, slides, stays, then, undoing,
-  undoing_cancels, undoing_reverses,
+  all_fit, back, cancels_either_way, chain, inside, left, move_across, opposite, slides, stays,
+  then, undoing, undoing_cancels, undoing_reverses,
 }
 import ./spelling {
   all_spelled, completes_a_twist, drop_last, flipping_twice, no_twists, one_more_twist,
   single_is_one_crossing, spelled, spelling_fits, spelling_joins, turned, twists, twists_add,
   twists_pass,
 }
-import ./stack { flip_all, flipping_keeps_normal, is_normal, push_and_settle, all_have, amounts_to }
+import ./stack {
+  flip_all, flipping_keeps_normal, is_in_place, is_normal, push_and_settle, all_have, amounts_to,
+}
 
 part proofs/braid_steps
 
@@ -128,7 +131,12 @@ pub fn Braid.of(strands: Strands, crossings: [Crossing]) -> Braid fails Problem 
 }
 
 // Whether the strands can be pulled straight, with the ends held.
-pub fn Braid.is_untangled(self) -> Bool { @half_twists == 0 and @stack.is_empty() }
+pub fn Braid.is_untangled(self) -> Bool {
+  claim result == @stands_for([])
+
+  proof only_one_is_untangled(self)
+  @half_twists == 0 and @stack.is_empty()
+}
 
 // Returns the layers that follow the half twists in the normal form. None is straight or a half
 // twist, and no crossing can be slid from one into the one before it.
@@ -147,10 +155,11 @@ pub fn Braid.layers(self) -> List<Layer> {
 // Spells out the normal form, so that `Braid.of` gives this braid back. The list is seldom the
 // shortest, since each half twist has a crossing for every pair of strands.
 pub fn Braid.crossings(self) -> List<Crossing> {
-  claim @stands_for(result)
+  claim all_fit(@strands, result) and @stands_for(result)
 
   var crossings = spell_twists(@strands, @half_twists)
   layers = @layers()
+  proof spelling_fits(@strands, layers)
   for done, layer in layers {
     invariant crossings == twists(@strands, @half_twists) + all_spelled(layers[..done])
 
@@ -249,6 +258,7 @@ pub fn Braid.times(take self, other: Braid) -> Braid fails Problem {
 // Returns the braid that undoes this one, whether it's put before or after.
 pub fn Braid.inverse(self) -> Braid {
   claim result.strands == @strands and slides(@strands, result.tangle() + @tangle(), [])
+  claim slides(@strands, @tangle() + result.tangle(), [])
   claim result.half_twists >= -@half_twists - @stack.size
     and result.half_twists + result.stack.size <= -@half_twists
 

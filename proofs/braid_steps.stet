@@ -19,7 +19,13 @@ proof fn replacing_end(braid: Braid, above: [Crossing], a: [Crossing], b: [Cross
   chain(braid.strands, above + b, above + a, braid.tangle())
 }
 
-proof fn joining(first: Braid, a: [Crossing], second: Braid, b: [Crossing], product: Braid) {
+internal proof fn joining(
+  first: Braid,
+  a: [Crossing],
+  second: Braid,
+  b: [Crossing],
+  product: Braid,
+) {
   require first.stands_for(a), second.stands_for(b), second.strands == first.strands
   require product.follows(first, second.tangle())
   claim product.stands_for(a + b)
@@ -115,6 +121,7 @@ proof fn all_undone(braid: Braid, inverse: [Crossing]) {
     inverse + all_spelled(braid.stack),
   )
   claim slides(braid.strands, inverse + braid.tangle(), [])
+  claim slides(braid.strands, braid.tangle() + inverse, [])
 
   strands = braid.strands
   twisting = twists(strands, braid.half_twists)
@@ -125,4 +132,49 @@ proof fn all_undone(braid: Braid, inverse: [Crossing]) {
   twists_add(strands, -braid.half_twists, braid.half_twists)
   no_twists(strands)
   then(strands, start, [], untwisting + twisting, [], [])
+  spelling_fits(strands, braid.stack)
+  cancels_either_way(strands, inverse, braid.tangle())
+}
+
+// A tangle has only one braid that stands for it.
+internal proof fn only_one_stands_for(a: Braid, b: Braid, crossings: [Crossing]) {
+  require a.strands == b.strands, a.stands_for(crossings), b.stands_for(crossings)
+  claim a == b
+
+  strands = a.strands
+  if strands < 2 {
+    too_thin_for_layers(a)
+    too_thin_for_layers(b)
+  } else {
+    layers_a = turned(a.stack, a.half_twists)
+    layers_b = turned(b.stack, b.half_twists)
+    start = twists(strands, a.half_twists) + all_spelled(layers_a)
+    twists_go_first(a)
+    twists_go_first(b)
+    then(strands, start, [], a.tangle(), crossings, [])
+    then(strands, start, [], crossings, b.tangle(), [])
+    then(strands, start, [], b.tangle(), twists(strands, b.half_twists) + all_spelled(layers_b), [])
+    flipping_keeps_normal(strands, a.stack)
+    flipping_keeps_normal(strands, b.stack)
+    forms_are_unique(strands, a.half_twists, layers_a, b.half_twists, layers_b)
+    flipping_twice(a.stack)
+    flipping_twice(b.stack)
+  }
+}
+
+proof fn too_thin_for_layers(braid: Braid) {
+  require braid.strands < 2
+  claim braid.stack.size == 0
+
+  prove if braid.stack.size > 0 { is_in_place(braid.strands, braid.stack, 0) }
+}
+
+proof fn only_one_is_untangled(braid: Braid) {
+  claim braid.stands_for([]) == (braid.half_twists == 0 and braid.stack.size == 0)
+
+  no_twists(braid.strands)
+  stays(braid.strands, [])
+  if braid.stands_for([]) {
+    only_one_stands_for(braid, Braid { strands: braid.strands, stack: [], half_twists: 0 }, [])
+  }
 }

@@ -132,6 +132,16 @@ pub proof fn undoing_cancels(strands: Int, tangle: [Crossing]) {
   }
 }
 
+pub proof fn cancels_either_way(strands: Int, a: [Crossing], b: [Crossing]) {
+  require all_fit(strands, b), slides(strands, a + b, [])
+  claim slides(strands, b + a, [])
+
+  move_across(strands, a, b, [])
+  inside(strands, b, a, undoing(b), [])
+  undoing_cancels(strands, b)
+  then(strands, b + a, [], b + undoing(b), [], [])
+}
+
 proof fn by_route(strands: Int, route: Route, a: [Crossing], b: [Crossing]) {
   require leads(strands, route.steps, a, b)
   claim slides(strands, a, b)

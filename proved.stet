@@ -1,0 +1,73 @@
+// The laws that compare several calls. This file is only here for its proofs.
+
+import ./braids { Braid, Crossing, Strands, joining, only_one_stands_for }
+import ./sliding { all_fit, back, chain, slides, then }
+
+// Two lists of crossings have the same normal form exactly when one can be slid into the other.
+pub proof fn same_exactly_when_they_slide(strands: Strands, a: [Crossing], b: [Crossing]) {
+  require all_fit(strands, a), all_fit(strands, b)
+  claim (Braid.of(strands, a) == Braid.of(strands, b)) == slides(strands, a, b)
+
+  first = Braid.of(strands, a)
+  second = Braid.of(strands, b)
+  if slides(strands, a, b) {
+    chain(strands, a, b, second.tangle())
+    only_one_stands_for(first, second, a)
+  } else if first == second {
+    then(strands, a, [], first.tangle(), b, [])
+  }
+}
+
+// Crossings are only called untangled if they can be slid away altogether, and then they always
+// are.
+pub proof fn untangled_exactly_when_it_slides_away(strands: Strands, crossings: [Crossing]) {
+  require all_fit(strands, crossings)
+  claim Braid.of(strands, crossings).is_untangled() == slides(strands, crossings, [])
+
+  braid = Braid.of(strands, crossings)
+  if slides(strands, crossings, []) {
+    back(strands, crossings, [])
+    chain(strands, [], crossings, braid.tangle())
+  } else if braid.is_untangled() {
+    then(strands, crossings, [], braid.tangle(), [], [])
+  }
+}
+
+// A braid can always be followed by its inverse, and that leaves it untangled.
+pub proof fn inverse_untangles(braid: Braid) {
+  claim braid.times(braid.inverse()).is_untangled()
+
+  both = braid.tangle() + braid.inverse().tangle()
+  back(braid.strands, both, [])
+  chain(braid.strands, [], both, braid.times(braid.inverse()).tangle())
+}
+
+// The same is true if the inverse comes first.
+pub proof fn inverse_untangles_from_above(braid: Braid) {
+  claim braid.inverse().times(braid).is_untangled()
+
+  both = braid.inverse().tangle() + braid.tangle()
+  back(braid.strands, both, [])
+  chain(braid.strands, [], both, braid.inverse().times(braid).tangle())
+}
+
+// Wherever a list of crossings is cut, the product of the two parts is the braid of the whole.
+pub proof fn product_is_one_after_the_other(strands: Strands, crossings: [Crossing], cut: Size) {
+  require all_fit(strands, crossings), cut <= crossings.size
+
+  spec above = Braid.of(strands, crossings[..cut])
+  spec below = Braid.of(strands, crossings[cut..])
+  claim above.times(below) == Braid.of(strands, crossings)
+
+  first = Braid.of(strands, crossings[..cut])
+  second = Braid.of(strands, crossings[cut..])
+  joining(first, crossings[..cut], second, crossings[cut..], first.times(second))
+  only_one_stands_for(first.times(second), Braid.of(strands, crossings), crossings)
+}
+
+// A braid can be saved as its crossings.
+pub proof fn crossings_read_back(braid: Braid) {
+  claim Braid.of(braid.strands, braid.crossings()) == braid
+
+  only_one_stands_for(Braid.of(braid.strands, braid.crossings()), braid, braid.crossings())
+}

@@ -5,6 +5,10 @@ pub module
 
 import ./closing_up { count_kept, kept_count }
 import ./crossing
+import ./following {
+  end_along, following_joins, following_one_more, following_twists, half_turns_along,
+  nothing_winds_round_itself,
+}
 import ./layer { half_twist }
 import ./proofs/uniqueness { forms_are_unique }
 import ./sliding {
@@ -281,23 +285,46 @@ pub fn Braid.inverse(self) -> Braid {
 }
 
 // Returns the position where the strand that starts at `strand` ends.
-pub fn Braid.end_of(self, strand: Int) -> Size fails Problem { @follow(@checked_strand(strand)) }
+pub fn Braid.end_of(self, strand: Int) -> Size fails Problem {
+  claim succeeds == (0 <= strand < @strands)
+  claim if succeeds { result == end_along(@tangle(), strand) }
+
+  @follow(@checked_strand(strand))
+}
 
 // Returns where each strand ends. Strands can end where they started and still be tangled.
-pub fn Braid.ends(self) -> List<Size> { List.filled_by(@strands, strand => @follow(strand)) }
+pub fn Braid.ends(self) -> List<Size> {
+  claim result.size == @strands
+  claim every strand in 0..@strands { result[strand] == end_along(@tangle(), strand) }
+
+  List.filled_by(@strands, strand => @follow(strand))
+}
 
 // Returns how often two strands cross with the left one over, less how often with the right one
 // over. Two half turns take one strand right round the other. A strand doesn't wind round itself.
 pub fn Braid.half_turns(self, first: Int, second: Int) -> Int fails Problem {
+  claim succeeds == (0 <= first < @strands and 0 <= second < @strands)
+  claim if succeeds { result == half_turns_along(@tangle(), first, second) }
+
   @count_half_turns(@checked_strand(first), @checked_strand(second))
 }
 
 // Returns the pairs whose half turns don't come to 0, in order. There may be none in a braid that's
 // tangled, such as a plait.
 pub fn Braid.windings(self) -> List<Winding> {
+  claim every winding in result { @has_winding(winding) }
+  claim every first in 0..@strands { @lists_windings(result, first, @strands) }
+
   var windings = List<Winding>()
   for first in 0..@strands {
+    invariant every winding in windings { @has_winding(winding) }
+    invariant every earlier in 0..first { @lists_windings(windings, earlier, @strands) }
+
     for second in first + 1..@strands {
+      invariant every winding in windings { @has_winding(winding) }
+      invariant every earlier in 0..first { @lists_windings(windings, earlier, @strands) }
+      invariant @lists_windings(windings, first, second)
+
       half_turns = @count_half_turns(first, second)
       if half_turns != 0 { windings.push(Winding { first, second, half_turns }) }
     }
@@ -333,24 +360,44 @@ fn Braid.checked_strand(self, strand: Int) -> Size fails Problem {
 
 fn Braid.follow(self, strand: Size) -> Size {
   require strand < @strands
+  claim result == end_along(@tangle(), strand)
 
   var at = strand
-  for layer in @stack { at = layer.ends[at] }
+  for done, layer in @stack {
+    invariant at < @strands and at == end_along(all_spelled(@stack[..done]), strand)
+
+    proof following_one_more(@stack, done, strand, strand)
+    at = layer.ends[at]
+  }
+
+  proof following_joins(all_spelled(@stack), twists(@strands, @half_twists), strand, strand)
+  proof following_twists(@strands, @half_twists, at, at)
   if @half_twists % 2 != 0 { @strands - 1 - at } else { at }
 }
 
 fn Braid.count_half_turns(self, first: Size, second: Size) -> Int {
   require first < @strands, second < @strands
+  claim result == half_turns_along(@tangle(), first, second)
 
+  proof nothing_winds_round_itself(@tangle(), first)
   if first == second { return 0 }
 
   // Every pair crosses once in each half twist.
   var half_turns = @half_twists, a = first, b = second
-  for layer in @stack {
+  for done, layer in @stack {
+    spec so_far = all_spelled(@stack[..done])
+
+    invariant a < @strands and b < @strands and a != b
+    invariant a == end_along(so_far, first) and b == end_along(so_far, second)
+    invariant half_turns == @half_twists + half_turns_along(so_far, first, second)
+
+    proof following_one_more(@stack, done, first, second)
     if (a < b) != (layer.ends[a] < layer.ends[b]) { half_turns += 1 }
     (a, b) = (layer.ends[a], layer.ends[b])
   }
 
+  proof following_joins(all_spelled(@stack), twists(@strands, @half_twists), first, second)
+  proof following_twists(@strands, @half_twists, a, b)
   half_turns
 }
 
@@ -421,4 +468,19 @@ pub spec fn Braid.is_within(self, limit: Int) -> Bool {
 spec fn Braid.is_near(self, other: Braid, least: Int, most: Int) -> Bool {
   @half_twists >= other.half_twists + least
     and @half_twists + @stack.size <= other.half_twists + other.stack.size + most
+}
+
+// Whether this is a pair that winds, with its true count.
+pub spec fn Braid.has_winding(self, winding: Winding) -> Bool {
+  winding.first < winding.second < @strands
+    and 0 != winding.half_turns
+    and winding.half_turns == half_turns_along(@tangle(), winding.first, winding.second)
+}
+
+// Whether the list has each strand between `first` and `end` that winds with `first`.
+pub spec fn Braid.lists_windings(self, windings: [Winding], first: Int, end: Int) -> Bool {
+  every second in first + 1..end {
+    half_turns_along(@tangle(), first, second) == 0
+      or any winding in windings { winding.first == first and winding.second == second }
+  }
 }

@@ -1,6 +1,7 @@
 // The laws that compare several calls. This file is only here for its proofs.
 
 import ./braids { Braid, Crossing, Strands, joining, only_one_stands_for }
+import ./following { end_along, half_turns_along, slid_looks_alike }
 import ./sliding { all_fit, back, chain, slides, then }
 
 // Two lists of crossings have the same normal form exactly when one can be slid into the other.
@@ -70,4 +71,15 @@ pub proof fn crossings_read_back(braid: Braid) {
   claim Braid.of(braid.strands, braid.crossings()) == braid
 
   only_one_stands_for(Braid.of(braid.strands, braid.crossings()), braid, braid.crossings())
+}
+
+// Ends and windings are what following the strands through the caller's own crossings would find.
+pub proof fn strands_are_followed(strands: Strands, crossings: [Crossing], a: Size, b: Size) {
+  require all_fit(strands, crossings), a < strands, b < strands
+
+  spec braid = Braid.of(strands, crossings)
+  claim braid.end_of(a) == end_along(crossings, a)
+  claim braid.half_turns(a, b) == half_turns_along(crossings, a, b)
+
+  slid_looks_alike(strands, crossings, Braid.of(strands, crossings).tangle(), a, b)
 }

@@ -1,6 +1,6 @@
 // What it means to pull strands out of a list of crossings. None of this is compiled.
 
-import ./closing_up { kept_count, nth_kept, rank, ranks_rise }
+import ./closing_up { kept_count, nth_kept, rank, rank_is_undone, ranks_rise }
 import ./crossing { Crossing }
 import ./layer { Layer, Strands, across, half_twist, is_kept_part, straight }
 import ./sliding {
@@ -12,7 +12,7 @@ import ./spelling {
   no_crossing_is_straight, no_twists, one_more_twist, spelled, straight_is_empty, twists,
 }
 
-part proofs/erasing_laws
+part proofs/erasing_laws, proofs/erasing_layers
 
 // Says of each strand whether it's kept.
 pub spec fn all_but(strands: Strands, removed: [Int]) -> [Bool] {

@@ -1,6 +1,7 @@
 // The laws that compare several calls. This file is only here for its proofs.
 
 import ./braids { Braid, Crossing, Strands, joining, only_one_stands_for }
+import ./erasing { all_but, erased, slid_erases_alike }
 import ./following { end_along, half_turns_along, slid_looks_alike }
 import ./sliding { all_fit, back, chain, slides, then }
 
@@ -82,4 +83,23 @@ pub proof fn strands_are_followed(strands: Strands, crossings: [Crossing], a: Si
   claim braid.half_turns(a, b) == half_turns_along(crossings, a, b)
 
   slid_looks_alike(strands, crossings, Braid.of(strands, crossings).tangle(), a, b)
+}
+
+// Removing strands from a braid is the same as leaving their crossings out of the caller's list.
+pub proof fn removal_leaves_the_rest(strands: Strands, crossings: [Crossing], removed: [Int]) {
+  require all_fit(strands, crossings), every strand in removed { 0 <= strand < strands }
+
+  spec rest = Braid.of(strands, crossings).without(removed)
+  claim rest.stands_for(erased(crossings, all_but(strands, removed)))
+
+  is_kept = all_but(strands, removed)
+  whole = Braid.of(strands, crossings)
+  smaller = whole.without(removed)
+  slid_erases_alike(crossings, whole.tangle(), is_kept)
+  chain(
+    smaller.strands,
+    erased(crossings, is_kept),
+    erased(whole.tangle(), is_kept),
+    smaller.tangle(),
+  )
 }

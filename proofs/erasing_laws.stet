@@ -100,6 +100,8 @@ proof fn pass_over_erases(a: Size, is_kept: [Bool]) {
   after_a = kept_after(a, is_kept)
   after_b = kept_after(b, is_kept)
   prove kept_after(a, kept_after(b, after_a)) == kept_after(b, kept_after(a, after_b))
+  unfold kept_along(left(a) + left(b) + left(a), is_kept) 4
+  unfold kept_along(left(b) + left(a) + left(b), is_kept) 4
   unfold erased(left(a) + left(b) + left(a), is_kept) 4
   unfold erased(left(b) + left(a) + left(b), is_kept) 4
   crossing_shifts_one_rank(a, is_kept, a)

@@ -3,6 +3,8 @@
 
 pub module
 
+must only panic explicitly
+
 import ./closing_up { count_kept, kept_count }
 import ./crossing
 import ./erasing {
@@ -107,6 +109,7 @@ pub fn Braid.untangled(strands: Strands) -> Braid {
 // Returns the braid that these crossings leave, taken in order.
 pub fn Braid.of(strands: Strands, crossings: [Crossing]) -> Braid fails Problem {
   decreases crossings.size
+  claim terminates
   claim succeeds == all_fit(strands, crossings)
   claim if succeeds { result.strands == strands and result.stands_for(crossings) }
   claim if succeeds { result.is_within(crossings.size) }
@@ -162,6 +165,7 @@ pub fn Braid.layers(self) -> List<Layer> {
 // Spells out the normal form, so that `Braid.of` gives this braid back. The list is seldom the
 // shortest, since each half twist has a crossing for every pair of strands.
 pub fn Braid.crossings(self) -> List<Crossing> {
+  claim terminates
   claim all_fit(@strands, result) and @stands_for(result)
 
   var crossings = spell_twists(@strands, @half_twists)
@@ -264,6 +268,7 @@ pub fn Braid.times(take self, other: Braid) -> Braid fails Problem {
 
 // Returns the braid that undoes this one, whether it's put before or after.
 pub fn Braid.inverse(self) -> Braid {
+  claim terminates
   claim result.strands == @strands and slides(@strands, result.tangle() + @tangle(), [])
   claim slides(@strands, @tangle() + result.tangle(), [])
   claim result.half_twists >= -@half_twists - @stack.size
@@ -339,6 +344,7 @@ pub fn Braid.windings(self) -> List<Winding> {
 // Returns what's left when the strands that start at these positions are pulled out. The others
 // close up, and keep their order. Naming a strand twice is the same as naming it once.
 pub fn Braid.without(self, removed: [Int]) -> Braid fails Problem {
+  claim terminates
   spec kept = all_but(@strands, removed)
   claim succeeds == every strand in removed { 0 <= strand < @strands }
   claim if succeeds {

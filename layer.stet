@@ -65,11 +65,15 @@ internal fn Layer.is_half_twist(self) -> Bool {
 
 // Whether the layer can be slid so that its first crossing is at `position`.
 internal fn Layer.can_begin_at(self, position: Size) -> Bool {
+  require position + 1 < @strands()
+
   @ends[position] > @ends[position + 1]
 }
 
 // Whether the layer can be slid so that its last crossing is at `position`.
 internal fn Layer.can_finish_at(self, position: Size) -> Bool {
+  require position + 1 < @strands()
+
   @starts[position] > @starts[position + 1]
 }
 

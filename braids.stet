@@ -17,17 +17,14 @@ import ./following {
 import ./layer { half_twist, is_kept_part }
 import ./proofs/uniqueness { forms_are_unique }
 import ./sliding {
-  all_fit, back, cancels_either_way, chain, inside, left, move_across, opposite, slides, stays,
-  then, undoing, undoing_cancels, undoing_reverses,
+  all_fit, cancels_either_way, chain, inside, move_across, slides, stays, then, undoing,
+  undoing_cancels, undoing_reverses,
 }
 import ./spelling {
-  all_spelled, completes_a_twist, drop_last, flipping_twice, no_twists, one_more_twist,
-  single_is_one_crossing, spelled, spelling_fits, spelling_joins, turned, twists, twists_add,
-  twists_pass,
+  all_spelled, completes_a_twist, flipping_twice, one_more_twist, single_is_one_crossing, spelled,
+  turned, twists, twists_add, twists_pass,
 }
-import ./stack {
-  flip_all, flipping_keeps_normal, is_in_place, is_normal, push_and_settle, all_have, amounts_to,
-}
+import ./stack { amounts_to, flip_all, flipping_keeps_normal, is_normal, push_and_settle }
 
 part proofs/braid_steps
 
@@ -102,7 +99,6 @@ pub spec fn Braid.stands_for(self, crossings: [Crossing]) -> Bool {
 pub fn Braid.untangled(strands: Strands) -> Braid {
   claim result.strands == strands and result.tangle() == []
 
-  proof no_twists(strands)
   Braid { strands, stack: [], half_twists: 0 }
 }
 
@@ -130,7 +126,9 @@ pub fn Braid.of(strands: Strands, crossings: [Crossing]) -> Braid fails Problem 
   proof stays(strands, [])
   for done, crossing in crossings {
     invariant braid.strands == strands and braid.is_within(done)
-    invariant all_fit(strands, crossings[..done]) and braid.stands_for(crossings[..done])
+
+    // The braid is the crossings so far.
+    invariant braid.stands_for(crossings[..done])
 
     spec before = braid
     braid.cross(crossing)
@@ -170,7 +168,6 @@ pub fn Braid.crossings(self) -> List<Crossing> {
 
   var crossings = spell_twists(@strands, @half_twists)
   layers = @layers()
-  proof spelling_fits(@strands, layers)
   for done, layer in layers {
     invariant crossings == twists(@strands, @half_twists) + all_spelled(layers[..done])
 
@@ -185,7 +182,6 @@ fn spell_twists(strands: Strands, count: Int) -> List<Crossing> {
   claim result == twists(strands, count)
 
   var crossings = List<Crossing>()
-  proof no_twists(strands)
   if count == 0 { return crossings }
 
   forward = Layer.half_twist(strands).crossings()
@@ -194,7 +190,6 @@ fn spell_twists(strands: Strands, count: Int) -> List<Crossing> {
   for done in 0..count.abs() {
     invariant crossings == twists(strands, if count > 0 { done } else { -done })
 
-    proof unfold twists(strands, if count > 0 { done + 1 } else { -done - 1 })
     crossings.extend(twist)
   }
 
@@ -215,7 +210,6 @@ pub fn Braid.cross(edit self, crossing: Crossing) fails Problem {
   if not @has_room_for(if crossing.over is :left { 0 } else { -1 }, 1) { fail :too_twisted }
   layer = Layer.single(@strands, crossing.position)
   proof single_is_one_crossing(@strands, crossing.position)
-  prove undoing(spelled(layer)) == [opposite(spelled(layer)[0])]
   match crossing.over {
     :left => @add_layer(layer)
     :right => @add_inverse_of(layer)
@@ -238,7 +232,6 @@ pub fn Braid.append(edit self, other: Braid) fails Problem {
   spec passing = twists(@strands, other.half_twists)
   for done, layer in layers {
     invariant @follows(old self, passing + all_spelled(layers[..done]))
-    invariant @is_near(old self, other.half_twists, other.half_twists + done)
 
     spec before = self
     @add_layer(layer)
@@ -248,7 +241,6 @@ pub fn Braid.append(edit self, other: Braid) fails Problem {
       spelled(layer),
       self,
     )
-    prove all_spelled(layers[..done + 1]) == all_spelled(layers[..done]) + spelled(layer)
   }
 
   proof replacing_end(self, (old self).tangle(), passing + all_spelled(layers), other.tangle())
@@ -278,9 +270,7 @@ pub fn Braid.inverse(self) -> Braid {
   spec untwisting = twists(@strands, -@half_twists)
   proof stays(@strands, untwisting)
   for at, layer in reverse @stack {
-    invariant inverse.strands == @strands
-    invariant inverse.half_twists >= at - @half_twists - @stack.size
-    invariant inverse.half_twists + inverse.stack.size <= -@half_twists
+    // The inverse so far undoes the half twists, and the layers from `at` on.
     invariant slides(@strands, untwisting, inverse.tangle() + all_spelled(@stack[at..]))
 
     spec before = inverse
@@ -325,13 +315,10 @@ pub fn Braid.windings(self) -> List<Winding> {
 
   var windings = List<Winding>()
   for first in 0..@strands {
-    invariant every winding in windings { @has_winding(winding) }
     invariant every earlier in 0..first { @lists_windings(windings, earlier, @strands) }
 
     for second in first + 1..@strands {
       invariant every winding in windings { @has_winding(winding) }
-      invariant every earlier in 0..first { @lists_windings(windings, earlier, @strands) }
-      invariant @lists_windings(windings, first, second)
 
       half_turns = @count_half_turns(first, second)
       if half_turns != 0 { windings.push(Winding { first, second, half_turns }) }

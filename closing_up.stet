@@ -22,12 +22,7 @@ fn ranks(is_kept: [Bool]) -> List<Size> {
   claim every at in 0..result.size { result[at] == rank(is_kept, at) }
 
   var ranks: List<Size> = [0]
-  for done, keeps in is_kept {
-    invariant ranks.size == done + 1
-      and every at in 0..ranks.size { ranks[at] == rank(is_kept, at) }
-
-    ranks.push(ranks[done] + Int(keeps))
-  }
+  for done, keeps in is_kept { ranks.push(ranks[done] + Int(keeps)) }
 
   ranks
 }
@@ -46,14 +41,6 @@ pub fn closed_up(targets: [Size], kept_here: [Bool], kept_there: [Bool]) -> List
   var closed = List<Size>()
   for done, target in targets {
     invariant closed.size == rank(kept_here, done)
-    invariant every at in 0..closed.size {
-      closed[at] == rank(kept_there, targets[nth_kept(kept_here, at)])
-    }
-
-    proof {
-      rank_is_undone(kept_here, done)
-      ranks_rise(kept_here, done + 1, kept_here.size)
-    }
 
     if kept_here[done] { closed.push(new_positions[target]) }
   }
@@ -91,12 +78,6 @@ pub proof fn rank_is_undone(is_kept: [Bool], at: Int) {
   require 0 <= at < is_kept.size
   claim if is_kept[at] {
     rank(is_kept, at) < kept_count(is_kept) and nth_kept(is_kept, rank(is_kept, at)) == at
-  }
-
-  if is_kept[at] {
-    ranks_rise(is_kept, at, is_kept.size)
-    found = nth_kept(is_kept, rank(is_kept, at))
-    ranks_rise(is_kept, min(at, found), max(at, found))
   }
 }
 

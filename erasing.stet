@@ -8,8 +8,8 @@ import ./sliding {
   then,
 }
 import ./spelling {
-  all_spelled, any_first_crossing, disorder, disorder_falls, drop_last, first_crossing,
-  no_crossing_is_straight, no_twists, one_more_twist, spelled, straight_is_empty, twists,
+  any_first_crossing, disorder, disorder_falls, drop_last, first_crossing, no_crossing_is_straight,
+  one_more_twist, spelled, straight_is_empty, twists,
 }
 
 part proofs/erasing_laws, proofs/erasing_layers

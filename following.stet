@@ -2,10 +2,10 @@
 
 import ./crossing { Crossing }
 import ./layer { Layer, Strands, across, half_twist }
-import ./sliding { Route, Slide, Step, all_fit, leads, left, slides }
+import ./sliding { Route, Slide, Step, all_fit, leads, slides }
 import ./spelling {
-  all_spelled, disorder, disorder_falls, first_crossing, no_crossing_is_straight, no_twists,
-  one_more_twist, spelled, twists,
+  all_spelled, disorder, disorder_falls, first_crossing, no_crossing_is_straight, one_more_twist,
+  spelled, twists,
 }
 
 part proofs/following_laws

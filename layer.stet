@@ -135,6 +135,7 @@ internal fn Layer.keeping(self, is_kept: [Bool]) -> Layer {
     rank_is_undone(leaving, @ends[nth_kept(is_kept, at)])
   }
 
+  // The same is true going the other way, so neither list is longer than the other.
   prove every at in 0..starts.size { starts[at] < ends.size and ends[starts[at]] == at } by {
     rank_is_undone(is_kept, @starts[nth_kept(leaving, at)])
   }
@@ -162,12 +163,8 @@ internal fn Layer.pull_from(edit self, edit next: Layer) -> Bool {
   proof stays(@ends.size, start)
   var position: Size = 0, has_moved = false
   while position + 1 < @strands() {
-    invariant @ends.size == old @ends.size and next.ends.size == @ends.size
-    invariant if not has_moved { self == old self and next == old next }
     invariant every earlier in 0..position { not can_pull(self, next, earlier) }
     invariant slides(@ends.size, start, spelled(self) + spelled(next))
-    invariant spelled(self).size + spelled(next).size == start.size
-    invariant spelled(next).size + Int(has_moved) <= spelled(old next).size
     decreases (spelled(next).size, @ends.size - position)
 
     if next.can_begin_at(position) and not @can_finish_at(position) {
@@ -194,16 +191,14 @@ pub fn Layer.crossings(self) -> List<Crossing> {
 
   var rest = copy self, crossings = List<Crossing>(), position: Size = 0
   while position + 1 < @strands() {
-    invariant rest.ends.size == @ends.size and crossings + spelled(rest) == spelled(self)
+    // What's been listed, and what's left, make up the whole layer.
+    invariant crossings + spelled(rest) == spelled(self)
     invariant every earlier in 0..position { not rest.begins_at(earlier) }
     decreases (disorder(rest), @ends.size - position)
 
     if rest.can_begin_at(position) {
-      prove first_crossing(rest) == position by { unfold first_crossing(rest) }
-      proof {
-        unfold spelled(rest)
-        disorder_falls(rest, position)
-      }
+      prove first_crossing(rest) == position
+      proof { disorder_falls(rest, position) }
 
       rest.swap_starts(position)
       crossings.push(Crossing { position, over: :left })
@@ -213,7 +208,6 @@ pub fn Layer.crossings(self) -> List<Crossing> {
     }
   }
 
-  prove spelled(rest) == [] by { unfold spelled(rest) }
   crossings
 }
 

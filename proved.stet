@@ -31,6 +31,7 @@ pub proof fn untangled_exactly_when_it_slides_away(strands: Strands, crossings: 
     back(strands, crossings, [])
     chain(strands, [], crossings, braid.tangle())
   } else if braid.is_untangled() {
+    // The crossings slide into the braid, and that slides away.
     then(strands, crossings, [], braid.tangle(), [], [])
   }
 }

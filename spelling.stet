@@ -3,8 +3,8 @@
 import ./crossing { Crossing }
 import ./layer { Layer, Strands, across, can_pull, half_twist, straight }
 import ./sliding {
-  all_fit, back, basic, chain, inside, left, slides, stays, then, undoing, undoing_cancels,
-  undoing_fits, move_across,
+  all_fit, basic, chain, inside, left, move_across, slides, stays, then, undoing, undoing_cancels,
+  undoing_fits,
 }
 import ./stack { all_flipped, all_have }
 

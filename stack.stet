@@ -1,12 +1,9 @@
 // Keeps a list of layers in normal form.
 
-import ./layer { Layer, Strands, can_pull, half_twist, is_settled_pair, straight }
+import ./layer { Layer, Strands, half_twist, is_settled_pair, straight }
 import ./crossing { Crossing }
 import ./sliding { slides, stays, then }
-import ./spelling {
-  all_spelled, no_twists, spelled, spelling_joins, straight_is_empty, twist_passes, twists,
-  twists_add,
-}
+import ./spelling { all_spelled, spelled, straight_is_empty, twist_passes, twists, twists_add }
 
 part proofs/stack_steps
 

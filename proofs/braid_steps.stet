@@ -14,7 +14,6 @@ proof fn replacing_end(braid: Braid, above: [Crossing], a: [Crossing], b: [Cross
   require braid.stands_for(above + a), slides(braid.strands, a, b) or slides(braid.strands, b, a)
   claim braid.stands_for(above + b)
 
-  stays(braid.strands, above + b)
   then(braid.strands, above + b, above, b, a, [])
   chain(braid.strands, above + b, above + a, braid.tangle())
 }
@@ -58,7 +57,6 @@ proof fn layer_passes_twists(before: Braid, layer: Layer, after: Braid) {
   passed = spelled(turned([layer], before.half_twists)[0])
   start = before.tangle() + spelled(layer)
   twists_pass(strands, before.half_twists, [layer])
-  prove all_spelled(turned([layer], before.half_twists)) == passed
   inside(strands, all_spelled(before.stack), passing + spelled(layer), passed + passing, [])
   then(
     strands,
@@ -93,7 +91,6 @@ proof fn complement_undoes(before: Braid, untwisted: Braid, layer: Layer, after:
   completes_a_twist(layer)
   inside(strands, untwisting, rest + spelled(layer), twist, [])
   one_more_twist(strands, -1)
-  no_twists(strands)
   then(strands, untwisting + rest + spelled(layer), [], untwisting + twist, [], [])
   move_across(strands, untwisting + rest, spelled(layer), [])
   replacing_end(after, before.tangle(), untwisting + rest, undoing(spelled(layer)))
@@ -130,9 +127,6 @@ proof fn all_undone(braid: Braid, inverse: [Crossing]) {
   stays(strands, start)
   then(strands, start, [], inverse + all_spelled(braid.stack), untwisting, twisting)
   twists_add(strands, -braid.half_twists, braid.half_twists)
-  no_twists(strands)
-  then(strands, start, [], untwisting + twisting, [], [])
-  spelling_fits(strands, braid.stack)
   cancels_either_way(strands, inverse, braid.tangle())
 }
 
@@ -143,11 +137,8 @@ proof fn erasing_starts(braid: Braid, is_kept: [Bool]) {
     slides(kept_count(is_kept), erased(braid.tangle(), is_kept), [])
   }
 
-  unfold erased([], is_kept)
   stays(kept_count(is_kept), [])
   erasing_keeps_count(braid.tangle(), is_kept)
-  remains = erased(braid.tangle(), is_kept)
-  prove if remains.size > 0 { 0 <= remains[0].position < kept_count(is_kept) - 1 }
 }
 
 proof fn erasing_one_more(
@@ -171,7 +162,6 @@ proof fn erasing_one_more(
 
   above = all_spelled(layers[..done])
   here = kept_along(above, is_kept)
-  prove all_spelled(layers[..done + 1]) == above + spelled(layers[done])
   erasing_joins(above, spelled(layers[done]), is_kept)
   layer_erases(kept, layers[done], here)
   extending(before, erased(above, is_kept), spelled(kept), after)
@@ -201,13 +191,14 @@ internal proof fn only_one_stands_for(a: Braid, b: Braid, crossings: [Crossing])
   claim a == b
 
   strands = a.strands
-  if strands < 2 {
-    too_thin_for_layers(a)
-    too_thin_for_layers(b)
-  } else {
+
+  // With fewer strands, every braid is untangled.
+  if strands >= 2 {
     layers_a = turned(a.stack, a.half_twists)
     layers_b = turned(b.stack, b.half_twists)
     start = twists(strands, a.half_twists) + all_spelled(layers_a)
+
+    // One normal form slides into the crossings, and those slide on into the other.
     twists_go_first(a)
     twists_go_first(b)
     then(strands, start, [], a.tangle(), crossings, [])
@@ -221,18 +212,9 @@ internal proof fn only_one_stands_for(a: Braid, b: Braid, crossings: [Crossing])
   }
 }
 
-proof fn too_thin_for_layers(braid: Braid) {
-  require braid.strands < 2
-  claim braid.stack.size == 0
-
-  prove if braid.stack.size > 0 { is_in_place(braid.strands, braid.stack, 0) }
-}
-
 proof fn only_one_is_untangled(braid: Braid) {
   claim braid.stands_for([]) == (braid.half_twists == 0 and braid.stack.size == 0)
 
-  no_twists(braid.strands)
-  stays(braid.strands, [])
   if braid.stands_for([]) {
     only_one_stands_for(braid, Braid { strands: braid.strands, stack: [], half_twists: 0 }, [])
   }

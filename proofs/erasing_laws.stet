@@ -26,7 +26,6 @@ pub proof fn erasing_keeps_count(tangle: [Crossing], is_kept: [Bool]) {
     position = tangle[0].position
     if 0 <= position < is_kept.size - 1 {
       crossing_shifts_one_rank(position, is_kept, is_kept.size)
-      ranks_rise(is_kept, position + 1, is_kept.size)
     }
 
     erasing_keeps_count(tangle[1..], kept_after(position, is_kept))
@@ -40,11 +39,8 @@ pub proof fn erasing_joins(above: [Crossing], below: [Crossing], is_kept: [Bool]
   claim erased(above + below, is_kept)
     == erased(above, is_kept) + erased(below, kept_along(above, is_kept))
 
-  unfold erased(above, is_kept)
   if above.size > 0 {
     erasing_joins(above[1..], below, kept_after(above[0].position, is_kept))
-    unfold erased(above + below, is_kept)
-    prove (above + below)[1..] == above[1..] + below
   }
 }
 
@@ -59,13 +55,8 @@ proof fn cancel_erases(crossing: Crossing, is_kept: [Bool]) {
   claim erase_alike([crossing, opposite(crossing)], [], is_kept)
 
   at = crossing.position
-  prove kept_after(at, kept_after(at, is_kept)) == is_kept
-  unfold erased([crossing, opposite(crossing)], is_kept) 3
-  unfold erased([], is_kept)
   stays(kept_count(is_kept), [])
   if is_kept[at] and is_kept[at + 1] {
-    prove kept_after(at, is_kept) == is_kept
-    ranks_rise(is_kept, at + 1, is_kept.size)
     basic(
       kept_count(is_kept),
       :cancel(Crossing { position: rank(is_kept, at), over: crossing.over }),
@@ -126,7 +117,6 @@ proof fn slide_erases(above: [Crossing], slide: Slide, below: [Crossing], is_kep
   if slide is :cancel(crossing) { cancel_erases(crossing, here) }
   if slide is :reorder(a, b) { reorder_erases(a, b, here) }
   if slide is :pass_over(a) { pass_over_erases(a, here) }
-  prove erase_alike(slide.from(), slide.to(), here)
   erasing_joins(above, slide.from(), is_kept)
   erasing_joins(above + slide.from(), below, is_kept)
   erasing_joins(above, slide.to(), is_kept)
@@ -161,7 +151,6 @@ pub proof fn slid_erases_alike(one: [Crossing], other: [Crossing], is_kept: [Boo
   require slides(is_kept.size, one, other), is_kept.size <= 1 << 48
   claim erase_alike(one, other, is_kept)
 
-  unfold slides(is_kept.size, one, other)
   prove every route: Route {
     if leads(is_kept.size, route.steps, one, other) { erase_alike(one, other, is_kept) }
   } by {

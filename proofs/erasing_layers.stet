@@ -89,8 +89,6 @@ proof fn kept_crossing_lands(kept: Layer, whole: Layer, is_kept: [Bool], positio
   leaving = whole.carried(is_kept)
   at = rank(is_kept, position)
   prove whole.starts_swapped(position).carried(is_kept) == leaving
-  prove rank(is_kept, position + 1) == at + 1
-  ranks_rise(leaving, whole.ends[position + 1], whole.ends[position])
   prove every i in 0..is_kept.size {
     if is_kept[i] {
       across(at, rank(is_kept, i)) == rank(is_kept, across(position, i))
@@ -109,11 +107,6 @@ proof fn lost_crossing_lands(kept: Layer, whole: Layer, is_kept: [Bool], positio
   next = kept_after(position, is_kept)
   prove whole.starts_swapped(position).carried(next) == whole.carried(is_kept)
   crossing_shifts_one_rank(position, is_kept, is_kept.size)
-  prove every i in 0..is_kept.size {
-    if next[i] { rank(next, i) == rank(is_kept, across(position, i)) }
-  } by {
-    crossing_shifts_one_rank(position, is_kept, i)
-  }
 }
 
 proof fn mirrored_rank(is_kept: [Bool], mirrored: [Bool], at: Int) {
@@ -149,9 +142,6 @@ pub proof fn twists_erase(strands: Strands, count: Int, is_kept: [Bool]) {
 
   remaining = kept_count(is_kept)
   if count == 0 {
-    no_twists(strands)
-    no_twists(remaining)
-    unfold erased([], is_kept)
     stays(remaining, [])
   } else {
     twists_erase(strands, if count > 0 { count - 1 } else { count + 1 }, is_kept)
@@ -166,7 +156,6 @@ pub proof fn twists_erase(strands: Strands, count: Int, is_kept: [Bool]) {
       chain(remaining, more, twists(remaining, lower) + twist, twists(remaining, count))
     } else {
       back(remaining, more, fewer + twist)
-      chain(remaining, fewer + twist, more, twists(remaining, count + 1))
       then(
         remaining,
         fewer + twist,

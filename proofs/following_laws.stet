@@ -19,7 +19,6 @@ pub proof fn following_joins(above: [Crossing], below: [Crossing], a: Int, b: In
 
   if above.size > 0 {
     following_joins(above[1..], below, across(above[0].position, a), across(above[0].position, b))
-    prove (above + below)[1..] == above[1..] + below
   }
 }
 
@@ -71,7 +70,6 @@ pub proof fn slid_looks_alike(strands: Int, one: [Crossing], other: [Crossing], 
   require slides(strands, one, other)
   claim look_alike(one, other, a, b)
 
-  unfold slides(strands, one, other)
   prove every route: Route {
     if leads(strands, route.steps, one, other) { look_alike(one, other, a, b) }
   } by {
@@ -86,12 +84,10 @@ pub proof fn following_layer(layer: Layer, a: Int, b: Int) {
     and end_along(spelled(layer), b) == layer.ends[b]
   claim half_turns_along(spelled(layer), a, b) == Int((a < b) != (layer.ends[a] < layer.ends[b]))
 
-  unfold spelled(layer)
   if first_crossing(layer) is some(position) {
     rest = layer.starts_swapped(position)
     disorder_falls(layer, position)
     following_layer(rest, across(position, a), across(position, b))
-    prove spelled(layer)[1..] == spelled(rest)
   } else {
     no_crossing_is_straight(layer)
   }
@@ -113,7 +109,6 @@ pub proof fn following_one_more(layers: [Layer], done: Int, a: Int, b: Int) {
       + Int((at_a < at_b) != (layers[done].ends[at_a] < layers[done].ends[at_b]))
 
   above = all_spelled(layers[..done])
-  prove all_spelled(layers[..done + 1]) == above + spelled(layers[done])
   following_joins(above, spelled(layers[done]), a, b)
   following_layer(layers[done], end_along(above, a), end_along(above, b))
 }
@@ -124,9 +119,7 @@ pub proof fn following_twists(strands: Strands, count: Int, a: Int, b: Int) {
   claim end_along(twists(strands, count), a) == if count % 2 == 0 { a } else { strands - 1 - a }
   claim half_turns_along(twists(strands, count), a, b) == if a == b { 0 } else { count }
 
-  if count == 0 {
-    no_twists(strands)
-  } else {
+  if count != 0 {
     following_twists(strands, if count > 0 { count - 1 } else { count + 1 }, a, b)
     lower = if count > 0 { count - 1 } else { count }
     fewer = twists(strands, lower)

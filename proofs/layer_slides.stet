@@ -6,8 +6,6 @@ pub proof fn disorder_falls(layer: Layer, position: Int) {
   require layer.begins_at(position)
   claim disorder(layer.starts_swapped(position)) < disorder(layer)
 
-  unfold disorder(layer)
-  unfold disorder(layer.starts_swapped(position))
   disorder_changes(layer.ends, layer.starts_swapped(position).ends, position, layer.ends.size)
 }
 
@@ -22,8 +20,6 @@ proof fn disorder_changes(ends: [Size], swapped: [Size], position: Int, end: Int
 
   if end == position + 2 {
     disorder_changes(ends, swapped, position, position)
-    unfold disorder_before(ends, end) 2
-    unfold disorder_before(swapped, end) 2
   } else if end > 0 {
     disorder_changes(ends, swapped, position, end - 1)
   }
@@ -35,6 +31,7 @@ pub proof fn no_crossing_is_straight(layer: Layer) {
 
   if first_crossing(layer) is none {
     prove every i in 0..layer.ends.size { layer.ends[i] == i } by {
+      // The strands on each side of this one leave it just one place to end.
       ends_rise(layer, 0, i)
       ends_rise(layer, i, layer.ends.size - 1)
     }
@@ -46,17 +43,10 @@ proof fn ends_rise(layer: Layer, a: Int, b: Int) {
   decreases b
   claim layer.ends[b] - layer.ends[a] >= b - a
 
-  if a < b {
-    ends_rise(layer, a, b - 1)
-    prove not layer.begins_at(b - 1)
-  }
+  if a < b { ends_rise(layer, a, b - 1) }
 }
 
-pub proof fn straight_is_empty(strands: Strands) {
-  claim spelled(straight(strands)) == []
-
-  unfold spelled(straight(strands))
-}
+pub proof fn straight_is_empty(strands: Strands) { claim spelled(straight(strands)) == [] }
 
 // Whether the layer's spelling slides into one that begins at `position`, and is as long.
 pub spec fn is_led_by(layer: Layer, position: Int) -> Bool {
@@ -76,10 +66,8 @@ pub proof fn any_first_crossing(layer: Layer, position: Int) {
   if first_crossing(layer) is some(first) {
     a = layer.starts_swapped(first)
     b = layer.starts_swapped(position)
-    prove spelled(layer) == left(first) + spelled(a) by { unfold spelled(layer) }
     stays(strands, spelled(layer))
     disorder_falls(layer, first)
-    disorder_falls(layer, position)
     if (first - position).abs() > 1 {
       any_first_crossing(a, position)
       any_first_crossing(b, first)
@@ -95,8 +83,6 @@ pub proof fn any_first_crossing(layer: Layer, position: Int) {
     } else if first != position {
       any_first_crossing(a, position)
       any_first_crossing(b, first)
-      disorder_falls(a, position)
-      disorder_falls(b, first)
       any_first_crossing(a.starts_swapped(position), first)
       any_first_crossing(b.starts_swapped(first), position)
       near_swaps_commute(layer, first, position)
@@ -186,9 +172,7 @@ pub proof fn single_is_one_crossing(strands: Strands, position: Int) {
 
   single = straight(strands).starts_swapped(position)
   prove single.begins_at(position) and first_crossing(single) == position
-  prove single.starts_swapped(position) == straight(strands)
   straight_is_empty(strands)
-  unfold spelled(single)
 }
 
 pub proof fn any_last_crossing(layer: Layer, position: Int) {
@@ -205,7 +189,6 @@ pub proof fn any_last_crossing(layer: Layer, position: Int) {
   longer = layer.ends_swapped(position)
   if first_crossing(layer) is some(first) {
     rest = layer.starts_swapped(first)
-    prove spelled(layer) == left(first) + spelled(rest) by { unfold spelled(layer) }
     opposite_swaps_commute(layer, first, position)
     disorder_falls(layer, first)
     any_last_crossing(rest, position)
@@ -220,7 +203,6 @@ pub proof fn any_last_crossing(layer: Layer, position: Int) {
     )
   } else {
     no_crossing_is_straight(layer)
-    straight_is_empty(strands)
     prove longer == straight(strands).starts_swapped(position)
     single_is_one_crossing(strands, position)
     stays(strands, left(position))

@@ -4,10 +4,8 @@ import ../layer { Layer, Strands, half_twist, straight }
 import ../spelling {
   disorder, disorder_falls, first_crossing, no_crossing_is_straight, two_complements_flip,
 }
-import ../stack { all_have, is_in_place, is_normal }
-import ./settling {
-  Pull, already_settled, any_part_first, any_pull_first, is_settled, pulled, settled,
-}
+import ../stack { all_have, is_normal }
+import ./settling { Pull, already_settled, any_part_first, any_pull_first, settled }
 
 pub spec fn merged(strands: Strands, layers: [Layer]) -> [Layer] {
   require all_have(strands, layers)
@@ -39,26 +37,12 @@ proof fn pair_joins(strands: Strands, first: Layer, second: Layer, whole: Layer)
   if first_crossing(second) is some(position) {
     longer = first.ends_swapped(position)
     shorter = second.starts_swapped(position)
-    pulling_keeps_joins(first, second, whole, position)
     any_pull_first(strands, [first, second], Pull { at: 1, position })
-    prove pulled(strands, [first, second], Pull { at: 1, position }) == [longer, shorter]
     disorder_falls(second, position)
     pair_joins(strands, longer, shorter, whole)
   } else {
     no_crossing_is_straight(second)
-    prove every i in 0..strands { first.ends[i] == whole.ends[i] } by {
-      prove first.starts[first.ends[i]] == i
-    }
-
-    prove first == whole
-    already_settled(strands, [first, second])
   }
-}
-
-proof fn pulling_keeps_joins(first: Layer, second: Layer, whole: Layer, position: Int) {
-  require joins(first, second, whole), second.begins_at(position)
-  claim not first.finishes_at(position)
-  claim joins(first.ends_swapped(position), second.starts_swapped(position), whole)
 }
 
 proof fn straight_vanishes(strands: Strands, above: [Layer], below: [Layer]) {
@@ -77,8 +61,6 @@ proof fn straight_vanishes(strands: Strands, above: [Layer], below: [Layer]) {
     any_part_first(strands, above, [empty, next], below[1..])
     straight_vanishes(strands, above + [next], below[1..])
     prove above + [empty] + below == above + [empty, next] + below[1..]
-    prove above + [next, empty] + below[1..] == above + [next] + [empty] + below[1..]
-    prove above + [next] + below[1..] == above + below
   }
 }
 
@@ -92,14 +74,10 @@ proof fn all_straight_vanish(strands: Strands, above: [Layer], middle: [Layer], 
     first = middle[0]
     rest = middle[1..]
     kept = without_straight(strands, rest)
-    prove middle == [first] + rest
-    filter_join([first], rest, layer => layer != straight(strands))
     prove above + middle + below == above + [first] + rest + below
     all_straight_vanish(strands, above + [first], rest, below)
     if first == straight(strands) {
       straight_vanishes(strands, above, kept + below)
-      prove above + [first] + kept + below == above + [first] + (kept + below)
-      prove above + (kept + below) == above + without_straight(strands, middle) + below
     } else {
       prove above + [first] + kept + below == above + without_straight(strands, middle) + below
     }
@@ -135,7 +113,6 @@ proof fn pair_merges(strands: Strands, first: Layer, second: Layer, whole: Layer
   claim are_alike(strands, [first, second], [whole])
 
   pair_joins(strands, first, second, whole)
-  already_settled(strands, [whole])
 }
 
 pub proof fn crossing_merges(strands: Strands, position: Int, layer: Layer) {
@@ -189,13 +166,14 @@ pub proof fn full_twist_commutes(strands: Strands, layers: [Layer]) {
     first = layers[0]
     rest = layers[1..]
     full_twist_commutes(strands, rest)
+
+    // One half twist flips the layer, and the other flips it back.
     twist_flips(strands, first)
     twist_flips(strands, first.flipped())
     prove first.flipped().flipped() == first
     exchange(strands, start, [first], rest + [twist, twist], [twist, twist] + rest, [])
     exchange(strands, start, [], [first, twist], [twist, first.flipped()], [twist] + rest)
     exchange(strands, start, [twist], [first.flipped(), twist], [twist, first], rest)
-    prove [twist] + [twist, first] + rest == [twist, twist] + layers
   }
 }
 
@@ -213,9 +191,4 @@ pub proof fn twist_stays_first(strands: Strands, layers: [Layer]) {
 pub proof fn normal_is_merged(strands: Strands, layers: [Layer]) {
   require is_normal(strands, layers)
   claim merged(strands, layers) == layers
-
-  prove every at in 0..layers.size { is_in_place(strands, layers, at) }
-
-  already_settled(strands, layers)
-  filter_all(layers, layer => layer != straight(strands))
 }

@@ -69,8 +69,6 @@ pub proof fn makes_progress(strands: Strands, layers: [Layer], pull: Pull) {
 pub proof fn already_settled(strands: Strands, layers: [Layer]) {
   require all_have(strands, layers), is_settled(layers)
   claim settled(strands, layers) == layers
-
-  unfold settled(strands, layers)
 }
 
 // This is Newman's argument. Two different pulls can be brought together again in one or two more.
@@ -82,7 +80,7 @@ pub proof fn any_pull_first(strands: Strands, layers: [Layer], pull: Pull) {
   if some_pull(layers) is some(other) {
     a = pulled(strands, layers, pull)
     b = pulled(strands, layers, other)
-    prove settled(strands, layers) == settled(strands, b) by { unfold settled(strands, layers) }
+    prove settled(strands, layers) == settled(strands, b)
     makes_progress(strands, layers, pull)
     makes_progress(strands, layers, other)
     if are_neighbors(pull, other) {
@@ -90,7 +88,6 @@ pub proof fn any_pull_first(strands: Strands, layers: [Layer], pull: Pull) {
       neighbors_meet(strands, layers, other, pull)
       any_pull_first(strands, a, other)
       any_pull_first(strands, b, pull)
-      makes_progress(strands, a, other)
       makes_progress(strands, b, pull)
       any_pull_first(strands, pulled(strands, a, other), pull)
       any_pull_first(strands, pulled(strands, b, pull), other)
@@ -144,12 +141,10 @@ pub proof fn any_part_first(strands: Strands, above: [Layer], middle: [Layer], b
   claim settled(strands, above + middle + below)
     == settled(strands, above + settled(strands, middle) + below)
 
-  unfold settled(strands, middle)
   if some_pull(middle) is some(pull) {
     shifted = Pull { at: above.size + pull.at, position: pull.position }
     next = pulled(strands, middle, pull)
     any_pull_first(strands, above + middle + below, shifted)
-    prove pulled(strands, above + middle + below, shifted) == above + next + below
     makes_progress(strands, middle, pull)
     any_part_first(strands, above, next, below)
   }

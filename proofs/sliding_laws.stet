@@ -29,6 +29,8 @@ pub proof fn chain(strands: Int, a: [Crossing], b: [Crossing], c: [Crossing]) {
       if leads(strands, second.steps, b, c) { slides(strands, a, c) }
     } by {
       steps_join(strands, first.steps, second.steps, a, b, c)
+
+      // The route is one after the other.
       by_route(strands, Route { steps: first.steps + second.steps }, a, c)
     }
   }
@@ -39,7 +41,6 @@ pub proof fn back(strands: Int, a: [Crossing], b: [Crossing]) {
 
   claim slides(strands, b, a)
 
-  unfold slides(strands, a, b)
   prove every route: Route {
     if leads(strands, route.steps, a, b) { slides(strands, b, a) }
   } by {
@@ -57,7 +58,6 @@ pub proof fn inside(
   require slides(strands, a, b)
   claim slides(strands, above + a + below, above + b + below)
 
-  unfold slides(strands, a, b)
   prove every route: Route {
     if leads(strands, route.steps, a, b) { slides(strands, above + a + below, above + b + below) }
   } by {
@@ -105,7 +105,6 @@ pub proof fn move_across(strands: Int, a: [Crossing], last: [Crossing], b: [Cros
   claim slides(strands, a, b + undoing(last))
 
   undoing_cancels(strands, last)
-  stays(strands, a)
   then(strands, a, a, [], last + undoing(last), [])
   then(strands, a, [], a + last, b, undoing(last))
 }
@@ -121,14 +120,12 @@ pub proof fn undoing_cancels(strands: Int, tangle: [Crossing]) {
   } else {
     first = tangle[0]
     rest = tangle[1..]
-    prove tangle == [first] + rest
     undoing_cancels(strands, rest)
     inside(strands, [first], rest + undoing(rest), [], [opposite(first)])
     basic(strands, :cancel(first))
     then(strands, tangle + undoing(tangle), [], [first, opposite(first)], [], [])
     basic(strands, :cancel(opposite(first)))
     inside(strands, undoing(rest), [opposite(first), first], [], rest)
-    then(strands, undoing(tangle) + tangle, [], undoing(rest) + rest, [], [])
   }
 }
 
@@ -139,14 +136,11 @@ pub proof fn cancels_either_way(strands: Int, a: [Crossing], b: [Crossing]) {
   move_across(strands, a, b, [])
   inside(strands, b, a, undoing(b), [])
   undoing_cancels(strands, b)
-  then(strands, b + a, [], b + undoing(b), [], [])
 }
 
 proof fn by_route(strands: Int, route: Route, a: [Crossing], b: [Crossing]) {
   require leads(strands, route.steps, a, b)
   claim slides(strands, a, b)
-
-  unfold slides(strands, a, b)
 }
 
 proof fn by_step(strands: Int, step: Step) {
@@ -168,10 +162,7 @@ proof fn steps_join(
   decreases first.size
   claim leads(strands, first + second, a, c)
 
-  if first.size > 0 {
-    steps_join(strands, first[1..], second, first[0].to(), b, c)
-    prove (first + second)[1..] == first[1..] + second
-  }
+  if first.size > 0 { steps_join(strands, first[1..], second, first[0].to(), b, c) }
 }
 
 proof fn steps_back(strands: Int, steps: [Step], a: [Crossing], b: [Crossing]) {
@@ -179,9 +170,7 @@ proof fn steps_back(strands: Int, steps: [Step], a: [Crossing], b: [Crossing]) {
   decreases steps.size
   claim slides(strands, b, a)
 
-  if steps.size == 0 {
-    stays(strands, a)
-  } else {
+  if steps.size > 0 {
     step = steps[0]
     steps_back(strands, steps[1..], step.to(), b)
     by_step(strands, Step { ..step, is_forward: not step.is_forward })
@@ -201,9 +190,7 @@ proof fn steps_inside(
   decreases steps.size
   claim slides(strands, above + a + below, above + b + below)
 
-  if steps.size == 0 {
-    stays(strands, above + a + below)
-  } else {
+  if steps.size > 0 {
     step = steps[0]
     steps_inside(strands, steps[1..], above, step.to(), b, below)
     by_step(strands, Step { ..step, above: above + step.above, below: step.below + below })

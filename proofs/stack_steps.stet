@@ -5,8 +5,6 @@ part of stack
 proof fn pushing(strands: Strands, layers: [Layer], layer: Layer) {
   claim amounts_to(strands, all_spelled(layers) + spelled(layer), layers + [layer], 0)
 
-  no_twists(strands)
-  spelling_joins(layers, [layer])
   stays(strands, all_spelled(layers) + spelled(layer))
 }
 
@@ -14,11 +12,6 @@ proof fn spelling_splits(layers: [Layer], at: Int) {
   require 0 <= at < layers.size
   claim all_spelled(layers)
     == all_spelled(layers[..at]) + spelled(layers[at]) + all_spelled(layers[at + 1..])
-
-  prove layers == layers[..at] + [layers[at]] + layers[at + 1..]
-
-  spelling_joins(layers[..at], [layers[at]])
-  spelling_joins(layers[..at] + [layers[at]], layers[at + 1..])
 }
 
 proof fn dropping_straight(strands: Strands, layers: [Layer], at: Int) {
@@ -26,8 +19,6 @@ proof fn dropping_straight(strands: Strands, layers: [Layer], at: Int) {
   claim all_spelled(layers.without(at)) == all_spelled(layers)
 
   straight_is_empty(strands)
-  spelling_splits(layers, at)
-  spelling_joins(layers[..at], layers[at + 1..])
 }
 
 proof fn dropping_twist(
@@ -45,8 +36,6 @@ proof fn dropping_twist(
 
   twist = spelled(half_twist(strands))
   rest = before[at + 1..]
-  spelling_splits(before, at)
-  spelling_joins(before[..at], all_flipped(rest))
   twist_passes(strands, rest)
   then(
     strands,
@@ -56,8 +45,6 @@ proof fn dropping_twist(
     all_spelled(all_flipped(rest)) + twist,
     twists(strands, count),
   )
-  no_twists(strands)
-  prove twists(strands, 1) == twist by { unfold twists(strands, 1) }
   twists_add(strands, 1, count)
   then(
     strands,
@@ -84,13 +71,7 @@ pub proof fn backlog_falls(before: [Layer], at: Int, after: [Layer]) {
   claim backlog(after) < backlog(before)
 
   last = before.size - 1
-  if at < last {
-    backlog_falls(before[..last], at, after[..last])
-  } else {
-    prove after[..at][..at - 1] == before[..at][..at - 1]
-    unfold backlog(before) 2
-    unfold backlog(after) 2
-  }
+  if at < last { backlog_falls(before[..last], at, after[..last]) }
 }
 
 proof fn changing_pair(
@@ -110,12 +91,9 @@ proof fn changing_pair(
   claim amounts_to(strands, start, after, count) and backlog(after) < backlog(before)
 
   backlog_falls(before, at, after)
-  spelling_splits(before, at)
   spelling_splits(after, at)
-  spelling_splits(before[..at], at - 1)
   spelling_splits(after[..at], at - 1)
   above = before[..at][..at - 1]
-  prove after[..at][..at - 1] == above and after[at + 1..] == before[at + 1..]
   then(
     strands,
     start,
@@ -131,27 +109,11 @@ pub proof fn flipping_keeps_normal(strands: Strands, layers: [Layer]) {
   claim is_normal(strands, all_flipped(layers))
 
   prove every at in 0..layers.size { is_in_place(strands, all_flipped(layers), at) } by {
-    prove is_in_place(strands, layers, at)
-    flipping_keeps_proper(strands, layers[at])
     if at > 0 { flipping_keeps_settled(layers[at - 1], layers[at]) }
   }
-}
-
-proof fn flipping_keeps_proper(strands: Strands, layer: Layer) {
-  require layer.ends.size == strands
-  claim if layer.flipped() == straight(strands) { layer == straight(strands) }
-  claim if layer.flipped() == half_twist(strands) { layer == half_twist(strands) }
-
-  prove layer.flipped().flipped() == layer
-  prove straight(strands).flipped() == straight(strands)
-  prove half_twist(strands).flipped() == half_twist(strands)
 }
 
 proof fn flipping_keeps_settled(layer: Layer, next: Layer) {
   require layer.ends.size == next.ends.size, is_settled_pair(layer, next)
   claim is_settled_pair(layer.flipped(), next.flipped())
-
-  prove every at in 0..next.ends.size - 1 { not can_pull(layer.flipped(), next.flipped(), at) } by {
-    prove not can_pull(layer, next, next.ends.size - 2 - at)
-  }
 }

@@ -54,13 +54,8 @@ proof fn twist_passes_layer(layer: Layer) {
   two_complements_flip(layer)
   completes_a_twist(layer)
   completes_a_twist(between)
-  stays(strands, start)
   then(strands, start, [], whole, spelled(layer.flipped()) + spelled(between), spelled(layer))
   then(strands, start, spelled(layer.flipped()), spelled(between) + spelled(layer), whole, [])
-}
-
-pub proof fn spelling_joins(a: [Layer], b: [Layer]) {
-  claim all_spelled(a + b) == all_spelled(a) + all_spelled(b)
 }
 
 pub proof fn spelling_fits(strands: Strands, layers: [Layer]) {
@@ -68,10 +63,7 @@ pub proof fn spelling_fits(strands: Strands, layers: [Layer]) {
   decreases layers.size
   claim all_fit(strands, all_spelled(layers))
 
-  if layers.size > 0 {
-    spelling_fits(strands, layers[1..])
-    prove all_spelled(layers) == spelled(layers[0]) + all_spelled(layers[1..])
-  }
+  if layers.size > 0 { spelling_fits(strands, layers[1..]) }
 }
 
 pub proof fn twist_passes(strands: Strands, layers: [Layer]) {
@@ -89,7 +81,6 @@ pub proof fn twist_passes(strands: Strands, layers: [Layer]) {
     rest = layers[1..]
     prove all_spelled(layers) == spelled(first) + all_spelled(rest)
     prove all_flipped(layers) == [first.flipped()] + all_flipped(rest)
-    spelling_joins([first.flipped()], all_flipped(rest))
     twist_passes_layer(first)
     twist_passes(strands, rest)
     then(
@@ -111,22 +102,14 @@ pub proof fn twist_passes(strands: Strands, layers: [Layer]) {
   }
 }
 
-pub proof fn no_twists(strands: Strands) {
-  claim twists(strands, 0) == []
-
-  unfold twists(strands, 0)
-}
-
 pub proof fn one_more_twist(strands: Strands, count: Int) {
   spec twist = spelled(half_twist(strands))
   claim slides(strands, twists(strands, count) + twist, twists(strands, count + 1))
 
   whole = spelled(half_twist(strands))
   if count >= 0 {
-    unfold twists(strands, count + 1)
     stays(strands, twists(strands, count + 1))
   } else {
-    unfold twists(strands, count)
     undoing_cancels(strands, whole)
     inside(strands, twists(strands, count + 1), undoing(whole) + whole, [], [])
   }
@@ -150,10 +133,8 @@ pub proof fn twists_add(strands: Strands, a: Int, b: Int) {
   first = twists(strands, a)
   start = first + twists(strands, b)
   if b == 0 {
-    no_twists(strands)
     stays(strands, start)
   } else if b > 0 {
-    unfold twists(strands, b)
     twists_add(strands, a, b - 1)
     inside(strands, [], first + twists(strands, b - 1), twists(strands, a + b - 1), whole)
     one_more_twist(strands, a + b - 1)
@@ -169,11 +150,7 @@ pub proof fn twists_add(strands: Strands, a: Int, b: Int) {
   }
 }
 
-pub proof fn flipping_twice(layers: [Layer]) {
-  claim all_flipped(all_flipped(layers)) == layers
-
-  prove every layer in layers { layer.flipped().flipped() == layer }
-}
+pub proof fn flipping_twice(layers: [Layer]) { claim all_flipped(all_flipped(layers)) == layers }
 
 pub proof fn twists_pass(strands: Strands, count: Int, layers: [Layer]) {
   require all_have(strands, layers)
@@ -190,14 +167,11 @@ pub proof fn twists_pass(strands: Strands, count: Int, layers: [Layer]) {
   start = these + plain
   flipping_twice(layers)
   if count == 0 {
-    no_twists(strands)
     stays(strands, start)
   } else if count > 0 {
     fewer = twists(strands, count - 1)
-    unfold twists(strands, count)
     twist_passes(strands, layers)
     twists_pass(strands, count - 1, all_flipped(layers))
-    prove turned(all_flipped(layers), count - 1) == turned(layers, count)
     inside(strands, fewer, whole + plain, flipped + whole, [])
     then(strands, start, [], fewer + flipped, goal + fewer, whole)
   } else {
@@ -205,8 +179,6 @@ pub proof fn twists_pass(strands: Strands, count: Int, layers: [Layer]) {
     one_more_twist(strands, count)
     twist_passes(strands, all_flipped(layers))
     twists_pass(strands, count + 1, all_flipped(layers))
-    prove turned(all_flipped(layers), count + 1) == turned(layers, count)
-    stays(strands, start + whole)
     then(strands, start + whole, these, plain + whole, whole + flipped, [])
     then(strands, start + whole, [], these + whole, more, flipped)
     then(strands, start + whole, [], more + flipped, goal + more, [])

@@ -5,18 +5,16 @@
 
 import ../crossing { Crossing }
 import ../layer { Layer, Strands, half_twist, straight }
-import ../sliding { Route, Slide, Step, leads, left, opposite, slides, inside }
+import ../sliding { Route, Slide, Step, inside, leads, left, opposite, slides }
 import ../spelling {
-  all_spelled, disorder, disorder_falls, far_swaps_commute, near_swaps_commute,
-  two_complements_flip, first_crossing, no_crossing_is_straight, no_twists, spelled, twists,
-  twists_add,
+  all_spelled, disorder, disorder_falls, far_swaps_commute, first_crossing, near_swaps_commute,
+  no_crossing_is_straight, spelled, twists, twists_add, two_complements_flip,
 }
 import ../stack { all_have, is_in_place, is_normal }
 import ./merging {
   are_alike, complement_merges, crossing_merges, exchange, full_twist_commutes, merged,
   normal_is_merged, twist_flips, twist_stays_first,
 }
-import ./settling { already_settled }
 
 pub proof fn forms_are_unique(strands: Strands, j: Int, a: [Layer], k: Int, b: [Layer]) {
   require strands >= 2, is_normal(strands, a), is_normal(strands, b)
@@ -73,18 +71,11 @@ proof fn lifting_joins(strands: Strands, a: [Crossing], b: [Crossing]) {
   decreases a.size
   claim lifted(strands, a + b) == lifted(strands, a) + lifted(strands, b)
 
-  unfold lifted(strands, a)
-  if a.size > 0 {
-    lifting_joins(strands, a[1..], b)
-    unfold lifted(strands, a + b)
-    prove (a + b)[1..] == a[1..] + b
-  }
+  if a.size > 0 { lifting_joins(strands, a[1..], b) }
 }
 
 proof fn lifting_one(strands: Strands, crossing: Crossing) {
   claim lifted(strands, [crossing]) == lift(strands, crossing)
-
-  unfold lifted(strands, [crossing]) 2
 }
 
 proof fn crossing_lifts(strands: Strands, position: Int, rest: [Crossing], layer: Layer) {
@@ -98,15 +89,10 @@ proof fn crossing_lifts(strands: Strands, position: Int, rest: [Crossing], layer
   lifting_one(strands, left(position)[0])
   exchange(strands, start, [single], lifted(strands, rest), [layer], [])
   crossing_merges(strands, position, layer)
-  prove [single] + [layer] + [] == [single, layer]
 }
 
 proof fn nothing_lifts(strands: Strands) {
   claim lifted(strands, []) == [] and are_alike(strands, [], [straight(strands)])
-
-  unfold lifted(strands, [])
-  already_settled(strands, [])
-  already_settled(strands, [straight(strands)])
 }
 
 proof fn layer_lifts(strands: Strands, layer: Layer) {
@@ -115,7 +101,6 @@ proof fn layer_lifts(strands: Strands, layer: Layer) {
   claim are_alike(strands, lifted(strands, spelled(layer)), [layer])
   claim added_twists(spelled(layer)) == 0
 
-  unfold spelled(layer)
   if first_crossing(layer) is some(position) {
     rest = layer.starts_swapped(position)
     disorder_falls(layer, position)
@@ -124,7 +109,6 @@ proof fn layer_lifts(strands: Strands, layer: Layer) {
     prove rest.starts_swapped(position) == layer
   } else {
     no_crossing_is_straight(layer)
-    nothing_lifts(strands)
   }
 }
 
@@ -134,7 +118,6 @@ proof fn layers_lift(strands: Strands, layers: [Layer]) {
   claim are_alike(strands, lifted(strands, all_spelled(layers)), layers)
   claim added_twists(all_spelled(layers)) == 0
 
-  nothing_lifts(strands)
   if layers.size > 0 {
     first = spelled(layers[0])
     rest = all_spelled(layers[1..])
@@ -145,7 +128,6 @@ proof fn layers_lift(strands: Strands, layers: [Layer]) {
     lifting_joins(strands, first, rest)
     exchange(strands, start, [], lifted(strands, first), [layers[0]], lifted(strands, rest))
     exchange(strands, start, [layers[0]], lifted(strands, rest), layers[1..], [])
-    prove [layers[0]] + layers[1..] + [] == layers
   }
 }
 
@@ -155,7 +137,6 @@ proof fn rearranging_lifts(strands: Strands, slide: Slide) {
   claim are_alike(strands, lifted(strands, slide.from()), lifted(strands, slide.to()))
 
   empty = straight(strands)
-  nothing_lifts(strands)
   if slide is :reorder(a, b) {
     crossing_lifts(strands, a, [], empty)
     crossing_lifts(strands, b, [], empty)
@@ -171,8 +152,6 @@ proof fn rearranging_lifts(strands: Strands, slide: Slide) {
     crossing_lifts(strands, a, left(b) + left(a), empty.starts_swapped(a).starts_swapped(b))
     crossing_lifts(strands, b, left(a) + left(b), empty.starts_swapped(b).starts_swapped(a))
     near_swaps_commute(empty, a, b)
-    prove slide.from() == left(a) + (left(b) + left(a))
-      and slide.to() == left(b) + (left(a) + left(b))
   }
 }
 
@@ -207,7 +186,6 @@ proof fn twist_is_counted(strands: Strands, count: Int, layers: [Layer]) {
     == counted(strands, count + 1, merged(strands, layers))
 
   twist_stays_first(strands, layers)
-  prove ([half_twist(strands)] + merged(strands, layers))[1..] == merged(strands, layers)
 }
 
 proof fn slide_keeps_form(strands: Strands, above: [Crossing], slide: Slide, below: [Crossing]) {
@@ -264,7 +242,6 @@ proof fn sliding_keeps_form(strands: Strands, a: [Crossing], b: [Crossing]) {
   require slides(strands, a, b)
   claim form_of(strands, a) == form_of(strands, b)
 
-  unfold slides(strands, a, b)
   prove every route: Route {
     if leads(strands, route.steps, a, b) { form_of(strands, a) == form_of(strands, b) }
   } by {
@@ -291,8 +268,6 @@ proof fn twist_adds_one(strands: Strands, count: Int, rest: [Crossing]) {
 
   twist = half_twist(strands)
   tangle = twists(strands, count) + rest
-  no_twists(strands)
-  prove twists(strands, 1) == spelled(twist) by { unfold twists(strands, 1) }
   twists_add(strands, 1, count)
   inside(strands, [], spelled(twist) + twists(strands, count), twists(strands, count + 1), rest)
   sliding_keeps_form(strands, spelled(twist) + tangle, twists(strands, count + 1) + rest)
@@ -322,9 +297,10 @@ proof fn form_reads_back(strands: Strands, half_twists: Int, layers: [Layer]) {
     twist_adds_one(strands, half_twists - 1, all_spelled(layers))
   } else if half_twists < 0 {
     form_reads_back(strands, half_twists + 1, layers)
+
+    // Adding a half twist gives that form, so this one has one fewer.
     twist_adds_one(strands, half_twists, all_spelled(layers))
   } else {
-    no_twists(strands)
     layers_lift(strands, layers)
     normal_is_merged(strands, layers)
     prove if layers.size > 0 { is_in_place(strands, layers, 0) }

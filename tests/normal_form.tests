@@ -1,4 +1,4 @@
-import braids { Braid, left_over, right_over }
+import braids { Braid, Problem, left_over, right_over }
 import ./words { braid }
 
 // The count of half twists, and where each layer's strands end.
@@ -52,4 +52,17 @@ test "a crossing that isn't there is refused, and changes nothing" {
 
 test "it takes two strands to cross" {
   expect Braid.of(each(0, 1), [left_over(0)]) fails :no_such_crossing(_)
+}
+
+test "a long list is refused for the first crossing that isn't there" {
+  good = List.filled(100, left_over(0))
+  crossings = good + [left_over(7)] + good + [left_over(8)]
+  expect Braid.of(3, crossings) fails :no_such_crossing(left_over(7))
+}
+
+test "a problem says what was wrong" {
+  expect "{Problem.no_such_crossing(left_over(7))}" == "no two strands can cross at position 7"
+  expect "{Problem.no_such_strand(-1)}" == "no strand starts at position -1"
+  expect "{Problem.strand_counts_differ(3, 4)}" == "can't join 3 strands to 4"
+  expect "{Problem.too_twisted}" == "the braid could have more half twists than an Int can count"
 }

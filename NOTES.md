@@ -12,3 +12,11 @@
 5. Where each strand ends, and how often each pair winds, is what I'd find by following the strands through my crossings.
 6. Removing strands leaves the others tangled just as they were among themselves.
 7. A crossing or a strand that isn't there is refused, and a refusal changes nothing.
+
+## Other rules that a user would notice
+- A braid may have no strands, or one. It's then always untangled. It may have up to 2^48, which is as many items as a List holds.
+- Braids with different numbers of strands are never equal, and a product doesn't pad the narrower one.
+- A strand's half turns with itself are 0.
+- Naming a strand twice in a removal is the same as naming it once, and every strand may be removed.
+- The half twists stay within ±(2^63 - 1), with the layers added on the upper side. A change is refused if it could pass that before anything cancels.
+- If a list has several crossings that aren't there, the failure names the first.

@@ -1,3 +1,77 @@
 # braids
 
-Braids as values, in Garside's normal form. SPEC.md says what the package is for.
+Tells whether two series of crossings leave the same tangle, for cable routers, weaving tools and planners for tethered robots. You list which neighboring strands cross, and which goes over. The `Braid` that you get is in Garside's normal form, so `==` says whether one tangle can be slid into another with the ends held, and a braid can be the key of a Map.
+
+Add it to your project with `stet add PATH/TO/THIS/FOLDER local/braids`, and then:
+
+```stet
+import local/braids { Braid, left_over, right_over }
+
+fn main() {
+  // Positions count from 0. In left_over(1), the strand at 1 passes over the one at 2.
+  one = Braid.of(3, [left_over(0), left_over(1), left_over(0)])
+  other = Braid.of(3, [left_over(1), left_over(0), left_over(1)])
+  Console.print("{one == other}")  // true
+  Console.print("{one.times(other.inverse()).is_untangled()}")  // true
+
+  weave = Braid.of(3, [left_over(0), right_over(1)])
+  Console.print("{weave}")  // -1 half twists, then [0, 2, 1], then [1, 2, 0]
+
+  // A plait's strands end in order, and no two wind round each other, but it's tangled.
+  plait = weave.times(weave).times(weave)
+  Console.print("{plait.ends()} {plait.half_turns(0, 1)}")  // [0, 1, 2] 0
+  Console.print("{plait.is_untangled()} {plait.without([1]).is_untangled()}")  // false true
+}
+```
+
+demo/main.stet is a longer example, with three tethered robots. Build it with `stet build demo/main.stet -o tmp/demo`.
+
+## Calls
+
+A strand is named by the position where it starts.
+
+| Call | What it does |
+|-|-|
+| `Braid.of(strands, crossings)` | Reduces a list of crossings. `Braid.untangled(strands)` has none. |
+| `a == b`, `is_untangled()` | Says whether a tangle can be slid into another, or pulled straight. |
+| `half_twists`, `layers()` | The normal form. Each layer has its strands' `ends` and its `crossings()`. |
+| `times(other)`, `inverse()` | Returns this braid followed by another, or the one that undoes it. |
+| `cross(crossing)`, `append(other)` | Adds to the end of a braid in place, which saves copying it. |
+| `ends()`, `end_of(strand)` | Says where strands end. |
+| `half_turns(a, b)` | Counts a pair's crossings, as +1 with the left strand over and -1 with the right. Two make a full turn. |
+| `windings()` | Lists the pairs whose count isn't 0. |
+| `without(strands)` | Pulls some strands out, and closes up the rest. |
+| `crossings()` | Spells out the normal form, which is a way to save a braid. The list is seldom the shortest: each half twist takes a crossing for every pair. |
+
+A call fails with a `Problem` if it names a crossing or a strand that isn't there, if it joins braids with different numbers of strands, or if the half twists might outgrow an Int.
+
+## What's proved
+
+These hold for any number of strands and crossings, as long as memory lasts. "Slid" means Artin's three moves, which sliding.stet defines. proved.stet states the laws that compare calls.
+
+- Two lists of crossings give equal braids exactly when one can be slid into the other.
+- A braid is called untangled exactly when its crossings can be slid away.
+- The half twists followed by the layers are the same tangle as your crossings. No layer is straight or a half twist, and none could give a crossing to the one before it.
+- A product is one tangle followed by the other. Every braid has an inverse, and their product is untangled in either order.
+- Ends and windings are what following the strands through your crossings finds (following.stet).
+- Removing strands leaves the tangle that you'd get by leaving out their crossings (erasing.stet).
+- `Braid.of` gives a braid back from its `crossings()`.
+- `Braid.of` refuses a list only if a crossing in it isn't there. A crossing or a strand that isn't there is always refused, and a refused `cross` or `append` changes nothing.
+- Every index is in range, and reducing, multiplying, inverting and removing strands always come to an end.
+
+Only tested: the printed text of a braid, `left_over` and `right_over`, what a `Problem` holds and says, and that `windings()` lists each pair once and in order. As a check on the definitions, the tests also compare sameness with Artin's loops, a method that shares nothing with them.
+
+## Speed
+
+bench/main.stet took about this long to reduce each list, on one core.
+
+| Strands | Crossings | Time |
+|-:|-|-:|
+| 3 | 1,000,000 at random | 0.3 s |
+| 10 | 1,000,000 at random | 1.2 s |
+| 30 | 100,000 at random | 0.4 s |
+| 100 | 10,000 at random | 0.3 s |
+| 300 | 2,000 at random | 0.3 s |
+| 4 | 10,000 of one pair, and then 10,000 of the other | 1 s |
+
+The last row is the slow kind: each new crossing has to be slid past most of the earlier ones, so twice as many take four times as long. A braid takes 16 bytes for each strand in each layer, and a little more for the layer itself.

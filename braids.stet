@@ -273,6 +273,11 @@ pub fn Braid.inverse(self) -> Braid {
     // The inverse so far undoes the half twists, and the layers from `at` on.
     invariant slides(@strands, untwisting, inverse.tangle() + all_spelled(@stack[at..]))
 
+    // Each layer takes away one half twist, and gives back at most one layer or half twist.
+    invariant inverse.strands == @strands
+    invariant inverse.half_twists >= at - @half_twists - @stack.size
+    invariant inverse.half_twists + inverse.stack.size <= -@half_twists
+
     spec before = inverse
     inverse.add_inverse_of(layer)
     proof undoing_one_more(untwisting, before, @stack[at..], inverse)

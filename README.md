@@ -57,7 +57,7 @@ These hold for any number of strands and crossings, as long as memory lasts. "Sl
 - Removing strands leaves the tangle that you'd get by leaving out their crossings (erasing.stet).
 - `Braid.of` gives a braid back from its `crossings()`.
 - `Braid.of` refuses a list only if a crossing in it isn't there. A crossing or a strand that isn't there is always refused, and a refused `cross` or `append` changes nothing.
-- Every index is in range, and reducing, multiplying, inverting and removing strands always come to an end.
+- No call panics: every index is in range, and no count overflows. Reducing, multiplying, inverting and removing strands always come to an end.
 
 Only tested: the printed text of a braid, `left_over` and `right_over`, what a `Problem` holds and says, and that `windings()` lists each pair once and in order. As a check on the definitions, the tests also compare sameness with Artin's loops, a method that shares nothing with them.
 

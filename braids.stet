@@ -3,7 +3,7 @@
 
 pub module
 
-must only panic explicitly
+must not panic
 
 import ./closing_up { count_kept, kept_count }
 import ./crossing
@@ -410,23 +410,24 @@ fn Braid.count_half_turns(self, first: Size, second: Size) -> Int {
   proof nothing_winds_round_itself(@tangle(), first)
   if first == second { return 0 }
 
-  // Every pair crosses once in each half twist.
-  var half_turns = @half_twists, a = first, b = second
+  var in_layers: Size = 0, a = first, b = second
   for done, layer in @stack {
     spec so_far = all_spelled(@stack[..done])
 
     invariant a < @strands and b < @strands and a != b
     invariant a == end_along(so_far, first) and b == end_along(so_far, second)
-    invariant half_turns == @half_twists + half_turns_along(so_far, first, second)
+    invariant in_layers == half_turns_along(so_far, first, second)
 
     proof following_one_more(@stack, done, first, second)
-    if (a < b) != (layer.ends[a] < layer.ends[b]) { half_turns += 1 }
+    if (a < b) != (layer.ends[a] < layer.ends[b]) { in_layers += 1 }
     (a, b) = (layer.ends[a], layer.ends[b])
   }
 
   proof following_joins(all_spelled(@stack), twists(@strands, @half_twists), first, second)
   proof following_twists(@strands, @half_twists, a, b)
-  half_turns
+
+  // Every pair crosses once in each half twist. The sum fits, as the limit counts the layers too.
+  @half_twists + in_layers
 }
 
 // Whether this many more half twists and layers are sure to stay within the limit.

@@ -15,6 +15,7 @@
 
 ## Other rules that a user would notice
 - A braid may have no strands, or one. It's then always untangled. It may have up to 2^48, which is as many items as a List holds.
+- A count of strands outside that range is the caller's mistake, so it's a panic at their call and not a `Problem`. They can check one first with `Strands.of`.
 - Braids with different numbers of strands are never equal, and a product doesn't pad the narrower one.
 - A strand's half turns with itself are 0.
 - Naming a strand twice in a removal is the same as naming it once, and every strand may be removed.

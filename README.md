@@ -45,6 +45,26 @@ A strand is named by the position where it starts.
 
 A call fails with a `Problem` if it names a crossing or a strand that isn't there, if it joins braids with different numbers of strands, or if the half twists might outgrow an Int.
 
+## Two things to check first
+
+**A count of strands that comes from outside.** `Braid.of` and `Braid.untangled` take a `Strands`, which is an Int from 0 to 2^48. Any other number, such as -1, panics at your call, and there's no `Problem` to catch. `Strands.of` returns none for such a number:
+
+```stet
+import local/braids { Braid, Strands }
+
+fn main() {
+  for arg in Env.args() {
+    if arg.to_int() is some(count) and Strands.of(count) is some(strands) {
+      Console.print("{Braid.untangled(strands).strands} strands")
+    } else {
+      Console.print("not a count of strands")
+    }
+  }
+}
+```
+
+A count that passes may still be too large to use, since one crossing among a billion strands takes 16 GB. So if you don't trust its source, set a limit of your own too.
+
 ## What's proved
 
 These hold for any number of strands and crossings, as long as memory lasts. "Slid" means Artin's three moves, which sliding.stet defines. proved.stet states the laws that compare calls.

@@ -28,6 +28,8 @@ import ./stack { amounts_to, flip_all, flipping_keeps_normal, is_normal, push_an
 
 part proofs/braid_steps
 
+// A count from 0 to 2^48. Passing any other Int for one panics, so check a count that comes from
+// outside with `Strands.of`.
 pub type Strands = layer.Strands
 
 pub type Side = crossing.Side

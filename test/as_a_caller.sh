@@ -22,3 +22,9 @@ build_example 1
 sed -n 's|.*Console.print.*  // ||p' main.stet > promised
 ./example > printed
 diff promised printed
+
+# The second one survives a bad count that it reads at run time.
+build_example 2
+printf '%s\n' 'not a count of strands' '3 strands' > promised
+./example -1 3 > printed
+diff promised printed

@@ -1,4 +1,4 @@
-import braids { Braid, Winding }
+import braids { Braid, Strands, Winding }
 import ./model
 import ./words { Sample, braid }
 
@@ -41,4 +41,13 @@ test "a strand that isn't there is refused" {
   expect made.end_of(bad) fails :no_such_strand(bad)
   expect made.half_turns(0, bad) fails :no_such_strand(bad)
   expect made.half_turns(bad, bad) fails :no_such_strand(bad)
+}
+
+test "a count of strands that's out of range can be told before it's used" {
+  expect Strands.of(each(-1, (1 << 48) + 1, Int.min_value(), Int.max_value())) is none
+}
+
+test "a count of strands that's in range makes a braid" {
+  count = each(0, 1, 2, 1 << 48)
+  expect Strands.of(count) is some(strands) and Braid.of(strands, []).strands == count
 }

@@ -37,10 +37,18 @@ pub type Crossing = crossing.Crossing
 pub type Layer = layer.Layer
 
 // The strand at `position` passes over its neighbor on the right.
-pub fn left_over(position: Int) -> Crossing { Crossing { position, over: :left } }
+pub fn left_over(position: Int) -> Crossing {
+  claim result.position == position and result.over is :left
+
+  Crossing { position, over: :left }
+}
 
 // The strand at `position` passes under its neighbor on the right.
-pub fn right_over(position: Int) -> Crossing { Crossing { position, over: :right } }
+pub fn right_over(position: Int) -> Crossing {
+  claim result.position == position and result.over is :right
+
+  Crossing { position, over: :right }
+}
 
 // How often the strands that start at `first` and `second` go round each other.
 pub data Winding { first: Size, second: Size, half_turns: Int }

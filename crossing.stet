@@ -8,6 +8,8 @@ pub data Crossing { position: Int, over: Side }
 
 // The crossing that undoes this one.
 pub fn Crossing.inverse(self) -> Crossing {
+  claim result.position == @position and result.over != @over
+
   Crossing { position: @position, over: if @over is :left { :right } else { :left } }
 }
 

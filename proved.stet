@@ -1,6 +1,6 @@
 // The laws that compare several calls. This file is only here for its proofs.
 
-import ./braids { Braid, Crossing, Strands, joining, only_one_stands_for }
+import ./braids { Braid, Crossing, Strands, joining, left_over, only_one_stands_for, right_over }
 import ./erasing { all_but, erased, slid_erases_alike }
 import ./following { end_along, half_turns_along, slid_looks_alike }
 import ./sliding { all_fit, back, chain, slides, then }
@@ -84,6 +84,20 @@ pub proof fn strands_are_followed(strands: Strands, crossings: [Crossing], a: Si
   claim braid.half_turns(a, b) == half_turns_along(crossings, a, b)
 
   slid_looks_alike(strands, crossings, Braid.of(strands, crossings).tangle(), a, b)
+}
+
+// A lone crossing swaps the two strands that it names. It winds them by +1 if the left one goes
+// over, and by -1 if the right one does, so no tangle is mistaken for its mirror image.
+pub proof fn one_crossing_is_a_half_turn(strands: Strands, at: Size) {
+  require at + 1 < strands
+
+  spec forward = Braid.of(strands, [left_over(at)])
+  spec backward = Braid.of(strands, [right_over(at)])
+  claim forward.end_of(at) == at + 1 and forward.half_turns(at, at + 1) == 1
+  claim backward.end_of(at) == at + 1 and backward.half_turns(at, at + 1) == -1
+
+  strands_are_followed(strands, [left_over(at)], at, at + 1)
+  strands_are_followed(strands, [right_over(at)], at, at + 1)
 }
 
 // Removing strands from a braid is the same as leaving their crossings out of the caller's list.

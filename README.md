@@ -74,13 +74,13 @@ These hold for any number of strands and crossings, as long as memory lasts. "Sl
 - The half twists followed by the layers are the same tangle as your crossings. No layer is straight or a half twist, and none could give a crossing to the one before it.
 - A product is one tangle followed by the other. Every braid has an inverse, and their product is untangled in either order.
 - `left_over` and `right_over` cross the strands that you name, and wind them by +1 and -1.
-- Ends and windings are what following the strands through your crossings finds (following.stet).
+- Ends and windings are what following the strands through your crossings finds (following.stet). `windings()` lists each pair that winds once, in order of the first strand and then the second.
 - Removing strands leaves the tangle that you'd get by leaving out their crossings (erasing.stet).
 - `Braid.of` gives a braid back from its `crossings()`.
 - `Braid.of` refuses a list only if a crossing in it isn't there. A crossing or a strand that isn't there is always refused, and a refused `cross` or `append` changes nothing.
 - No call panics: every index is in range, and no count overflows. Reducing, multiplying, inverting and removing strands always come to an end.
 
-Only tested: the printed text of a braid, what a `Problem` holds and says, and that `windings()` lists each pair once and in order. As a check on the definitions, the tests also compare sameness with Artin's loops, a method that shares nothing with them.
+Only tested: the printed text of a braid, and what a `Problem` holds and says. As a check on the definitions, the tests also compare sameness with Artin's loops, a method that shares nothing with them.
 
 ## Speed
 

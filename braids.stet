@@ -327,13 +327,17 @@ pub fn Braid.half_turns(self, first: Int, second: Int) -> Int fails Problem {
 pub fn Braid.windings(self) -> List<Winding> {
   claim every winding in result { @has_winding(winding) }
   claim every first in 0..@strands { @lists_windings(result, first, @strands) }
+  claim pairs_rise(result)
 
   var windings = List<Winding>()
   for first in 0..@strands {
     invariant every earlier in 0..first { @lists_windings(windings, earlier, @strands) }
+    invariant pairs_rise(windings) and every winding in windings { winding.first < first }
 
     for second in first + 1..@strands {
       invariant every winding in windings { @has_winding(winding) }
+      invariant pairs_rise(windings)
+      invariant every winding in windings { winding.is_before(first, second) }
 
       half_turns = @count_half_turns(first, second)
       if half_turns != 0 { windings.push(Winding { first, second, half_turns }) }
@@ -522,4 +526,15 @@ pub spec fn Braid.lists_windings(self, windings: [Winding], first: Int, end: Int
     half_turns_along(@tangle(), first, second) == 0
       or any winding in windings { winding.first == first and winding.second == second }
   }
+}
+
+// Whether the pairs are in order, and none is listed twice.
+pub spec fn pairs_rise(windings: [Winding]) -> Bool {
+  every at, later in windings {
+    every earlier in 0..at { windings[earlier].is_before(later.first, later.second) }
+  }
+}
+
+pub spec fn Winding.is_before(self, first: Int, second: Int) -> Bool {
+  @first < first or (@first == first and @second < second)
 }

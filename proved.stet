@@ -86,6 +86,22 @@ pub proof fn strands_are_followed(strands: Strands, crossings: [Crossing], a: Si
   slid_looks_alike(strands, crossings, Braid.of(strands, crossings).tangle(), a, b)
 }
 
+// The same is true of the calls that list them all.
+pub proof fn all_strands_are_followed(strands: Strands, crossings: [Crossing], a: Size, b: Size) {
+  require all_fit(strands, crossings), a < strands, b < strands
+
+  spec braid = Braid.of(strands, crossings)
+  spec half_turns = half_turns_along(crossings, a, b)
+  claim braid.ends()[a] == end_along(crossings, a)
+  claim (a < b and half_turns != 0)
+    == any winding in braid.windings() { winding.first == a and winding.second == b }
+  claim every winding in braid.windings() {
+    if winding.first == a and winding.second == b { winding.half_turns == half_turns }
+  }
+
+  slid_looks_alike(strands, crossings, Braid.of(strands, crossings).tangle(), a, b)
+}
+
 // A lone crossing swaps the two strands that it names. It winds them by +1 if the left one goes
 // over, and by -1 if the right one does, so no tangle is mistaken for its mirror image.
 pub proof fn one_crossing_is_a_half_turn(strands: Strands, at: Size) {

@@ -20,4 +20,4 @@
 - A strand's half turns with itself are 0.
 - Naming a strand twice in a removal is the same as naming it once, and every strand may be removed.
 - The half twists stay within ±(2^63 - 1), with the layers added on the upper side. A change is refused if it could pass that before anything cancels.
-- If a list has several crossings that aren't there, the failure names the first.
+- If a call names several crossings or strands that aren't there, the failure names the first. It's `too_twisted` only if nothing else is wrong.

@@ -117,6 +117,7 @@ pub fn Braid.of(strands: Strands, crossings: [Crossing]) -> Braid fails Problem 
   decreases crossings.size
   claim terminates
   claim succeeds == all_fit(strands, crossings)
+  claim if first_bad_crossing(strands, crossings) is some(bad) { fails :no_such_crossing(bad) }
   claim if succeeds { result.strands == strands and result.stands_for(crossings) }
   claim if succeeds { result.is_within(crossings.size) }
 
@@ -209,7 +210,7 @@ fn spell_twists(strands: Strands, count: Int) -> List<Crossing> {
 // Adds one crossing at the end.
 pub fn Braid.cross(edit self, crossing: Crossing) fails Problem {
   claim if fails { self == old self }
-  claim if not all_fit(old @strands, [crossing]) { fails :no_such_crossing(_) }
+  claim if not all_fit(old @strands, [crossing]) { fails :no_such_crossing(crossing) }
   claim if all_fit(old @strands, [crossing]) and (old self).is_within(max_half_twists - 1) {
     succeeds
   }
@@ -230,6 +231,7 @@ pub fn Braid.cross(edit self, crossing: Crossing) fails Problem {
 pub fn Braid.append(edit self, other: Braid) fails Problem {
   claim if fails { self == old self }
   claim succeeds == (old self).can_take(other)
+  claim if fails problem { problem == why_not_joined(@strands, other.strands) }
   claim if succeeds { @follows(old self, other.tangle()) }
   claim if succeeds {
     @is_near(old self, other.half_twists, other.half_twists + other.stack.size)
@@ -259,6 +261,7 @@ pub fn Braid.append(edit self, other: Braid) fails Problem {
 // Returns this braid followed by the other.
 pub fn Braid.times(take self, other: Braid) -> Braid fails Problem {
   claim succeeds == @can_take(other)
+  claim if fails problem { problem == why_not_joined(@strands, other.strands) }
   claim if succeeds { result.follows(self, other.tangle()) }
   claim if succeeds {
     result.is_near(self, other.half_twists, other.half_twists + other.stack.size)
@@ -300,6 +303,7 @@ pub fn Braid.inverse(self) -> Braid {
 // Returns the position where the strand that starts at `strand` ends.
 pub fn Braid.end_of(self, strand: Int) -> Size fails Problem {
   claim succeeds == (0 <= strand < @strands)
+  claim if fails { fails :no_such_strand(strand) }
   claim if succeeds { result == end_along(@tangle(), strand) }
 
   @follow(@checked_strand(strand))
@@ -317,6 +321,7 @@ pub fn Braid.ends(self) -> List<Size> {
 // over. Two half turns take one strand right round the other. A strand doesn't wind round itself.
 pub fn Braid.half_turns(self, first: Int, second: Int) -> Int fails Problem {
   claim succeeds == (0 <= first < @strands and 0 <= second < @strands)
+  claim if first_bad_strand(@strands, [first, second]) is some(bad) { fails :no_such_strand(bad) }
   claim if succeeds { result == half_turns_along(@tangle(), first, second) }
 
   @count_half_turns(@checked_strand(first), @checked_strand(second))
@@ -353,6 +358,7 @@ pub fn Braid.without(self, removed: [Int]) -> Braid fails Problem {
   claim terminates
   spec kept = all_but(@strands, removed)
   claim succeeds == every strand in removed { 0 <= strand < @strands }
+  claim if first_bad_strand(@strands, removed) is some(bad) { fails :no_such_strand(bad) }
   claim if succeeds {
     result.strands == kept_count(kept) and result.stands_for(erased(@tangle(), kept))
   }
@@ -499,6 +505,18 @@ pub spec fn Braid.can_take(self, other: Braid) -> Bool {
 spec fn Braid.has_room(self, half_twists: Int, layers: Int) -> Bool {
   least = @half_twists + half_twists
   -max_half_twists <= least and least + @stack.size + layers <= max_half_twists
+}
+
+pub spec fn why_not_joined(first: Size, second: Size) -> Problem {
+  if first != second { :strand_counts_differ(first, second) } else { :too_twisted }
+}
+
+pub spec fn first_bad_crossing(strands: Int, crossings: [Crossing]) -> Crossing? {
+  crossings.first_where(crossing => not (0 <= crossing.position < strands - 1))
+}
+
+pub spec fn first_bad_strand(strands: Int, named: [Int]) -> Int? {
+  named.first_where(strand => not (0 <= strand < strands))
 }
 
 // Whether the braid would keep a lower limit than `max_half_twists`.

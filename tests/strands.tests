@@ -51,3 +51,9 @@ test "a count of strands that's in range makes a braid" {
   count = each(0, 1, 2, 1 << 48)
   expect Strands.of(count) is some(strands) and Braid.of(strands, []).strands == count
 }
+
+test "a refusal names the first strand that isn't there" {
+  made = braid(3, [1])
+  expect made.half_turns(7, -1) fails :no_such_strand(7)
+  expect made.without([1, 7, -1, 9]) fails :no_such_strand(7)
+}

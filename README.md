@@ -79,6 +79,7 @@ These hold for any number of strands and crossings, as long as memory lasts. "Sl
 - `Braid.of` gives a braid back from its `crossings()`.
 - `Braid.of` refuses a list only if a crossing in it isn't there. A crossing or a strand that isn't there is always refused, and a refused `cross` or `append` changes nothing.
 - A refusal gives the right `Problem`: the first crossing or strand that isn't there, or the two counts of strands in order, and only otherwise `too_twisted`.
+- `too_twisted` is given exactly when a change could take the half twists below -(2^63 - 1), or the half twists plus the layers above 2^63 - 1, before anything cancels. So `cross` only gives it for a braid that's already at the limit on that side.
 - No call panics: every index is in range, and no count overflows. Reducing, multiplying, inverting and removing strands always come to an end.
 
 Only tested: the printed text of a braid and of a `Problem`. As a check on the definitions, the tests also compare sameness with Artin's loops, a method that shares nothing with them.

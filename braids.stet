@@ -211,10 +211,8 @@ fn spell_twists(strands: Strands, count: Int) -> List<Crossing> {
 pub fn Braid.cross(edit self, crossing: Crossing) fails Problem {
   claim if fails { self == old self }
   claim if not all_fit(old @strands, [crossing]) { fails :no_such_crossing(crossing) }
-  claim if all_fit(old @strands, [crossing]) and (old self).is_within(max_half_twists - 1) {
-    succeeds
-  }
-
+  claim succeeds == (all_fit(old @strands, [crossing]) and (old self).can_turn(crossing.over))
+  claim if fails and all_fit(old @strands, [crossing]) { fails :too_twisted }
   claim if succeeds { @follows(old self, [crossing]) and @is_near(old self, -1, 1) }
 
   if not crossing.fits(@strands) { fail :no_such_crossing(crossing) }
@@ -502,9 +500,18 @@ pub spec fn Braid.can_take(self, other: Braid) -> Bool {
   @strands == other.strands and @has_room(other.half_twists, other.stack.size)
 }
 
+// This and `can_turn` don't use `max_half_twists`, so that lowering it would break the claims.
 spec fn Braid.has_room(self, half_twists: Int, layers: Int) -> Bool {
   least = @half_twists + half_twists
-  -max_half_twists <= least and least + @stack.size + layers <= max_half_twists
+  -Int.max_value() <= least and least + @stack.size + layers <= Int.max_value()
+}
+
+// Whether there's room for one more crossing. A braid at the limit can still be turned back.
+pub spec fn Braid.can_turn(self, over: Side) -> Bool {
+  match over {
+    :left => @half_twists + @stack.size < Int.max_value()
+    :right => @half_twists > -Int.max_value()
+  }
 }
 
 pub spec fn why_not_joined(first: Size, second: Size) -> Problem {

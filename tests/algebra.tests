@@ -65,6 +65,35 @@ test "a braid at the limit has an inverse, and refuses to go past it" {
   expect most.inverse().times(most).is_untangled() and least.times(least.inverse()).is_untangled()
 }
 
+test "a crossing is refused at the limit, and not a step before it" {
+  twist = braid(3, [1, 2, 1])
+  var high = most_twisted().times(twist.inverse()), low = high.inverse()
+
+  // The new layer counts toward the limit.
+  high.cross(left_over(0))
+  expect high.half_twists == Int.max_value() - 1 and high.layers().size == 1
+  expect high.cross(left_over(each(0, 1))) fails :too_twisted
+
+  low.cross(right_over(0))
+  expect low.half_twists == -Int.max_value()
+  expect low.cross(right_over(0)) fails :too_twisted
+}
+
+test "a braid at the limit is refused for a caller's mistake first" {
+  var most = most_twisted()
+  expect most.cross(left_over(2)) fails :no_such_crossing(left_over(2))
+  expect most.times(most_twisted().without([0])) fails :strand_counts_differ(3, 2)
+}
+
+test "the strands of a braid at the limit can be followed and removed" {
+  var most = most_twisted()
+  most.cross(right_over(0))
+  expect most.ends() == [2, 0, 1]
+  expect most.windings().map(winding => Int.max_value() - winding.half_turns) == [0, 0, 1]
+  expect most.inverse().half_turns(0, 2) == -Int.max_value()
+  expect most.without([2]).half_twists == Int.max_value()
+}
+
 test "a long list gives the same braid as its crossings added one at a time" (seed: u64) {
   var rng = random.new(seed)
   strands = 2 + rng.below(12)

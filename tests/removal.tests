@@ -1,6 +1,6 @@
 import braids { Braid }
 import ./model
-import ./words { Sample, braid }
+import ./words { LongSample, Sample, braid }
 
 test "a plait falls apart when any one strand is removed" {
   expect braid(3, [1, -2, 1, -2, 1, -2]).without([each(0..3)]) == Braid.untangled(2)
@@ -27,6 +27,19 @@ test "removing any set of strands is the same as leaving out their crossings" (s
     removed = List.filled_by(strands, i => Int(i)).filter(i => (bits >> i) & 1 == 1)
     left = model.without(strands, sample.crossings(), removed)
     expect made.without(removed) == Braid.of(strands - removed.size, left)
+  }
+}
+
+test "removing strands from a long list leaves out their crossings" (
+  sample: LongSample,
+  picks: [u8; 3],
+) {
+  (strands, crossings) = (sample.strands, sample.crossings())
+  made = Braid.of(strands, crossings)
+  for count in 1..=picks.size {
+    removed = picks[..count].map(pick => Int(pick) % strands)
+    left = model.without(strands, crossings, removed)
+    expect made.without(removed) == Braid.of(strands - Set.of(removed).size, left)
   }
 }
 

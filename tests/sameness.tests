@@ -1,7 +1,8 @@
 import braids { Braid, Crossing }
 import random
+import ./coordinates { coordinates }
 import ./model
-import ./words { Sample, all_words, random_word }
+import ./words { LongSample, Sample, all_words, random_word }
 
 test "short tangles have the same normal form exactly when they leave the same loops" {
   (strands, length) = each((2, 8), (3, 6), (4, 5), (5, 4))
@@ -21,9 +22,36 @@ test "the normal form spells the tangle that it was made from" (sample: Sample) 
   expect Braid.of(sample.strands, spelled) == braid
 }
 
+test "a long list's normal form spells its tangle, and its inverse undoes it" (sample: LongSample) {
+  (strands, crossings) = (sample.strands, sample.crossings())
+  braid = Braid.of(strands, crossings)
+  expect coordinates(strands, braid.crossings()) == coordinates(strands, crossings)
+  expect coordinates(strands, crossings + braid.inverse().crossings()) == coordinates(strands, [])
+}
+
+test "a long list with two crossings swapped is the same just when it should be" (
+  sample: LongSample,
+) {
+  (strands, crossings) = (sample.strands, sample.crossings())
+
+  // These two are on either side of the cut.
+  middle = crossings.size / 2
+  var swapped = copy crossings
+  swapped.swap(middle - 1, middle)
+  is_same = coordinates(strands, swapped) == coordinates(strands, crossings)
+  expect (Braid.of(strands, swapped) == Braid.of(strands, crossings)) == is_same
+}
+
 test "no layer is straight or full, or could give a crossing to the one before" (sample: Sample) {
-  strands = sample.strands
-  layers = Braid.of(strands, sample.crossings()).layers()
+  expect_normal(sample.strands, sample.crossings())
+}
+
+test "a long list's layers are normal too" (sample: LongSample) {
+  expect_normal(sample.strands, sample.crossings())
+}
+
+fn expect_normal(strands: Size, crossings: [Crossing]) {
+  layers = Braid.of(strands, crossings).layers()
   for at, layer in layers {
     expect 0 < layer.crossings().size < strands * (strands - 1) / 2
     if at == 0 { continue }

@@ -1,6 +1,6 @@
-import braids { Braid, Strands, Winding }
+import braids { Braid, Crossing, Strands, Winding }
 import ./model
-import ./words { Sample, braid }
+import ./words { LongSample, Sample, braid }
 
 test "a strand is named by where it starts" {
   made = braid(3, [1, 2, 2, 2])
@@ -18,14 +18,22 @@ test "a plait is tangled, though its strands end in order and no pair winds" {
 }
 
 test "ends and windings are what following the crossings finds" (sample: Sample) {
-  made = Braid.of(sample.strands, sample.crossings())
-  trace = model.follow(sample.strands, sample.crossings())
-  expect made.ends().map(end => trace.order[end]) == List.filled_by(sample.strands, i => i)
+  expect_followed(sample.strands, sample.crossings())
+}
+
+test "a long list's ends and windings are what following it finds" (sample: LongSample) {
+  expect_followed(sample.strands, sample.crossings())
+}
+
+fn expect_followed(strands: Size, crossings: [Crossing]) {
+  made = Braid.of(strands, crossings)
+  trace = model.follow(strands, crossings)
+  expect made.ends().map(end => trace.order[end]) == List.filled_by(strands, i => i)
 
   var windings = List<Winding>()
-  for first in 0..sample.strands {
+  for first in 0..strands {
     expect made.end_of(first) == trace.order.find(first)
-    for second in 0..sample.strands {
+    for second in 0..strands {
       half_turns = trace.half_turns(first, second)
       expect made.half_turns(first, second) == half_turns
       if first < second and half_turns != 0 { windings.push(Winding { first, second, half_turns }) }

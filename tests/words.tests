@@ -41,3 +41,17 @@ pub fn random_word(edit rng: random.Rng, strands: Size, length: Size) -> List<Cr
     if rng.below(2) == 0 { left_over(position) } else { right_over(position) }
   })
 }
+
+type MoreStrands = Int where 2 <= it <= 10
+type Length = Int where 33 <= it <= 140
+type Kinds = Int where 1 <= it <= 40
+
+// A generated list that `Braid.of` has to halve, up to three times over. It repeats a few kinds of
+// crossing or many, so that some lists are lopsided and some mostly cancel.
+pub data LongSample { strands: MoreStrands, length: Length, kinds: Kinds, seed: u64 }
+
+pub fn LongSample.crossings(self) -> List<Crossing> {
+  var rng = random.new(@seed)
+  kinds = random_word(edit rng, @strands, @kinds)
+  List.filled_by(@length, _ => kinds[rng.below(kinds.size)])
+}

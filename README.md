@@ -70,8 +70,8 @@ A count that passes may still be too large to use, since one crossing among a bi
 These hold for any number of strands and crossings, as long as memory lasts. "Slid" means Artin's three moves, which sliding.stet defines. proved.stet states the laws that compare calls.
 
 - Two lists of crossings give equal braids exactly when one can be slid into the other.
-- A braid is called untangled exactly when its crossings can be slid away.
-- The half twists followed by the layers are the same tangle as your crossings. No layer is straight or a half twist, and none could give a crossing to the one before it.
+- A braid is called untangled exactly when its crossings can be slid away. So it never is if a strand ends out of place, or a pair winds.
+- The half twists followed by the layers are the same tangle as your crossings. No layer is straight or a half twist, and none could give a crossing to the one before it. A layer's `crossings()` take each strand to its place in `ends`.
 - A product is one tangle followed by the other. Every braid has an inverse, and their product is untangled in either order.
 - `left_over` and `right_over` cross the strands that you name, and wind them by +1 and -1.
 - Ends and windings are what following the strands through your crossings finds (following.stet). `windings()` lists each pair that winds once, in order of the first strand and then the second.

@@ -209,6 +209,7 @@ fn spell_twists(strands: Strands, count: Int) -> List<Crossing> {
 
 // Adds one crossing at the end.
 pub fn Braid.cross(edit self, crossing: Crossing) fails Problem {
+  claim terminates
   claim if fails { self == old self }
   claim if not all_fit(old @strands, [crossing]) { fails :no_such_crossing(crossing) }
   claim succeeds == (all_fit(old @strands, [crossing]) and (old self).can_turn(crossing.over))
@@ -227,6 +228,7 @@ pub fn Braid.cross(edit self, crossing: Crossing) fails Problem {
 
 // Adds all of another braid at the end.
 pub fn Braid.append(edit self, other: Braid) fails Problem {
+  claim terminates
   claim if fails { self == old self }
   claim succeeds == (old self).can_take(other)
   claim if fails problem { problem == why_not_joined(@strands, other.strands) }
@@ -258,6 +260,7 @@ pub fn Braid.append(edit self, other: Braid) fails Problem {
 
 // Returns this braid followed by the other.
 pub fn Braid.times(take self, other: Braid) -> Braid fails Problem {
+  claim terminates
   claim succeeds == @can_take(other)
   claim if fails problem { problem == why_not_joined(@strands, other.strands) }
   claim if succeeds { result.follows(self, other.tangle()) }

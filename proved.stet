@@ -1,8 +1,10 @@
 // The laws that compare several calls. This file is only here for its proofs.
 
-import ./braids { Braid, Crossing, Strands, joining, left_over, only_one_stands_for, right_over }
+import ./braids {
+  Braid, Crossing, Layer, Strands, joining, left_over, only_one_stands_for, right_over,
+}
 import ./erasing { all_but, erased, slid_erases_alike }
-import ./following { end_along, half_turns_along, slid_looks_alike }
+import ./following { end_along, following_layer, half_turns_along, slid_looks_alike }
 import ./sliding { all_fit, back, chain, slides, then }
 
 // Two lists of crossings have the same normal form exactly when one can be slid into the other.
@@ -34,6 +36,17 @@ pub proof fn untangled_exactly_when_it_slides_away(strands: Strands, crossings: 
     // The crossings slide into the braid, and that slides away.
     then(strands, crossings, [], braid.tangle(), [], [])
   }
+}
+
+// The harm would be to call a tether free when it's out of its lane, or wound round another. This
+// is stated without `slides`, so a slip in that definition couldn't hide it.
+pub proof fn untangled_is_never_wound(strands: Strands, crossings: [Crossing], a: Size, b: Size) {
+  require all_fit(strands, crossings), a < strands, b < strands
+  claim if Braid.of(strands, crossings).is_untangled() {
+    end_along(crossings, a) == a and half_turns_along(crossings, a, b) == 0
+  }
+
+  slid_looks_alike(strands, crossings, Braid.of(strands, crossings).tangle(), a, b)
 }
 
 // A braid can always be followed by its inverse, and that leaves it untangled.
@@ -100,6 +113,16 @@ pub proof fn all_strands_are_followed(strands: Strands, crossings: [Crossing], a
   }
 
   slid_looks_alike(strands, crossings, Braid.of(strands, crossings).tangle(), a, b)
+}
+
+// A layer's crossings take each strand to its end. They wind a pair once if it changes order, and
+// otherwise not at all.
+pub proof fn layer_is_what_its_ends_say(layer: Layer, a: Size, b: Size) {
+  require a <= b < layer.ends.size
+  claim end_along(layer.crossings(), a) == layer.ends[a]
+  claim half_turns_along(layer.crossings(), a, b) == Int(layer.ends[a] > layer.ends[b])
+
+  following_layer(layer, a, b)
 }
 
 // A lone crossing swaps the two strands that it names. It winds them by +1 if the left one goes

@@ -3,6 +3,7 @@
 ## Open questions
 - **Which crossing is positive?** The spec doesn't say, and books differ. Here it's the left strand going over the right one, so half twists and layers are made of those.
 - **In what unit does a pair wind?** Two strands that trade places have gone only halfway round each other, so windings are counted in half turns. They have a sign, and opposite turns cancel.
+- **Should a bad count of strands, or a braid that's too twisted to spell, be a `Problem`?** The spec doesn't say. Here each is a panic, and README.md says how to check first. A `Problem` would make `Braid.untangled` and `crossings()` calls that can fail, and the second would need a made-up limit.
 
 ## Rules that must always hold
 1. Two tangles that can be slid into each other, with the ends held, have the same normal form.

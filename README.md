@@ -41,7 +41,7 @@ A strand is named by the position where it starts.
 | `half_turns(a, b)` | Counts a pair's crossings, as +1 with the left strand over and -1 with the right. Two make a full turn. |
 | `windings()` | Lists the pairs whose count isn't 0. |
 | `without(strands)` | Pulls some strands out, and closes up the rest. |
-| `crossings()` | Spells out the normal form, which is a way to save a braid. The list is seldom the shortest: each half twist takes a crossing for every pair. |
+| `crossings()` | Spells out the normal form, which is a way to save a braid. The list is seldom the shortest: each half twist takes a crossing for every pair, so it may not fit in memory (see below). |
 
 A call fails with a `Problem` if it names a crossing or a strand that isn't there, if it joins braids with different numbers of strands, or if the half twists might outgrow an Int.
 
@@ -65,6 +65,8 @@ fn main() {
 
 A count that passes may still be too large to use, since one crossing among a billion strands takes 16 GB. So if you don't trust its source, set a limit of your own too.
 
+**The half twists, before you call `crossings()`.** A braid keeps them as one number, but `crossings()` spells each one out. With n strands, a half twist takes n(n - 1)/2 crossings and a layer takes fewer, at about 9 bytes each. So one half twist that's been squared 40 times is still a tiny braid, but on three strands its list would take some 30 TB. The call then uses up the memory and stops your program, with no `Problem`. No other call spells out half twists, so such a braid can still be compared, printed, multiplied and followed.
+
 ## What's proved
 
 These hold for any number of strands and crossings, as long as memory lasts. "Slid" means Artin's three moves, which sliding.stet defines. proved.stet states the laws that compare calls.
@@ -76,13 +78,15 @@ These hold for any number of strands and crossings, as long as memory lasts. "Sl
 - `left_over` and `right_over` cross the strands that you name, and wind them by +1 and -1.
 - Ends and windings are what following the strands through your crossings finds (following.stet). `windings()` lists each pair that winds once, in order of the first strand and then the second.
 - Removing strands leaves the tangle that you'd get by leaving out their crossings (erasing.stet).
-- `Braid.of` gives a braid back from its `crossings()`.
+- `Braid.of` gives a braid back from its `crossings()`, if that call returns. Nothing proves that the list fits in memory, and with very many half twists it doesn't.
 - `Braid.of` refuses a list only if a crossing in it isn't there. A crossing or a strand that isn't there is always refused, and a refused `cross` or `append` changes nothing.
 - A refusal gives the right `Problem`: the first crossing or strand that isn't there, or the two counts of strands in order, and only otherwise `too_twisted`.
 - `too_twisted` is given exactly when a change could take the half twists below -(2^63 - 1), or the half twists plus the layers above 2^63 - 1, before anything cancels. So `cross` only gives it for a braid that's already at the limit on that side.
-- No call panics: every index is in range, and no count overflows. Reducing, multiplying, inverting and removing strands always come to an end.
+- Given a count that is a `Strands`, no call panics unless memory runs out: every index is in range, and no count overflows. Reducing, multiplying, inverting and removing strands always come to an end.
 
-Only tested: the printed text of a braid and of a `Problem`. As a check on the definitions, the tests also compare sameness with Artin's loops, a method that shares nothing with them.
+Only tested: the printed text of a braid and of a `Problem`, and how long the list from `crossings()` is. As a check on the definitions, the tests also compare sameness with two methods that share nothing with them: Artin's loops, up to 20 crossings, and Dynnikov's coordinates, from 33 to 140, where a list is reduced in halves. Ends, windings and removal are compared with plain models at those lengths too. Time and memory are only measured.
+
+`stet add` says that 3 loops may not terminate, because it doesn't use a package's claims. Those loops are in `push_and_settle`, `Layer.pull_from` and `Layer.crossings`, and are proved to end. `stet prove deps` checks that in your project.
 
 ## Speed
 

@@ -172,7 +172,9 @@ pub fn Braid.layers(self) -> List<Layer> {
 }
 
 // Spells out the normal form, so that `Braid.of` gives this braid back. The list is seldom the
-// shortest, since each half twist has a crossing for every pair of strands.
+// shortest, since each half twist has a crossing for every pair of strands. Repeated products can
+// make more half twists than memory can spell, and then this panics, so look at `half_twists`
+// first.
 pub fn Braid.crossings(self) -> List<Crossing> {
   claim terminates
   claim all_fit(@strands, result) and @stands_for(result)

@@ -88,6 +88,7 @@ test "a braid at the limit is refused for a caller's mistake first" {
 test "the strands of a braid at the limit can be followed and removed" {
   var most = most_twisted()
   most.cross(right_over(0))
+  expect "{most}" == "9,223,372,036,854,775,806 half twists, then [2, 0, 1]"
   expect most.ends() == [2, 0, 1]
   expect most.windings().map(winding => Int.max_value() - winding.half_turns) == [0, 0, 1]
   expect most.inverse().half_turns(0, 2) == -Int.max_value()

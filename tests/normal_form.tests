@@ -75,3 +75,8 @@ test "spelling takes a crossing for each pair in each half twist, and then the l
   in_layers = made.layers().sum(layer => layer.crossings().size)
   expect made.crossings().size == made.half_twists.abs() * pairs + in_layers
 }
+
+test "a braid prints its half twists first, and its layers as they lie after those" {
+  expect "{braid(3, [])}" == "0 half twists"
+  expect "{braid(3, [1, 1, 2, 1])}" == "1 half twist, then [0, 2, 1]"
+}

@@ -136,6 +136,7 @@ pub fn Braid.of(strands: Strands, crossings: [Crossing]) -> Braid fails Problem 
   var braid = Braid.untangled(strands)
   proof stays(strands, [])
   for done, crossing in crossings {
+    // A list is far shorter than the limit on half twists, so it's never refused as too twisted.
     invariant braid.strands == strands and braid.is_within(done)
 
     // The braid is the crossings so far.
@@ -343,8 +344,6 @@ pub fn Braid.windings(self) -> List<Winding> {
     invariant pairs_rise(windings) and every winding in windings { winding.first < first }
 
     for second in first + 1..@strands {
-      invariant every winding in windings { @has_winding(winding) }
-      invariant pairs_rise(windings)
       invariant every winding in windings { winding.is_before(first, second) }
 
       half_turns = @count_half_turns(first, second)

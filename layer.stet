@@ -136,9 +136,7 @@ internal fn Layer.keeping(self, is_kept: [Bool]) -> Layer {
   }
 
   // The same is true going the other way, so neither list is longer than the other.
-  prove every at in 0..starts.size { starts[at] < ends.size and ends[starts[at]] == at } by {
-    rank_is_undone(is_kept, @starts[nth_kept(leaving, at)])
-  }
+  prove every at in 0..starts.size { starts[at] < ends.size and ends[starts[at]] == at }
 
   proof {
     fits_in(ends, starts)

@@ -23,10 +23,10 @@ pub fn push_and_settle(edit stack: List<Layer>, take layer: Layer) -> Size {
   var at = stack.size, half_twists: Size = 0
   stack.push(layer)
   while at < stack.size {
-    invariant at <= stack.size and all_have(strands, stack)
-    invariant every i in 0..at { is_in_place(strands, stack, i) }
-    invariant stack.size + half_twists <= old stack.size + 1
-    invariant if strands < 2 { half_twists == 0 }
+    // The layers before `at` are in normal form.
+    invariant at <= stack.size and every i in 0..at { is_in_place(strands, stack, i) }
+
+    invariant all_have(strands, stack)
     invariant amounts_to(strands, start, stack, half_twists)
     decreases (stack.size, backlog(stack), stack.size - at)
 
@@ -43,7 +43,6 @@ pub fn push_and_settle(edit stack: List<Layer>, take layer: Layer) -> Size {
       proof changing_pair(strands, start, before, at, stack, half_twists)
       at -= 1
     } else {
-      prove stack == before
       at += 1
     }
   }

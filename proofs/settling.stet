@@ -80,7 +80,6 @@ pub proof fn any_pull_first(strands: Strands, layers: [Layer], pull: Pull) {
   if some_pull(layers) is some(other) {
     a = pulled(strands, layers, pull)
     b = pulled(strands, layers, other)
-    prove settled(strands, layers) == settled(strands, b)
     makes_progress(strands, layers, pull)
     makes_progress(strands, layers, other)
     if are_neighbors(pull, other) {

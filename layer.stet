@@ -2,8 +2,11 @@
 
 import ./closing_up { closed_up, fits_in, kept_count, nth_kept, rank, rank_is_undone }
 import ./crossing { Crossing }
+import ./reordering { reordered }
 import ./sliding { chain, slides, stays }
-import ./spelling { disorder, disorder_falls, first_crossing, pulling_slides, spelled }
+import ./spelling {
+  disorder, disorder_falls, first_crossing, handing_over_slides, pulling_slides, spelled,
+}
 
 // A layer has an item for each strand, and this is as many as a List can hold.
 pub type Strands = Int where 0 <= it <= 1 << 48
@@ -157,13 +160,40 @@ internal fn Layer.pull_from(edit self, edit next: Layer) -> Bool {
   claim spelled(self).size + spelled(next).size == spelled(old self).size + spelled(old next).size
   claim if result { spelled(next).size < spelled(old next).size }
 
+  // Often only a few crossings move. But undoing a crossing leaves a layer in which nearly every
+  // pair crosses, and those would take far too long to move singly. Moving them all at once costs
+  // about as much as this many single moves.
+  limit = 64 + @strands()
+  spec start = spelled(self) + spelled(next)
+  moved = @pull_singly(edit next, limit)
+  if moved == limit {
+    spec so_far = spelled(self) + spelled(next)
+    @pull_at_once(edit next)
+    proof chain(@ends.size, start, so_far, spelled(self) + spelled(next))
+  }
+
+  moved > 0
+}
+
+// Pulls crossings one by one, until none can move or `limit` have. Returns how many did.
+fn Layer.pull_singly(edit self, edit next: Layer, limit: Size) -> Size {
+  require next.strands() == @strands()
+  claim @ends.size == old @ends.size and next.ends.size == @ends.size
+  claim if result == 0 { self == old self and next == old next }
+  claim result == limit or is_settled_pair(self, next)
+  claim slides(@ends.size, spelled(old self) + spelled(old next), spelled(self) + spelled(next))
+  claim spelled(self).size == spelled(old self).size + result
+  claim spelled(next).size == spelled(old next).size - result
+
   spec start = spelled(self) + spelled(next)
   proof stays(@ends.size, start)
-  var position: Size = 0, has_moved = false
-  while position + 1 < @strands() {
+  var position: Size = 0, moved: Size = 0
+  while position + 1 < @strands() and moved < limit {
     invariant every earlier in 0..position { not can_pull(self, next, earlier) }
     invariant slides(@ends.size, start, spelled(self) + spelled(next))
-    decreases (spelled(next).size, @ends.size - position)
+    invariant spelled(self).size == spelled(old self).size + moved
+    invariant spelled(next).size == spelled(old next).size - moved
+    decreases (limit - moved, @ends.size - position)
 
     if next.can_begin_at(position) and not @can_finish_at(position) {
       spec so_far = spelled(self) + spelled(next)
@@ -171,7 +201,7 @@ internal fn Layer.pull_from(edit self, edit next: Layer) -> Bool {
       next.swap_starts(position)
       @swap_ends(position)
       proof chain(@ends.size, start, so_far, spelled(self) + spelled(next))
-      has_moved = true
+      moved += 1
 
       // That may have freed the crossing on its left.
       if position > 0 { position -= 1 }
@@ -180,7 +210,54 @@ internal fn Layer.pull_from(edit self, edit next: Layer) -> Bool {
     }
   }
 
-  has_moved
+  moved
+}
+
+// Pulls every crossing that can move, by working out the order that the strands are left in between
+// the two layers.
+fn Layer.pull_at_once(edit self, edit next: Layer) {
+  require next.strands() == @strands()
+  claim @ends.size == old @ends.size and next.ends.size == @ends.size
+  claim is_settled_pair(self, next)
+  claim slides(@ends.size, spelled(old self) + spelled(old next), spelled(self) + spelled(next))
+  claim spelled(self).size + spelled(next).size == spelled(old self).size + spelled(old next).size
+  claim spelled(next).size <= spelled(old next).size
+
+  moving = Layer.of_starts(reordered(@starts, next.ends, 0, @strands()))
+  self = @followed_by(moving)
+  next = Layer {
+    ends: moving.starts.map(start => next.ends[start]),
+    starts: next.starts.map(start => moving.ends[start]),
+  }
+
+  proof handing_over_slides(old self, old next, moving, self, next)
+}
+
+// The layer whose strands leave in this order.
+fn Layer.of_starts(take starts: List<Size>) -> Layer {
+  proved require every start in starts { start < starts.size }
+  proved require starts.all_distinct(start => start)
+  claim result.starts == starts
+
+  var ends: List<Size> = List.filled(starts.size, 0)
+  for done, start in starts {
+    invariant ends.size == starts.size and every end in 0..done { ends[starts[end]] == end }
+
+    ends[start] = done
+  }
+
+  proof pigeonhole_in_range(starts, start => start, 0, starts.size)
+  Layer { ends, starts }
+}
+
+// The layer that takes each strand where this one and then `next` do.
+fn Layer.followed_by(self, next: Layer) -> Layer {
+  require next.strands() == @strands()
+  claim result.ends.size == @ends.size
+  claim every i in 0..@ends.size { result.ends[i] == next.ends[@ends[i]] }
+  claim every i in 0..@ends.size { result.starts[i] == @starts[next.starts[i]] }
+
+  Layer { ends: @ends.map(end => next.ends[end]), starts: next.starts.map(start => @starts[start]) }
 }
 
 // Returns the layer's crossings in order, always choosing the leftmost one that can come next.

@@ -1,3 +1,5 @@
+import random
+
 fn layer_of(ends: [Size]) -> Layer {
   Layer { ends, starts: List.filled_by(ends.size, i => ends.find(i) else panic("not an order")) }
 }
@@ -68,4 +70,31 @@ test "a half twist flips the layer that it's slid past" {
     flipped.flip()
     expect first.is_half_twist() and second == flipped
   }
+}
+
+fn expect_same_pull(a: Layer, b: Layer) {
+  var first = copy a, second = copy b, slow_first = copy a, slow_second = copy b
+  first.pull_at_once(edit second)
+  _ = slow_first.pull_singly(edit slow_second, a.strands() * a.strands())
+  expect first == slow_first and second == slow_second
+}
+
+test "pulling all at once gives the same layers as pulling one by one" {
+  for a in all_layers() {
+    for b in all_layers() { expect_same_pull(a, b) }
+  }
+}
+
+// A straight layer or a half twist, with some crossings added or taken away.
+fn random_layer(edit rng: random.Rng, strands: Size) -> Layer {
+  var layer = if rng.below(2) == 0 { Layer.straight(strands) } else { Layer.half_twist(strands) }
+  for _ in 0..rng.below(1 << rng.below(12)) { layer.swap_starts(rng.below(strands - 1)) }
+  layer
+}
+
+test "wide layers are pulled the same either way too" (seed: u64) {
+  var rng = random.new(seed)
+  strands = 2 + rng.below(60)
+  first = random_layer(edit rng, strands)
+  expect_same_pull(first, random_layer(edit rng, strands))
 }

@@ -2,6 +2,7 @@
 
 import ./crossing { Crossing }
 import ./layer { Layer, Strands, across, can_pull, half_twist, straight }
+import ./reordering { can_trade }
 import ./sliding {
   all_fit, basic, chain, inside, left, move_across, slides, stays, then, undoing, undoing_cancels,
   undoing_fits,

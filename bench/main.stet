@@ -1,4 +1,4 @@
-// Times the package on long random tangles, and on the slowest kind that we know of.
+// Times the package on long random tangles, and on the slowest kinds that we know of.
 
 import braids { Braid, Crossing, left_over, right_over }
 import random
@@ -34,6 +34,7 @@ fn main() {
     (30, 100_000),
     (100, 10_000),
     (300, 2_000),
+    (1_000, 10_000),
   ] {
     time("random", strands, random_crossings(strands, length))
   }
@@ -44,4 +45,8 @@ fn main() {
     4,
     List.filled(10_000, left_over(0)) + List.filled(10_000, left_over(2)),
   )
+
+  // With strands to spare, each right_over of a plait has to be slid past every left_over.
+  plait = List.filled_by(2_000, i => if i % 2 == 0 { left_over(0) } else { right_over(1) })
+  time("a plait of three", 100, plait)
 }

@@ -232,3 +232,47 @@ pub proof fn pulling_slides(layer: Layer, next: Layer, position: Int) {
     rest,
   )
 }
+
+// So is pulling many at once, which together make up the layer `moving`.
+pub proof fn handing_over_slides(
+  layer: Layer,
+  next: Layer,
+  moving: Layer,
+  longer: Layer,
+  shorter: Layer,
+) {
+  spec strands = moving.ends.size
+
+  require layer.ends.size == next.ends.size == longer.ends.size == shorter.ends.size == strands
+  require every b in 0..strands {
+    every a in 0..b {
+      moving.ends[a] < moving.ends[b] or can_trade(layer.starts, next.ends, a, b)
+    }
+  }
+
+  require every i in 0..strands { longer.starts[i] == layer.starts[moving.starts[i]] }
+  require every i in 0..strands { shorter.ends[i] == next.ends[moving.starts[i]] }
+  decreases disorder(moving)
+
+  claim slides(strands, spelled(layer) + spelled(next), spelled(longer) + spelled(shorter))
+  claim spelled(longer).size == spelled(layer).size + spelled(moving).size
+  claim spelled(shorter).size == spelled(next).size - spelled(moving).size
+
+  if first_crossing(moving) is some(first) {
+    a = layer.ends_swapped(first)
+    b = next.starts_swapped(first)
+    pulling_slides(layer, next, first)
+    disorder_falls(moving, first)
+    handing_over_slides(a, b, moving.starts_swapped(first), longer, shorter)
+    chain(
+      moving.ends.size,
+      spelled(layer) + spelled(next),
+      spelled(a) + spelled(b),
+      spelled(longer) + spelled(shorter),
+    )
+  } else {
+    no_crossing_is_straight(moving)
+    prove longer == layer and shorter == next
+    stays(moving.ends.size, spelled(layer) + spelled(next))
+  }
+}

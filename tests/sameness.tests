@@ -2,7 +2,7 @@ import braids { Braid, Crossing }
 import random
 import ./coordinates { coordinates }
 import ./model
-import ./words { LongSample, Sample, all_words, random_word }
+import ./words { LongSample, Sample, WideSample, all_words, random_word }
 
 test "short tangles have the same normal form exactly when they leave the same loops" {
   (strands, length) = each((2, 8), (3, 6), (4, 5), (5, 4))
@@ -48,6 +48,13 @@ test "no layer is straight or full, or could give a crossing to the one before" 
 
 test "a long list's layers are normal too" (sample: LongSample) {
   expect_normal(sample.strands, sample.crossings())
+}
+
+test "a wide list's normal form is normal, and spells its tangle" (sample: WideSample) {
+  (strands, crossings) = (sample.strands, sample.crossings())
+  expect_normal(strands, crossings)
+  spelled = Braid.of(strands, crossings).crossings()
+  expect coordinates(strands, spelled) == coordinates(strands, crossings)
 }
 
 fn expect_normal(strands: Size, crossings: [Crossing]) {

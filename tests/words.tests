@@ -55,3 +55,14 @@ pub fn LongSample.crossings(self) -> List<Crossing> {
   kinds = random_word(edit rng, @strands, @kinds)
   List.filled_by(@length, _ => kinds[rng.below(kinds.size)])
 }
+
+type ManyStrands = Int where 13 <= it <= 40
+
+// A generated list on so many strands that `Braid.of` moves crossings in bulk.
+pub data WideSample { strands: ManyStrands, kinds: Kinds, seed: u64 }
+
+pub fn WideSample.crossings(self) -> List<Crossing> {
+  var rng = random.new(@seed)
+  kinds = random_word(edit rng, @strands, @kinds)
+  List.filled_by(40, _ => kinds[rng.below(kinds.size)])
+}

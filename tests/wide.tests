@@ -1,7 +1,7 @@
 // Braids with many more strands than their tangles use. A test is only allowed so much time, so
 // these also fail if the spare strands cost too much.
 
-import braids { Braid, Crossing, left_over, right_over }
+import braids { Braid, Crossing, Winding, left_over, right_over }
 import random
 import ./words { random_word }
 
@@ -10,6 +10,12 @@ test "a plait is reduced promptly beside many spare strands" {
   made = Braid.of(3000, plait)
   expect made.half_twists == -30 and made.layers().size == 60
   expect made.without(List.filled_by(2997, i => i + 3)) == Braid.of(3, plait)
+}
+
+test "a twisted pair is found promptly among many spare strands" {
+  (crossing, half_turns) = each((left_over(7), 200), (right_over(7), -200))
+  made = Braid.of(5000, List.filled(200, crossing))
+  expect made.windings() == [Winding { first: 7, second: 8, half_turns }]
 }
 
 // A short tangle in up to three patches, which is the same however many strands lie between them.

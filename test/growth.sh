@@ -10,10 +10,10 @@ work() {
     sed -n 's/^ *cost: \([0-9]*\) units.*/\1/p' | grep .
 }
 
-for call in of cross times undo without ends layers text; do
+for call in of cross times undo without ends windings layers text; do
   for seed in 1 2 3 4; do
-    narrow=$(work $call $seed 100)
-    wide=$(work $call $seed 800)
+    narrow=$(work $call $seed 200)
+    wide=$(work $call $seed 1600)
     if [ "$wide" -gt $((16 * narrow)) ]; then
       echo "$call, seed $seed: 8 times the strands took $((wide / narrow)) times the work"
       exit 1

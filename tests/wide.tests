@@ -28,7 +28,7 @@ fn patches(strands: Size, seed: u64) -> List<Crossing> {
   List.filled_by(40, _ => kinds[rng.below(kinds.size)])
 }
 
-type Call = of | cross | times | undo | without | ends | layers | text
+type Call = of | cross | times | undo | without | ends | windings | layers | text
 
 // Makes a drawn tangle and one call on it, for test/growth.sh to count the work. The result only
 // keeps the work from being dropped.
@@ -45,6 +45,7 @@ fn exercise(call: Call, seed: u64, strands: Size) -> Int {
     :undo => made.times(made.inverse()).half_twists
     :without => made.without([1, strands / 2]).half_twists
     :ends => made.ends().size
+    :windings => made.windings().size
     :layers => made.layers().size
     :text => "{made}".size
   }

@@ -338,16 +338,33 @@ pub fn Braid.windings(self) -> List<Winding> {
   claim every first in 0..@strands { @lists_windings(result, first, @strands) }
   claim pairs_rise(result)
 
+  // Following a pair takes a step for each layer, so it's only done for those that could meet. The
+  // others all wind alike, and usually not at all.
+  strays: List<Size> = List.filled_by(@strands, strand => @stray(strand))
+  farthest = strays.max() else 0
+  when_apart = @half_twists + @backward_layers()
+
   var windings = List<Winding>()
   for first in 0..@strands {
     invariant every earlier in 0..first { @lists_windings(windings, earlier, @strands) }
     invariant pairs_rise(windings) and every winding in windings { winding.first < first }
 
-    for second in first + 1..@strands {
+    within_reach = first + strays[first] + farthest + 1
+    end = if when_apart == 0 { min(within_reach, @strands) } else { @strands }
+    for second in first + 1..end {
       invariant every winding in windings { winding.is_before(first, second) }
 
-      half_turns = @count_half_turns(first, second)
+      could_meet = second - first <= strays[first] + strays[second]
+      proof if not could_meet {
+        staying_apart(self, first, strays[first], second, strays[second])
+      }
+
+      half_turns = if could_meet { @count_half_turns(first, second) } else { when_apart }
       if half_turns != 0 { windings.push(Winding { first, second, half_turns }) }
+    }
+
+    prove every second in end..@strands { half_turns_along(@tangle(), first, second) == 0 } by {
+      staying_apart(self, first, strays[first], second, strays[second])
     }
   }
 
@@ -452,6 +469,31 @@ fn Braid.count_half_turns(self, first: Size, second: Size) -> Int {
   @half_twists + in_layers
 }
 
+// How many of the first layers go with a negative half twist. Nearly every pair may cross in those,
+// only to be uncrossed by the half twist.
+fn Braid.backward_layers(self) -> Size { min(max(-@half_twists, 0), @stack.size) }
+
+// Returns how far a strand gets from where it starts, between one layer and the next.
+fn Braid.stray(self, strand: Size) -> Size {
+  require strand < @strands
+  claim result < @strands and @stays_within(strand, result)
+
+  backward = @backward_layers()
+  var at = strand, stray: Size = 0
+  for done, layer in @stack {
+    invariant at < @strands and at == end_along(all_spelled(@stack[..done]), strand)
+    invariant stray < @strands
+    invariant every depth in 0..=done { (@lane(strand, depth) - strand).abs() <= stray }
+
+    proof following_one_more(@stack, done, strand, strand)
+    at = layer.ends[at]
+    lane = if min(done + 1, backward) % 2 != 0 { @strands - 1 - at } else { at }
+    stray = max(stray, (lane - strand).abs())
+  }
+
+  stray
+}
+
 // Whether this many more half twists and layers are sure to stay within the limit.
 fn Braid.has_room_for(self, half_twists: Int, layers: Size) -> Bool {
   least = i128(@half_twists) + half_twists
@@ -540,6 +582,19 @@ pub spec fn Braid.is_within(self, limit: Int) -> Bool {
 spec fn Braid.is_near(self, other: Braid, least: Int, most: Int) -> Bool {
   @half_twists >= other.half_twists + least
     and @half_twists + @stack.size <= other.half_twists + other.stack.size + most
+}
+
+// Where a strand is after `depth` layers, if each backward one is followed by its half twist. So a
+// strand that takes no part in the tangle keeps to one lane.
+spec fn Braid.lane(self, strand: Int, depth: Int) -> Int {
+  require 0 <= depth <= @stack.size
+
+  at = end_along(all_spelled(@stack[..depth]), strand)
+  if min(depth, @backward_layers()) % 2 != 0 { @strands - 1 - at } else { at }
+}
+
+spec fn Braid.stays_within(self, strand: Int, stray: Int) -> Bool {
+  every depth in 0..=@stack.size { (@lane(strand, depth) - strand).abs() <= stray }
 }
 
 // Whether this is a pair that winds, with its true count.

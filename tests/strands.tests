@@ -1,6 +1,6 @@
 import braids { Braid, Crossing, Strands, Winding }
 import ./model
-import ./words { LongSample, Sample, braid }
+import ./words { LongSample, Sample, WideSample, braid, word }
 
 test "a strand is named by where it starts" {
   made = braid(3, [1, 2, 2, 2])
@@ -23,6 +23,16 @@ test "ends and windings are what following the crossings finds" (sample: Sample)
 
 test "a long list's ends and windings are what following it finds" (sample: LongSample) {
   expect_followed(sample.strands, sample.crossings())
+}
+
+test "a wide list's are too, though most of its strands never meet" (sample: WideSample) {
+  expect_followed(sample.strands, sample.crossings())
+}
+
+test "strands that never meet still wind in a twist of them all" {
+  twist = braid(6, [1, 2, 1, 3, 2, 1, 4, 3, 2, 1, 5, 4, 3, 2, 1]).crossings()
+  twisting = each(twist, twist + twist, twist.map(crossing => crossing.inverse()))
+  expect_followed(6, twisting + word(each([], [1], [-1], [1, -2, 1], [-5, -5, 1])))
 }
 
 fn expect_followed(strands: Size, crossings: [Crossing]) {

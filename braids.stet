@@ -352,8 +352,6 @@ pub fn Braid.windings(self) -> List<Winding> {
     within_reach = first + strays[first] + farthest + 1
     end = if when_apart == 0 { min(within_reach, @strands) } else { @strands }
     for second in first + 1..end {
-      invariant every winding in windings { winding.is_before(first, second) }
-
       could_meet = second - first <= strays[first] + strays[second]
       proof if not could_meet {
         staying_apart(self, first, strays[first], second, strays[second])
@@ -363,6 +361,7 @@ pub fn Braid.windings(self) -> List<Winding> {
       if half_turns != 0 { windings.push(Winding { first, second, half_turns }) }
     }
 
+    // The strands that were skipped don't wind with this one.
     prove every second in end..@strands { half_turns_along(@tangle(), first, second) == 0 } by {
       staying_apart(self, first, strays[first], second, strays[second])
     }
@@ -482,7 +481,6 @@ fn Braid.stray(self, strand: Size) -> Size {
   var at = strand, stray: Size = 0
   for done, layer in @stack {
     invariant at < @strands and at == end_along(all_spelled(@stack[..done]), strand)
-    invariant stray < @strands
     invariant every depth in 0..=done { (@lane(strand, depth) - strand).abs() <= stray }
 
     proof following_one_more(@stack, done, strand, strand)

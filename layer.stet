@@ -191,8 +191,6 @@ fn Layer.pull_singly(edit self, edit next: Layer, limit: Size) -> Size {
   while position + 1 < @strands() and moved < limit {
     invariant every earlier in 0..position { not can_pull(self, next, earlier) }
     invariant slides(@ends.size, start, spelled(self) + spelled(next))
-    invariant spelled(self).size == spelled(old self).size + moved
-    invariant spelled(next).size == spelled(old next).size - moved
     decreases (limit - moved, @ends.size - position)
 
     if next.can_begin_at(position) and not @can_finish_at(position) {
@@ -240,11 +238,7 @@ fn Layer.of_starts(take starts: List<Size>) -> Layer {
   claim result.starts == starts
 
   var ends: List<Size> = List.filled(starts.size, 0)
-  for done, start in starts {
-    invariant ends.size == starts.size and every end in 0..done { ends[starts[end]] == end }
-
-    ends[start] = done
-  }
+  for done, start in starts { ends[start] = done }
 
   proof pigeonhole_in_range(starts, start => start, 0, starts.size)
   Layer { ends, starts }

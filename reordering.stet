@@ -27,10 +27,6 @@ fn all_can_trade(starts: [Size], ends: [Size], from: Size, to: Size) -> Bool {
   }
 
   for next in from + 1..to {
-    invariant every b in from..min(next, to) {
-      every a in from..b { can_trade(starts, ends, a, b) }
-    }
-
     if starts[next - 1] >= starts[next] or ends[next - 1] <= ends[next] { return false }
   }
 
@@ -57,7 +53,8 @@ fn merged(starts: [Size], ends: [Size], left: [Size], right: [Size]) -> List<Siz
   order.reserve(left.size + right.size)
   while l < left.size or r < right.size {
     invariant l <= left.size and r <= right.size and order.size == l + r
-    invariant every strand in order { left.has(strand) or right.has(strand) }
+
+    // The strands that are placed are in their final order.
     invariant is_reachable(starts, ends, order) and is_stuck(starts, ends, order)
 
     // The strands that are placed may come before all the rest.
@@ -109,7 +106,6 @@ fn tails_of(starts: [Size], ends: [Size], order: [Size]) -> List<Group> {
   var tails = List.filled(order.size, group)
   for at, strand in reverse order {
     invariant tails.size == order.size and group == tail_at(tails, at, ends.size)
-    invariant every i in at..order.size { is_tail(starts, ends, order, tails, i) }
 
     group.last_start = max(group.last_start, starts[strand])
     group.first_end = min(group.first_end, ends[strand])

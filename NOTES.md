@@ -1,11 +1,7 @@
 # Notes
 
 ## Open questions
-- **Which crossing is positive?** The spec doesn't say, and books differ. Here it's the left strand going over the right one, so half twists and layers are made of those.
-- **In what unit does a pair wind?** Two strands that trade places have gone only halfway round each other, so windings are counted in half turns. They have a sign, and opposite turns cancel.
-- **Should a bad count of strands, or a braid that's too twisted to spell, be a `Problem`?** The spec doesn't say. Here each is a panic, and README.md says how to check first. A `Problem` would make `Braid.untangled` and `crossings()` calls that can fail, and the second would need a made-up limit.
 - **Should `crossings()` return a shorter list?** It spells the normal form as it stands, so on 1,000 strands, 100 crossings can come back as 100 million, and 10,000 would use up the memory. Canceling each negative half twist against a layer would give those back at their own length, but the list would no longer be the half twists followed by the layers.
-- **Is it acceptable that time can grow with the square of a list's length?** The spec gives no sizes. This is Garside's usual algorithm, and 100,000 crossings that plait three strands out of four take 40 s. A caller who only wants to know whether two tangles are the same could be given a quicker test, which wouldn't produce the normal form.
 
 ## Rules that must always hold
 1. Two tangles that can be slid into each other, with the ends held, have the same normal form.
@@ -17,8 +13,12 @@
 7. A crossing or a strand that isn't there is refused, and a refusal changes nothing.
 
 ## Other rules that a user would notice
+- The left strand going over is positive, so half twists and layers are made of those crossings.
+- Windings are counted in half turns. They have a sign, and opposite turns cancel.
 - A braid may have no strands, or one. It's then always untangled. It may have up to 2^48, which is as many items as a List holds.
 - A count of strands outside that range is the caller's mistake, so it's a panic at their call and not a `Problem`. They can check one first with `Strands.of`.
+- A list from `crossings()` that's too long for memory is a panic too. README.md has to say how to check first.
+- Reducing a list may take time that grows with the square of its length, and README.md has to warn of that. The normal form is the only test for sameness.
 - Braids with different numbers of strands are never equal, and a product doesn't pad the narrower one.
 - A strand's half turns with itself are 0.
 - Naming a strand twice in a removal is the same as naming it once, and every strand may be removed.

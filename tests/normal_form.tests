@@ -79,4 +79,5 @@ test "spelling takes a crossing for each pair in each half twist, and then the l
 test "a braid prints its half twists first, and its layers as they lie after those" {
   expect "{braid(3, [])}" == "0 half twists"
   expect "{braid(3, [1, 1, 2, 1])}" == "1 half twist, then [0, 2, 1]"
+  expect "{braid(3, [1, -2])}" == "-1 half twists, then [0, 2, 1], then [1, 2, 0]"
 }

@@ -6,6 +6,7 @@ pub module
 must not panic
 
 import ./closing_up { count_kept, kept_count }
+import ./counting { rights_come_first }
 import ./crossing
 import ./erasing {
   all_but, erased, erasing_joins, erasing_keeps_count, kept_along, layer_erases, twists_erase,
@@ -179,6 +180,7 @@ pub fn Braid.layers(self) -> List<Layer> {
 pub fn Braid.crossings(self) -> List<Crossing> {
   claim terminates
   claim all_fit(@strands, result) and @stands_for(result)
+  claim rights_come_first(result)
 
   var crossings = spell_twists(@strands, @half_twists)
   layers = @layers()

@@ -1,8 +1,9 @@
 // The laws that compare several calls. This file is only here for its proofs.
 
 import ./braids {
-  Braid, Crossing, Layer, Strands, joining, left_over, only_one_stands_for, right_over,
+  Braid, Crossing, Layer, Side, Strands, joining, left_over, only_one_stands_for, right_over,
 }
+import ./counting { all_over, rights_come_first }
 import ./erasing { all_but, erased, slid_erases_alike }
 import ./following { end_along, following_layer, half_turns_along, slid_looks_alike }
 import ./sliding { all_fit, back, chain, slides, then }
@@ -86,6 +87,26 @@ pub proof fn crossings_read_back(braid: Braid) {
   claim Braid.of(braid.strands, braid.crossings()) == braid
 
   only_one_stands_for(Braid.of(braid.strands, braid.crossings()), braid, braid.crossings())
+}
+
+// Of all the lists for a tangle that have their right_overs first, none is shorter than the one
+// that its braid gives.
+pub proof fn crossings_are_shortest(strands: Strands, crossings: [Crossing], other: [Crossing]) {
+  require all_fit(strands, crossings), all_fit(strands, other)
+  require slides(strands, other, crossings), rights_come_first(other)
+  claim Braid.of(strands, crossings).crossings().size <= other.size
+}
+
+// The harm would be for a plain list to come back too long to use. This is stated without `slides`
+// or `rights_come_first`, so a slip in those definitions couldn't hide it.
+pub proof fn one_kind_keeps_its_length(strands: Strands, side: Side, crossings: [Crossing]) {
+  require all_fit(strands, crossings), all_over(side, crossings)
+  claim Braid.of(strands, crossings).crossings().size == crossings.size
+}
+
+// Strands that are free are never told to move, and those that aren't always are.
+pub proof fn only_untangled_has_no_crossings(braid: Braid) {
+  claim braid.crossings().is_empty() == braid.is_untangled()
 }
 
 // Ends and windings are what following the strands through the caller's own crossings would find.

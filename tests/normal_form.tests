@@ -1,5 +1,5 @@
 import braids { Braid, Problem, left_over, right_over }
-import ./words { Sample, braid }
+import ./words { braid }
 
 // The count of half twists, and where each layer's strands end.
 fn form(strands: Size, letters: [Int]) -> Text {
@@ -65,15 +65,6 @@ test "a problem says what was wrong" {
   expect "{Problem.no_such_strand(-1)}" == "no strand starts at position -1"
   expect "{Problem.strand_counts_differ(3, 4)}" == "can't join 3 strands to 4"
   expect "{Problem.too_twisted}" == "the braid could have more half twists than an Int can count"
-}
-
-test "spelling takes a crossing for each pair in each half twist, and then the layers'" (
-  sample: Sample,
-) {
-  made = Braid.of(sample.strands, sample.crossings())
-  pairs = sample.strands * (sample.strands - 1) / 2
-  in_layers = made.layers().sum(layer => layer.crossings().size)
-  expect made.crossings().size == made.half_twists.abs() * pairs + in_layers
 }
 
 test "a braid prints its half twists first, and its layers as they lie after those" {

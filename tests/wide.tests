@@ -28,7 +28,7 @@ fn patches(strands: Size, seed: u64) -> List<Crossing> {
   List.filled_by(40, _ => kinds[rng.below(kinds.size)])
 }
 
-type Call = of | cross | times | undo | without | ends | windings | layers | text
+type Call = of | cross | times | undo | without | ends | windings | layers | crossings | text
 
 // Makes a drawn tangle and one call on it, for test/growth.sh to count the work. The result only
 // keeps the work from being dropped.
@@ -47,6 +47,7 @@ fn exercise(call: Call, seed: u64, strands: Size) -> Int {
     :ends => made.ends().size
     :windings => made.windings().size
     :layers => made.layers().size
+    :crossings => made.crossings().size
     :text => "{made}".size
   }
 }

@@ -6,7 +6,7 @@ pub module
 must not panic
 
 import ./closing_up { count_kept, kept_count }
-import ./counting { rights_come_first }
+import ./counting { all_over, rights_come_first }
 import ./crossing
 import ./erasing {
   all_but, erased, erasing_joins, erasing_keeps_count, kept_along, layer_erases, twists_erase,
@@ -18,14 +18,14 @@ import ./following {
 import ./layer { half_twist, is_kept_part }
 import ./proofs/uniqueness { forms_are_unique }
 import ./sliding {
-  all_fit, cancels_either_way, chain, inside, move_across, slides, stays, then, undoing,
+  all_fit, back, cancels_either_way, chain, inside, move_across, slides, stays, then, undoing,
   undoing_cancels, undoing_reverses,
 }
 import ./spelling {
   all_spelled, completes_a_twist, flipping_twice, one_more_twist, single_is_one_crossing, spelled,
-  turned, twists, twists_add, twists_pass,
+  spelling_fits, turned, twists, twists_add, twists_are_one_kind, twists_pass,
 }
-import ./stack { amounts_to, flip_all, flipping_keeps_normal, is_normal, push_and_settle }
+import ./stack { all_have, amounts_to, flip_all, flipping_keeps_normal, is_normal, push_and_settle }
 
 part proofs/braid_steps
 
@@ -173,43 +173,76 @@ pub fn Braid.layers(self) -> List<Layer> {
   layers
 }
 
-// Spells out the normal form, so that `Braid.of` gives this braid back. The list is seldom the
-// shortest, since each half twist has a crossing for every pair of strands. Repeated products can
-// make more half twists than memory can spell, and then this panics, so look at `half_twists`
-// first.
+// Returns a list from which `Braid.of` gives this braid back. Its `right_over`s come before its
+// `left_over`s, and no such list is shorter. Repeated products can make a braid whose list is too
+// long for memory, and then this panics. README.md says how to check first.
 pub fn Braid.crossings(self) -> List<Crossing> {
   claim terminates
   claim all_fit(@strands, result) and @stands_for(result)
   claim rights_come_first(result)
 
-  var crossings = spell_twists(@strands, @half_twists)
+  backward = @backward_layers()
+  var crossings = spell_backward(@strands, @stack[..backward])
+  spec lacking = crossings
+  spell_twists(edit crossings, @strands, @half_twists + backward)
+  spec twisted = crossings
   layers = @layers()
-  for done, layer in layers {
-    invariant crossings == twists(@strands, @half_twists) + all_spelled(layers[..done])
+  forward = layers[backward..]
+  for done, layer in forward {
+    invariant crossings == twisted + all_spelled(forward[..done])
 
     crossings.append(layer.crossings())
+  }
+
+  proof spelling_the_rest(self, lacking)
+  crossings
+}
+
+// Spells these layers, followed by a negative half twist for each. A layer cancels most of its half
+// twist, which is left to undo just the crossings that the layer lacks.
+fn spell_backward(strands: Strands, layers: [Layer]) -> List<Crossing> {
+  proved require all_have(strands, layers)
+  claim all_fit(strands, result) and all_over(:right, result)
+  claim slides(strands, all_spelled(layers), result + twists(strands, layers.size))
+
+  var crossings = List<Crossing>()
+  proof stays(strands, [])
+  for done, layer in layers {
+    invariant all_fit(strands, crossings) and all_over(:right, crossings)
+    invariant slides(strands, all_spelled(layers[..done]), crossings + twists(strands, done))
+
+    // The earlier layers' half twists are slid past this one.
+    var passed = copy layer
+    if done % 2 != 0 { passed.flip() }
+    proof spelling_one_backward(strands, layers, done, passed, crossings)
+    crossings.append(spell_inverse(passed.complement()))
   }
 
   crossings
 }
 
-fn spell_twists(strands: Strands, count: Int) -> List<Crossing> {
+fn spell_twists(edit crossings: List<Crossing>, strands: Strands, count: Int) {
   require count >= -max_half_twists
-  claim result == twists(strands, count)
+  claim crossings == old crossings + twists(strands, count)
 
-  var crossings = List<Crossing>()
-  if count == 0 { return crossings }
+  // A half twist has a crossing for every pair of strands, so it's only worked out if it's needed.
+  if count == 0 { return }
 
-  forward = Layer.half_twist(strands).crossings()
-  twist = if count > 0 { forward } else { forward.reversed().map(crossing => crossing.inverse()) }
-  proof undoing_reverses(spelled(half_twist(strands)))
+  layer = Layer.half_twist(strands)
+  twist = if count > 0 { layer.crossings() } else { spell_inverse(layer) }
   for done in 0..count.abs() {
-    invariant crossings == twists(strands, if count > 0 { done } else { -done })
+    invariant crossings == old crossings + twists(strands, if count > 0 { done } else { -done })
 
     crossings.extend(twist)
   }
+}
 
-  crossings
+fn spell_inverse(layer: Layer) -> List<Crossing> {
+  claim result == undoing(spelled(layer))
+  claim all_fit(layer.ends.size, result) and all_over(:right, result)
+
+  proof undoing_reverses(spelled(layer))
+  layer.crossings().reversed().map(crossing => crossing.inverse())
 }
 
 // Adds one crossing at the end.

@@ -1,11 +1,12 @@
 // The crossings that layers and half twists stand for. None of this is compiled.
 
+import ./counting { all_over }
 import ./crossing { Crossing }
 import ./layer { Layer, Strands, across, can_pull, half_twist, straight }
 import ./reordering { can_trade }
 import ./sliding {
   all_fit, basic, chain, inside, left, move_across, slides, stays, then, undoing, undoing_cancels,
-  undoing_fits,
+  undoing_fits, undoing_reverses,
 }
 import ./stack { all_flipped, all_have }
 
@@ -16,7 +17,7 @@ pub spec fn spelled(layer: Layer) -> [Crossing] {
   opaque
 
   decreases disorder(layer)
-  claim all_fit(layer.ends.size, result)
+  claim all_fit(layer.ends.size, result) and all_over(:left, result)
 
   position = first_crossing(layer) else return []
   proof disorder_falls(layer, position)

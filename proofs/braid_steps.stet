@@ -130,6 +130,89 @@ proof fn all_undone(braid: Braid, inverse: [Crossing]) {
   cancels_either_way(strands, inverse, braid.tangle())
 }
 
+proof fn spelling_one_backward(
+  strands: Strands,
+  layers: [Layer],
+  done: Int,
+  passed: Layer,
+  so_far: [Crossing],
+) {
+  require all_have(strands, layers), 0 <= done < layers.size
+  require passed == turned([layers[done]], done)[0]
+  require slides(strands, all_spelled(layers[..done]), so_far + twists(strands, done))
+  claim slides(
+    strands,
+    all_spelled(layers[..done + 1]),
+    so_far + undoing(spelled(passed.rest_of_twist())) + twists(strands, done + 1),
+  )
+
+  start = all_spelled(layers[..done + 1])
+  next = spelled(layers[done])
+  passing = twists(strands, done)
+  twist = spelled(half_twist(strands))
+  lacking = spelled(passed.rest_of_twist())
+  prove start == all_spelled(layers[..done]) + next
+  inside(strands, [], all_spelled(layers[..done]), so_far + passing, next)
+  twists_pass(strands, done, [layers[done]])
+  then(strands, start, so_far, passing + next, spelled(passed) + passing, [])
+  undoing_cancels(strands, lacking)
+  then(strands, start, so_far, [], undoing(lacking) + lacking, spelled(passed) + passing)
+  completes_a_twist(passed)
+  then(strands, start, so_far + undoing(lacking), lacking + spelled(passed), twist, passing)
+  twists_add(strands, 1, done)
+  then(strands, start, so_far + undoing(lacking), twist + passing, twists(strands, done + 1), [])
+}
+
+// After the backward layers come the half twists that are left, and then the other layers.
+proof fn spelling_the_rest(braid: Braid, so_far: [Crossing]) {
+  spec backward = braid.backward_layers()
+  spec whole = so_far
+    + twists(braid.strands, braid.half_twists + backward)
+    + all_spelled(turned(braid.stack, braid.half_twists)[backward..])
+
+  require all_fit(braid.strands, so_far), all_over(:right, so_far)
+  require slides(
+    braid.strands,
+    all_spelled(braid.stack[..backward]),
+    so_far + twists(braid.strands, backward),
+  )
+
+  claim all_fit(braid.strands, whole) and braid.stands_for(whole) and rights_come_first(whole)
+
+  strands = braid.strands
+  cut = braid.backward_layers()
+  rest = braid.stack[cut..]
+  passed = turned(rest, braid.half_twists)
+  borrowed = twists(strands, cut)
+  passing = twists(strands, braid.half_twists)
+  remaining = twists(strands, braid.half_twists + cut)
+  start = braid.tangle()
+  prove passed == turned(braid.stack, braid.half_twists)[cut..]
+  prove all_spelled(braid.stack) == all_spelled(braid.stack[..cut]) + all_spelled(rest)
+  inside(
+    strands,
+    [],
+    all_spelled(braid.stack[..cut]),
+    so_far + borrowed,
+    all_spelled(rest) + passing,
+  )
+  twists_pass(strands, braid.half_twists, passed)
+  flipping_twice(rest)
+  then(
+    strands,
+    start,
+    so_far + borrowed,
+    all_spelled(rest) + passing,
+    passing + all_spelled(passed),
+    [],
+  )
+  twists_add(strands, cut, braid.half_twists)
+  then(strands, start, so_far, borrowed + passing, remaining, all_spelled(passed))
+  back(strands, start, so_far + remaining + all_spelled(passed))
+  spelling_fits(strands, passed)
+  twists_are_one_kind(strands, braid.half_twists + cut)
+}
+
 // Two strands that never meet cross once in each backward layer, and in no other.
 proof fn staying_apart(braid: Braid, a: Int, a_stray: Int, b: Int, b_stray: Int) {
   require 0 <= a < b < braid.strands, a + a_stray < b - b_stray

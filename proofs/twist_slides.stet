@@ -61,9 +61,17 @@ proof fn twist_passes_layer(layer: Layer) {
 pub proof fn spelling_fits(strands: Strands, layers: [Layer]) {
   require all_have(strands, layers)
   decreases layers.size
-  claim all_fit(strands, all_spelled(layers))
+  claim all_fit(strands, all_spelled(layers)) and all_over(:left, all_spelled(layers))
 
   if layers.size > 0 { spelling_fits(strands, layers[1..]) }
+}
+
+pub proof fn twists_are_one_kind(strands: Strands, count: Int) {
+  decreases count.abs()
+  claim all_over(if count < 0 { :right } else { :left }, twists(strands, count))
+
+  undoing_reverses(spelled(half_twist(strands)))
+  if count != 0 { twists_are_one_kind(strands, count - count.sign()) }
 }
 
 pub proof fn twist_passes(strands: Strands, layers: [Layer]) {

@@ -6,7 +6,7 @@ pub module
 must not panic
 
 import ./closing_up { count_kept, kept_count }
-import ./counting { all_over, rights_come_first }
+import ./counting { all_over, left_overs, rights_come_first, sliding_keeps_balance }
 import ./crossing
 import ./erasing {
   all_but, erased, erasing_joins, erasing_keeps_count, kept_along, layer_erases, twists_erase,
@@ -16,7 +16,7 @@ import ./following {
   nothing_winds_round_itself,
 }
 import ./layer { half_twist, is_kept_part }
-import ./proofs/uniqueness { forms_are_unique }
+import ./proofs/uniqueness { form_has_fewest_left_overs, forms_are_unique }
 import ./sliding {
   all_fit, back, cancels_either_way, chain, inside, move_across, slides, stays, then, undoing,
   undoing_cancels, undoing_reverses,
@@ -180,6 +180,9 @@ pub fn Braid.crossings(self) -> List<Crossing> {
   claim terminates
   claim all_fit(@strands, result) and @stands_for(result)
   claim rights_come_first(result)
+  claim every other: List<Crossing> {
+    if @is_listed_by(other) { result.size <= other.size }
+  }
 
   backward = @backward_layers()
   var crossings = spell_backward(@strands, @stack[..backward])
@@ -195,6 +198,12 @@ pub fn Braid.crossings(self) -> List<Crossing> {
   }
 
   proof spelling_the_rest(self, lacking)
+  prove every other: List<Crossing> {
+    if @is_listed_by(other) { crossings.size <= other.size }
+  } by {
+    none_is_shorter(self, crossings, other)
+  }
+
   crossings
 }
 
@@ -567,6 +576,11 @@ fn Braid.add_half_twists(edit self, count: Int) {
     [],
   )
   @half_twists += count
+}
+
+// Whether these crossings leave this braid, and have their `right_over`s first.
+pub spec fn Braid.is_listed_by(self, crossings: [Crossing]) -> Bool {
+  all_fit(@strands, crossings) and @stands_for(crossings) and rights_come_first(crossings)
 }
 
 // Whether this braid is the other one, followed by these crossings.

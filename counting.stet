@@ -1,6 +1,9 @@
 // How many crossings of each kind a list has, and in what order. None of this is compiled.
 
 import ./crossing { Crossing, Side }
+import ./sliding { Route, Step, leads, slides }
+
+part proofs/counting_laws
 
 // Whether every crossing has the strand from this side on top.
 pub spec fn all_over(side: Side, tangle: [Crossing]) -> Bool {
@@ -15,3 +18,10 @@ pub spec fn rights_come_first(tangle: [Crossing]) -> Bool {
     }
   }
 }
+
+pub spec fn left_overs(tangle: [Crossing]) -> Int {
+  tangle.count(crossing => crossing.over is :left)
+}
+
+// The `left_over`s, less the `right_over`s.
+pub spec fn balance(tangle: [Crossing]) -> Int { 2 * left_overs(tangle) - tangle.size }

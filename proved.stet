@@ -3,7 +3,7 @@
 import ./braids {
   Braid, Crossing, Layer, Side, Strands, joining, left_over, only_one_stands_for, right_over,
 }
-import ./counting { all_over, rights_come_first }
+import ./counting { all_over, rights_come_first, sliding_keeps_balance }
 import ./erasing { all_but, erased, slid_erases_alike }
 import ./following { end_along, following_layer, half_turns_along, slid_looks_alike }
 import ./sliding { all_fit, back, chain, slides, then }
@@ -95,6 +95,8 @@ pub proof fn crossings_are_shortest(strands: Strands, crossings: [Crossing], oth
   require all_fit(strands, crossings), all_fit(strands, other)
   require slides(strands, other, crossings), rights_come_first(other)
   claim Braid.of(strands, crossings).crossings().size <= other.size
+
+  chain(strands, other, crossings, Braid.of(strands, crossings).tangle())
 }
 
 // The harm would be for a plain list to come back too long to use. This is stated without `slides`
@@ -102,11 +104,18 @@ pub proof fn crossings_are_shortest(strands: Strands, crossings: [Crossing], oth
 pub proof fn one_kind_keeps_its_length(strands: Strands, side: Side, crossings: [Crossing]) {
   require all_fit(strands, crossings), all_over(side, crossings)
   claim Braid.of(strands, crossings).crossings().size == crossings.size
+
+  braid = Braid.of(strands, crossings)
+  prove braid.is_listed_by(crossings)
+  sliding_keeps_balance(strands, crossings, braid.tangle())
+  sliding_keeps_balance(strands, braid.crossings(), braid.tangle())
 }
 
 // Strands that are free are never told to move, and those that aren't always are.
 pub proof fn only_untangled_has_no_crossings(braid: Braid) {
   claim braid.crossings().is_empty() == braid.is_untangled()
+
+  prove braid.is_untangled() == braid.is_listed_by([])
 }
 
 // Ends and windings are what following the strands through the caller's own crossings would find.

@@ -166,18 +166,18 @@ proof fn spelling_one_backward(
 // After the backward layers come the half twists that are left, and then the other layers.
 proof fn spelling_the_rest(braid: Braid, so_far: [Crossing]) {
   spec backward = braid.backward_layers()
-  spec whole = so_far
-    + twists(braid.strands, braid.half_twists + backward)
-    + all_spelled(turned(braid.stack, braid.half_twists)[backward..])
+  spec forward = all_spelled(turned(braid.stack, braid.half_twists)[backward..])
+  spec whole = so_far + twists(braid.strands, braid.half_twists + backward) + forward
 
-  require all_fit(braid.strands, so_far), all_over(:right, so_far)
+  require all_fit(braid.strands, so_far), all_over(:right, so_far), backward > 0 or so_far == []
   require slides(
     braid.strands,
     all_spelled(braid.stack[..backward]),
     so_far + twists(braid.strands, backward),
   )
 
-  claim all_fit(braid.strands, whole) and braid.stands_for(whole) and rights_come_first(whole)
+  claim braid.is_listed_by(whole)
+  claim all_over(:left, whole) or left_overs(whole) == forward.size
 
   strands = braid.strands
   cut = braid.backward_layers()
@@ -211,6 +211,8 @@ proof fn spelling_the_rest(braid: Braid, so_far: [Crossing]) {
   back(strands, start, so_far + remaining + all_spelled(passed))
   spelling_fits(strands, passed)
   twists_are_one_kind(strands, braid.half_twists + cut)
+  prove left_overs(so_far) == 0 and left_overs(all_spelled(passed)) == all_spelled(passed).size
+  prove braid.half_twists > 0 or left_overs(remaining) == 0
 }
 
 // Two strands that never meet cross once in each backward layer, and in no other.
@@ -329,5 +331,34 @@ proof fn only_one_is_untangled(braid: Braid) {
 
   if braid.stands_for([]) {
     only_one_stands_for(braid, Braid { strands: braid.strands, stack: [], half_twists: 0 }, [])
+  }
+}
+
+// Lists for one tangle all have the same balance, so the one with the fewest left_overs is
+// shortest.
+proof fn none_is_shorter(braid: Braid, crossings: [Crossing], other: [Crossing]) {
+  spec forward = turned(braid.stack, braid.half_twists)[braid.backward_layers()..]
+
+  require braid.is_listed_by(crossings), braid.is_listed_by(other)
+  require all_over(:left, crossings) or left_overs(crossings) == all_spelled(forward).size
+
+  claim crossings.size <= other.size
+
+  strands = braid.strands
+  sliding_keeps_balance(strands, crossings, braid.tangle())
+  sliding_keeps_balance(strands, other, braid.tangle())
+  if strands >= 2 {
+    layers = turned(braid.stack, braid.half_twists)
+    twists_go_first(braid)
+    then(
+      strands,
+      twists(strands, braid.half_twists) + all_spelled(layers),
+      [],
+      braid.tangle(),
+      other,
+      [],
+    )
+    flipping_keeps_normal(strands, braid.stack)
+    form_has_fewest_left_overs(strands, braid.half_twists, layers, other)
   }
 }

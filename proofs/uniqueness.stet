@@ -3,18 +3,23 @@
 // `form_of` gives each tangle a form, in a way that's slow but easy to reason about. No slide
 // changes it, and for a tangle that spells a normal form, it's that one.
 
+import ../counting { left_overs, rights_come_first }
 import ../crossing { Crossing }
 import ../layer { Layer, Strands, half_twist, straight }
-import ../sliding { Route, Slide, Step, inside, leads, left, opposite, slides }
+import ../sliding { Route, Slide, Step, all_fit, inside, leads, left, opposite, slides }
 import ../spelling {
   all_spelled, disorder, disorder_falls, far_swaps_commute, first_crossing, near_swaps_commute,
-  no_crossing_is_straight, spelled, twists, twists_add, two_complements_flip,
+  no_crossing_is_straight, pulling_slides, single_is_one_crossing, spelled, twists, twists_add,
+  two_complements_flip,
 }
-import ../stack { all_have, is_in_place, is_normal }
+import ../stack { all_have, backlog, is_in_place, is_normal, is_pulled }
 import ./merging {
   are_alike, complement_merges, crossing_merges, exchange, full_twist_commutes, merged,
-  normal_is_merged, twist_flips, twist_stays_first,
+  normal_is_merged, twist_flips, twist_stays_first, without_straight,
 }
+import ./settling { makes_progress, pulled, settled, some_pull }
+
+part shortest
 
 pub proof fn forms_are_unique(strands: Strands, j: Int, a: [Layer], k: Int, b: [Layer]) {
   require strands >= 2, is_normal(strands, a), is_normal(strands, b)

@@ -1,7 +1,7 @@
 # Notes
 
 ## Open questions
-- **Should `crossings()` return a shorter list?** It spells the normal form as it stands, so on 1,000 strands, 100 crossings can come back as 100 million, and 10,000 would use up the memory. Canceling each negative half twist against a layer would give those back at their own length, but the list would no longer be the half twists followed by the layers.
+None.
 
 ## Rules that must always hold
 1. Two tangles that can be slid into each other, with the ends held, have the same normal form.
@@ -11,12 +11,15 @@
 5. Where each strand ends, and how often each pair winds, is what I'd find by following the strands through my crossings.
 6. Removing strands leaves the others tangled just as they were among themselves.
 7. A crossing or a strand that isn't there is refused, and a refusal changes nothing.
+8. The list from `crossings()` leaves the same tangle, so making a braid from it gives the same braid back.
+9. That list's `right_over`s come first, and no list of that shape for that tangle is shorter.
 
 ## Other rules that a user would notice
 - The left strand going over is positive, so half twists and layers are made of those crossings.
 - Windings are counted in half turns. They have a sign, and opposite turns cancel.
 - A braid may have no strands, or one. It's then always untangled. It may have up to 2^48, which is as many items as a List holds.
 - A count of strands outside that range is the caller's mistake, so it's a panic at their call and not a `Problem`. They can check one first with `Strands.of`.
+- `crossings()` takes no time or memory for crossings that aren't in its answer, beyond what goes with the size of the braid itself.
 - A list from `crossings()` that's too long for memory is a panic too. README.md has to say how to check first.
 - Reducing a list may take time that grows with the square of its length, and README.md has to warn of that. The normal form is the only test for sameness.
 - Braids with different numbers of strands are never equal, and a product doesn't pad the narrower one.

@@ -41,9 +41,17 @@ A strand is named by the position where it starts.
 | `half_turns(a, b)` | Counts a pair's crossings, as +1 with the left strand over and -1 with the right. Two make a full turn. |
 | `windings()` | Lists the pairs whose count isn't 0. |
 | `without(strands)` | Pulls some strands out, and closes up the rest. |
-| `crossings()` | Spells out the normal form, which is a way to save a braid with few strands. Each half twist takes a crossing for every pair, so the list can be far longer than yours, and may not fit in memory (see below). |
+| `crossings()` | Returns a list that leaves the same tangle, which is a way to save a braid. |
 
 A call fails with a `Problem` if it names a crossing or a strand that isn't there, if it joins braids with different numbers of strands, or if the half twists might outgrow an Int.
+
+## The list from `crossings()`
+
+Every `right_over` in it comes before every `left_over`, and no list of that shape for the same tangle is shorter. Equal braids give the same list.
+
+So a list with only one kind of crossing comes back at its own length, and an untangled braid gives an empty list. No crossing comes back at a position that your list didn't use.
+
+A list that mixes the two kinds may come back longer than yours, since this needn't be the shortest list of any shape. `[left_over(0), right_over(1)]` comes back as `[right_over(1), right_over(0), left_over(1), left_over(0)]`.
 
 ## Two things to check first
 
@@ -65,7 +73,36 @@ fn main() {
 
 A count that passes may still be too large to use, since one crossing among a billion strands takes 16 GB. So if you don't trust its source, set a limit of your own too.
 
-**The half twists, before you call `crossings()`.** A braid keeps them as one number, but `crossings()` spells each one out. With n strands, a half twist takes n(n - 1)/2 crossings and a layer takes fewer, at about 9 bytes each. Each `right_over` can add a negative half twist and a nearly full layer, so on 1,000 strands, 100 of them come back as 100 million crossings, in 900 MB. And one half twist that's been squared 40 times is still a tiny braid, but on three strands its list would take some 30 TB. To save a wide braid, keep the list that you made it from. If the list doesn't fit, the call uses up the memory and stops your program, with no `Problem`. No other call spells out half twists, so such a braid can still be compared, printed, multiplied and followed.
+**The length of the list, before you call `crossings()`.** Each crossing takes about 9 bytes. One half twist that's been squared 40 times is still a tiny braid, but on three strands its list would take some 30 TB. If the list doesn't fit, the call uses up the memory and stops your program, with no `Problem`. No other call spells out half twists, so such a braid can still be compared, printed, multiplied and followed.
+
+With n strands, a half twist takes n(n - 1)/2 crossings. But `half_twists` alone doesn't tell you the length, because negative ones cancel against the first layers, one each, and leave only the crossings that those layers lack. `length_bound` allows for that, and spells nothing out. Its answer is never less than the list's length, or more than twice it:
+
+```stet
+import local/braids { Braid, left_over, right_over }
+
+fn length_bound(braid: Braid) -> i128 {
+  last = braid.strands - 1
+  var half_twists = braid.half_twists, bound: i128 = 0
+  for layer in braid.layers() {
+    cancels = half_twists < 0
+    if cancels { half_twists += 1 }
+    for start, end in layer.ends {
+      bound += (end - if cancels { last - start } else { start }).abs()
+    }
+  }
+
+  bound + i128(half_twists.abs()) * braid.strands * last / 2
+}
+
+fn main() {
+  pair = Braid.of(1000, List.filled(100, right_over(0)))
+  Console.print("{pair.half_twists} {length_bound(pair)} {pair.crossings().size}")  // -100 200 100
+
+  var twisted = Braid.of(3, [left_over(0), left_over(1), left_over(0)])
+  for _ in 0..40 { twisted = twisted.times(twisted) }
+  Console.print("{length_bound(twisted)}")  // 3298534883328
+}
+```
 
 ## What's proved
 
@@ -78,13 +115,13 @@ These hold for any number of strands and crossings, as long as memory lasts. "Sl
 - `left_over` and `right_over` cross the strands that you name, and wind them by +1 and -1.
 - Ends and windings are what following the strands through your crossings finds (following.stet). `windings()` lists each pair that winds once, in order of the first strand and then the second.
 - Removing strands leaves the tangle that you'd get by leaving out their crossings (erasing.stet).
-- `Braid.of` gives a braid back from its `crossings()`, if that call returns. Nothing proves that the list fits in memory, and with many strands or very many half twists it may not.
+- `Braid.of` gives a braid back from its `crossings()`. That list has its `right_over`s first, and no list of that shape for the same tangle is shorter. A list with one kind of crossing comes back at its own length, and a braid's list is empty exactly when it's untangled. All of that is for a call that returns: nothing proves that the list fits in memory.
 - `Braid.of` refuses a list only if a crossing in it isn't there. A crossing or a strand that isn't there is always refused, and a refused `cross` or `append` changes nothing.
 - A refusal gives the right `Problem`: the first crossing or strand that isn't there, or the two counts of strands in order, and only otherwise `too_twisted`.
 - `too_twisted` is given exactly when a change could take the half twists below -(2^63 - 1), or the half twists plus the layers above 2^63 - 1, before anything cancels. So `cross` only gives it for a braid that's already at the limit on that side.
 - Given a count that is a `Strands`, no call panics unless memory runs out: every index is in range, and no count overflows. Reducing, multiplying, inverting and removing strands always come to an end.
 
-Only tested: the printed text of a braid and of a `Problem`, and how long the list from `crossings()` is. As a check on the definitions, the tests also compare sameness with two methods that share nothing with them: Artin's loops, up to 20 crossings, and Dynnikov's coordinates, from 33 to 140, where a list is reduced in halves. Ends, windings and removal are compared with plain models at those lengths too. Nothing is proved about time or memory. test/growth.sh checks that the work on a short tangle grows about in step with the number of strands.
+Only tested: the printed text of a braid and of a `Problem`, that `crossings()` keeps to the positions that your list used, and `length_bound` above. As a check on the definitions, the tests also compare sameness with two methods that share nothing with them: Artin's loops, up to 20 crossings, and Dynnikov's coordinates, from 33 to 140, where a list is reduced in halves. Ends, windings and removal are compared with plain models at those lengths too. Nothing is proved about time or memory. test/growth.sh checks that the work on a short tangle grows about in step with the number of strands.
 
 `stet add` says that 2 loops may not terminate, because it doesn't use a package's claims. Those loops are in `push_and_settle` and `Layer.crossings`, and are proved to end. `stet prove deps` checks that in your project.
 
@@ -104,6 +141,8 @@ bench/main.stet took about this long to reduce each list, on one core.
 | 100 | 2,000 that plait three of the strands | 1.2 s |
 
 The last two rows are the slow kind: each new crossing has to be slid past many of the earlier ones, so twice as many take four times as long. With 10,000 crossings that plait takes over 30 s. This can happen to any long tangle that keeps to a few of the strands and uses both `left_over` and `right_over`. So leave out the strands that never cross, if you can: on just its own three, a plait of 100,000 takes 0.06 s.
+
+`crossings()` takes a few steps for each strand in each layer, and for each crossing that it returns.
 
 `windings()` takes a step in each layer for each pair of strands that come near each other. `half_turns` follows just one pair.
 

@@ -17,14 +17,35 @@ build_example() {
   stet build main.stet --dev -o example
 }
 
-# The first one prints what its comments say.
+# Checks that it prints what its comments say.
+check_comments() {
+  sed -n 's|.*Console.print.*  // ||p' main.stet > promised
+  ./example > printed
+  diff promised printed
+}
+
 build_example 1
-sed -n 's|.*Console.print.*  // ||p' main.stet > promised
-./example > printed
-diff promised printed
+check_comments
 
 # The second one survives a bad count that it reads at run time.
 build_example 2
 printf '%s\n' 'not a count of strands' '3 strands' > promised
 ./example -1 3 > printed
 diff promised printed
+
+# The third one's bound is as close as README.md says, for drawn tangles too.
+build_example 3
+check_comments
+cat > main.tests << 'END'
+test "the bound is from once to twice the length" (extra: u8, picks: List<(u8, Bool)>) {
+  strands = 2 + Int(extra) % 8
+  braid = Braid.of(strands, picks.map(((pick, is_left)) => {
+    position = Int(pick) % (strands - 1)
+    if is_left { left_over(position) } else { right_over(position) }
+  }))
+
+  length = braid.crossings().size
+  expect length <= length_bound(braid) <= 2 * length
+}
+END
+stet test main.stet

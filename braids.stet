@@ -186,7 +186,7 @@ pub fn Braid.crossings(self) -> List<Crossing> {
 
   backward = @backward_layers()
   var crossings = spell_backward(@strands, @stack[..backward])
-  spec lacking = crossings
+  spec so_far = crossings
   spell_twists(edit crossings, @strands, @half_twists + backward)
   spec twisted = crossings
   layers = @layers()
@@ -197,7 +197,7 @@ pub fn Braid.crossings(self) -> List<Crossing> {
     crossings.append(layer.crossings())
   }
 
-  proof spelling_the_rest(self, lacking)
+  proof spelling_the_rest(self, so_far)
   prove every other: List<Crossing> {
     if @is_listed_by(other) { crossings.size <= other.size }
   } by {
@@ -217,7 +217,7 @@ fn spell_backward(strands: Strands, layers: [Layer]) -> List<Crossing> {
   var crossings = List<Crossing>()
   proof stays(strands, [])
   for done, layer in layers {
-    invariant all_fit(strands, crossings) and all_over(:right, crossings)
+    // Putting their half twists back would give the layers so far.
     invariant slides(strands, all_spelled(layers[..done]), crossings + twists(strands, done))
 
     // The earlier layers' half twists are slid past this one.

@@ -114,8 +114,6 @@ pub proof fn one_kind_keeps_its_length(strands: Strands, side: Side, crossings: 
 // Strands that are free are never told to move, and those that aren't always are.
 pub proof fn only_untangled_has_no_crossings(braid: Braid) {
   claim braid.crossings().is_empty() == braid.is_untangled()
-
-  prove braid.is_untangled() == braid.is_listed_by([])
 }
 
 // Ends and windings are what following the strands through the caller's own crossings would find.

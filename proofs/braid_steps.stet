@@ -151,7 +151,6 @@ proof fn spelling_one_backward(
   passing = twists(strands, done)
   twist = spelled(half_twist(strands))
   lacking = spelled(passed.rest_of_twist())
-  prove start == all_spelled(layers[..done]) + next
   inside(strands, [], all_spelled(layers[..done]), so_far + passing, next)
   twists_pass(strands, done, [layers[done]])
   then(strands, start, so_far, passing + next, spelled(passed) + passing, [])
@@ -212,7 +211,6 @@ proof fn spelling_the_rest(braid: Braid, so_far: [Crossing]) {
   spelling_fits(strands, passed)
   twists_are_one_kind(strands, braid.half_twists + cut)
   prove left_overs(so_far) == 0 and left_overs(all_spelled(passed)) == all_spelled(passed).size
-  prove braid.half_twists > 0 or left_overs(remaining) == 0
 }
 
 // Two strands that never meet cross once in each backward layer, and in no other.

@@ -20,7 +20,7 @@ proof fn steps_keep_balance(strands: Int, steps: [Step], a: [Crossing], b: [Cros
 
   if steps.size > 0 {
     slide = steps[0].slide
-    prove balance(slide.from()) == balance(slide.to()) by { cases slide }
+    prove balance(slide.from()) == balance(slide.to())
     steps_keep_balance(strands, steps[1..], steps[0].to(), b)
   }
 }

@@ -40,10 +40,7 @@ proof fn past_is_spelled(layers: [Layer], count: Int) {
   decreases layers.size
   claim crossings_past(layers, count) == all_spelled(layers[min(max(count, 0), layers.size)..]).size
 
-  if layers.size > 0 {
-    past_is_spelled(layers[1..], count - 1)
-    prove all_spelled(layers) == spelled(layers[0]) + all_spelled(layers[1..])
-  }
+  if layers.size > 0 { past_is_spelled(layers[1..], count - 1) }
 }
 
 proof fn fewer_lie_further(layers: [Layer], count: Int) {
@@ -65,17 +62,11 @@ proof fn left_overs_lie_past(strands: Strands, tangle: [Crossing]) {
     rest = lifted(strands, tangle[1..])
     single = straight(strands).starts_swapped(tangle[0].position)
     left_overs_lie_past(strands, tangle[1..])
-    prove lifted(strands, tangle) == lift(strands, tangle[0]) + rest
     if tangle[0].over is :left {
-      prove added_twists(tangle) == 0 and added_twists(tangle[1..]) == 0
       single_is_one_crossing(strands, tangle[0].position)
       fewer_lie_further(rest, 0)
     } else {
-      added = added_twists(tangle[1..])
-      prove added_twists(tangle) == added + 2
       prove lifted(strands, tangle)[1..] == [single.rest_of_twist()] + rest
-      prove crossings_past([single.rest_of_twist()] + rest, added + 1)
-        == crossings_past(rest, added)
     }
   }
 }
@@ -87,10 +78,6 @@ proof fn pulling_moves_forward(before: [Layer], at: Int, after: [Layer], count: 
 
   if at > 1 {
     pulling_moves_forward(before[1..], at - 1, after[1..], count - 1)
-  } else {
-    prove after[1..][1..] == before[1..][1..]
-    unfold crossings_past(before, count) 2
-    unfold crossings_past(after, count) 2
   }
 }
 
@@ -113,13 +100,10 @@ proof fn closing_up_moves_forward(strands: Strands, layers: [Layer], count: Int)
   claim crossings_past(without_straight(strands, layers), count) <= crossings_past(layers, count)
 
   if layers.size > 0 {
-    kept = without_straight(strands, layers[1..])
     if layers[0] == straight(strands) {
-      prove without_straight(strands, layers) == kept
       closing_up_moves_forward(strands, layers[1..], count)
       fewer_lie_further(layers[1..], count)
     } else {
-      prove without_straight(strands, layers) == [layers[0]] + kept
       closing_up_moves_forward(strands, layers[1..], count - 1)
     }
   }

@@ -13,6 +13,9 @@ None.
 7. A crossing or a strand that isn't there is refused, and a refusal changes nothing.
 8. The list from `crossings()` leaves the same tangle, so making a braid from it gives the same braid back.
 9. That list's `right_over`s come first, and no list of that shape for that tangle is shorter.
+10. What's been done, followed by a plan, is the wanted tangle, in whatever order each round's moves are made.
+11. Each move names the two strands that are really at its crossing by then, with the correct one on top, and no strand is in two moves of a round.
+12. A plan has no more moves than my two lists together, or than the needed braid's `crossings()`. No two of its moves can both be left out with the same tangle left. If the job can be done with no crossing at some position, it has none there.
 
 ## Other rules that a user would notice
 - The left strand going over is positive, so half twists and layers are made of those crossings.
@@ -27,3 +30,8 @@ None.
 - Naming a strand twice in a removal is the same as naming it once, and every strand may be removed.
 - The half twists stay within ±(2^63 - 1), with the layers added on the upper side. A change is refused if it could pass that before anything cancels.
 - If a call names several crossings or strands that aren't there, the failure names the first. It's `too_twisted` only if nothing else is wrong.
+- A plan's moves name strands by where they started, before anything was done.
+- A round lists its moves by rising position, and is never empty. After the first round, each move shares a strand with one in the round just before.
+- The same input always gives the same plan, but two lists for one tangle may give different plans.
+- A plan is refused for a crossing that isn't there, even if it would cancel. The failure names the first in `done`, or else the first in `wanted`.
+- A plan takes under 10 seconds for 1,000 crossings in all, drawn at random on 3, 10, 24 or 1,000 strands, or to undo a plait of 600 on three of 24 strands. Longer lists may be slow.

@@ -16,6 +16,7 @@ import ./following {
   nothing_winds_round_itself,
 }
 import ./layer { half_twist, is_kept_part }
+import ./planning
 import ./proofs/uniqueness { form_has_fewest_left_overs, forms_are_unique }
 import ./sliding {
   all_fit, back, cancels_either_way, chain, inside, move_across, slides, stays, then, undoing,
@@ -36,6 +37,8 @@ pub type Strands = layer.Strands
 pub type Side = crossing.Side
 pub type Crossing = crossing.Crossing
 pub type Layer = layer.Layer
+pub type Plan = planning.Plan
+pub type Move = planning.Move
 
 // The strand at `position` passes over its neighbor on the right.
 pub fn left_over(position: Int) -> Crossing {

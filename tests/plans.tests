@@ -1,0 +1,121 @@
+// Plans of moves. They're judged by the models, which share nothing with the planner.
+
+import braids { Crossing, Move, Plan, left_over, right_over }
+import ./coordinates { coordinates }
+import ./model
+import ./words { LongSample, Sample, WideSample, all_words }
+
+// Reads crossings such as "L0 R1".
+fn listed(text: Str) -> List<Crossing> {
+  text.words().map(name => {
+    position = name[1..].to_int() else panic("no position in {name}")
+    if name.starts_with("L") { left_over(position) } else { right_over(position) }
+  })
+}
+
+fn planned(strands: Size, done: Str, wanted: Str) -> Plan {
+  Plan.of(strands, listed(done), listed(wanted))
+}
+
+fn shown(rounds: [List<Move>]) -> Text {
+  rounds.map(round => round.map(shown_move).join(", ")).join(" | ")
+}
+
+fn shown_move(move: Move) -> Text {
+  side = if move.crossing.over is :left { "L" } else { "R" }
+  "{side}{move.crossing.position} ({move.over} over {move.under})"
+}
+
+test "a weave is undone from its end, and a move prints who goes over whom" {
+  plan = planned(3, "L0 R1", "")
+  expect shown(plan.rounds) == "L1 (2 over 0) | R0 (0 over 1)"
+  expect "{plan.rounds[0][0]}" == "2 over 0 at position 1"
+}
+
+test "a plait is undone in six moves, however many strands there are" {
+  expect shown(planned(each(3, 24), "L0 R1 L0 R1 L0 R1", "").rounds)
+    == "L1 (1 over 2) | R0 (2 over 0) | L1 (0 over 1) | R0 (1 over 2) | L1 (2 over 0) | R0 (0 over 1)"
+}
+
+test "moves that share no strand are made at once" {
+  plan = planned(6, "", "L0 L0 R4 L2 R1")
+  expect shown(plan.rounds)
+    == "L0 (0 over 1), L2 (2 over 3), R4 (5 over 4) | L0 (1 over 0) | R1 (3 over 1)"
+  expect plan.crossings() == listed("L0 L2 R4 L0 R1")
+}
+
+test "two empty lists need no rounds, on any count of strands" {
+  expect planned(each(0, 1, 2, 1 << 48), "", "").rounds.is_empty()
+}
+
+test "a refusal names the first bad crossing that was done, or else the first that's wanted" {
+  expect planned(3, "L0 R5 L5", "L2") fails :no_such_crossing(Crossing {
+    position: 5,
+    over: :right,
+  })
+
+  expect planned(3, "L0", "L2") fails :no_such_crossing(Crossing { position: 2, over: :left })
+  expect planned(3, "", "R-1 L2") fails :no_such_crossing(Crossing { position: -1, over: :right })
+  expect planned(each(0, 1), "L0", "L0") fails :no_such_crossing(Crossing {
+    position: 0,
+    over: :left,
+  })
+}
+
+test "every short job gets a good plan" {
+  (strands, length) = each((2, 6), (3, 5), (4, 4), (5, 3))
+  for crossings in all_words(strands, length) {
+    expect_good_plan(strands, crossings, crossings.size / 2)
+  }
+}
+
+test "a drawn job gets a good plan" (sample: Sample, cut: u8) {
+  expect_good_plan(sample.strands, sample.crossings(), cut)
+}
+
+test "a long job gets a good plan" (sample: LongSample, cut: u8) {
+  expect_good_plan(sample.strands, sample.crossings(), cut)
+}
+
+test "a wide job gets a good plan" (sample: WideSample, cut: u8) {
+  expect_good_plan(sample.strands, sample.crossings(), cut)
+}
+
+// The crossings before the cut have been done, and the rest are wanted.
+fn expect_good_plan(strands: Size, crossings: [Crossing], cut: Size) {
+  done = crossings[..cut % (crossings.size + 1)]
+  wanted = crossings[done.size..]
+  plan = Plan.of(strands, done, wanted)
+  expect plan == Plan.of(strands, done, wanted)
+  expect plan.crossings() == plan.rounds.flat_map(round => round.map(move => move.crossing))
+  expect_tight_rounds(plan.rounds)
+  expect_to_arrive(strands, done, plan.rounds.flat_map(round => copy round), wanted)
+  expect_to_arrive(strands, done, plan.rounds.flat_map(round => round.reversed()), wanted)
+  expect plan.crossings().size <= crossings.size
+}
+
+fn expect_tight_rounds(rounds: [List<Move>]) {
+  for at, round in rounds {
+    expect not round.is_empty() and round.map(move => move.crossing.position).is_sorted()
+    expect movers(round).size == 2 * round.size
+    if at > 0 {
+      expect round.all(move => movers([move]).has_any(movers(rounds[at - 1])))
+    }
+  }
+}
+
+fn movers(moves: [Move]) -> Set<Size> {
+  Set.of(moves.map(move => move.over) + moves.map(move => move.under))
+}
+
+// Checks that these moves leave the wanted tangle, and that each names the strands that meet.
+fn expect_to_arrive(strands: Size, done: [Crossing], moves: [Move], wanted: [Crossing]) {
+  whole = done + moves.map(move => move.crossing)
+  expect coordinates(strands, whole) == coordinates(strands, wanted)
+
+  meetings = model.follow(strands, whole).meetings
+  for at, move in moves {
+    (left, right, over) = meetings[done.size + at]
+    expect (move.over, move.under) == if over is :left { (left, right) } else { (right, left) }
+  }
+}

@@ -1,6 +1,7 @@
 // Plans the moves that take the strands from one tangle to another.
 
-import ./braids { Problem }
+import ./braids { Braid, Problem }
+import ./bystanders { keeping_to }
 import ./crossing { Crossing }
 import ./layer { Strands }
 import ./rounds { in_rounds }
@@ -24,7 +25,7 @@ pub fn Plan.of(strands: Strands, done: [Crossing], wanted: [Crossing]) -> Plan f
   check_fit(strands, done)
   check_fit(strands, wanted)
   retraced = done.reversed().map(crossing => crossing.inverse()) + wanted
-  Plan { rounds: named(strands, done, in_rounds(retraced)) }
+  Plan { rounds: named(strands, done, in_rounds(shortened(strands, retraced))) }
 }
 
 // Returns the moves' crossings, round by round.
@@ -36,6 +37,14 @@ fn check_fit(strands: Strands, crossings: [Crossing]) fails Problem {
   if crossings.first_where(crossing => not crossing.fits(strands)) is some(bad) {
     fail :no_such_crossing(bad)
   }
+}
+
+// Returns a short list for the same tangle. The caller's own list is usually the better one to
+// start from, but the braid's says which positions are needed, and sometimes it's shorter too.
+fn shortened(strands: Strands, crossings: [Crossing]) -> List<Crossing> fails Problem {
+  listed = Braid.of(strands, crossings).crossings()
+  own = keeping_to(strands, listed, crossings)
+  if own.size <= listed.size { own } else { listed }
 }
 
 // Follows the strands through what's been done, and then through the rounds.

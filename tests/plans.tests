@@ -1,6 +1,6 @@
 // Plans of moves. They're judged by the models, which share nothing with the planner.
 
-import braids { Crossing, Move, Plan, left_over, right_over }
+import braids { Braid, Crossing, Move, Plan, left_over, right_over }
 import ./coordinates { coordinates }
 import ./model
 import ./words { LongSample, Sample, WideSample, all_words }
@@ -44,6 +44,27 @@ test "moves that share no strand are made at once" {
   expect plan.crossings() == listed("L0 L2 R4 L0 R1")
 }
 
+// The moves at these positions, in the rounds that have any, with the first round as 1.
+fn moves_at(plan: Plan, positions: [Int]) -> Text {
+  var found = List<Text>()
+  for at, round in plan.rounds {
+    for move in round {
+      if positions.has(move.crossing.position) { found.push("{at + 1}: {shown_move(move)}") }
+    }
+  }
+
+  found.join(", ")
+}
+
+test "a strand that only passed by is left alone" {
+  plan = planned(6, "L0 L1 R0 R0 R1 R0 L3 R4 L3 R4 L3 R4", "")
+  expect moves_at(plan, [0, 1, 2]) == "1: L1 (1 over 2), 2: L1 (2 over 1)"
+}
+
+test "there are no rounds between two lists for the same tangle" {
+  expect planned(3, "L0 L1 L0", "L1 L0 L1").rounds.is_empty()
+}
+
 test "two empty lists need no rounds, on any count of strands" {
   expect planned(each(0, 1, 2, 1 << 48), "", "").rounds.is_empty()
 }
@@ -81,6 +102,22 @@ test "a wide job gets a good plan" (sample: WideSample, cut: u8) {
   expect_good_plan(sample.strands, sample.crossings(), cut)
 }
 
+// Strand 0 sets out over the others, waits while they tangle, and comes home. The plait beside them
+// makes the braid's own list a long one.
+test "a detour over a tangle is left out" (sample: Sample) {
+  out = List.filled_by(sample.strands, position => left_over(position))
+  home = out.reversed().map(crossing => crossing.inverse())
+  plait = List.filled_by(20, i => {
+    if i % 2 == 0 { left_over(sample.strands + 1) } else { right_over(sample.strands + 2) }
+  })
+
+  done = out + sample.crossings() + home + plait
+  plan = Plan.of(sample.strands + 4, done, [])
+  expect plan.crossings().all(crossing => crossing.position != 0)
+  expect plan.crossings().size <= sample.crossings().size + plait.size
+  expect_good_plan(sample.strands + 4, done, done.size)
+}
+
 // The crossings before the cut have been done, and the rest are wanted.
 fn expect_good_plan(strands: Size, crossings: [Crossing], cut: Size) {
   done = crossings[..cut % (crossings.size + 1)]
@@ -92,6 +129,10 @@ fn expect_good_plan(strands: Size, crossings: [Crossing], cut: Size) {
   expect_to_arrive(strands, done, plan.rounds.flat_map(round => copy round), wanted)
   expect_to_arrive(strands, done, plan.rounds.flat_map(round => round.reversed()), wanted)
   expect plan.crossings().size <= crossings.size
+
+  needed = Braid.of(strands, done).inverse().times(Braid.of(strands, wanted))
+  expect plan.crossings().size <= needed.crossings().size
+  expect_no_bystanders(strands, plan.crossings())
 }
 
 fn expect_tight_rounds(rounds: [List<Move>]) {
@@ -117,5 +158,18 @@ fn expect_to_arrive(strands: Size, done: [Crossing], moves: [Move], wanted: [Cro
   for at, move in moves {
     (left, right, over) = meetings[done.size + at]
     expect (move.over, move.under) == if over is :left { (left, right) } else { (right, left) }
+  }
+}
+
+// A position can be done without exactly when the tangle is its two sides, set next to each other.
+fn expect_no_bystanders(strands: Size, crossings: [Crossing]) {
+  whole = coordinates(strands, crossings)
+  all = List.filled_by(strands, strand => Int(strand))
+  for position in Set.of(crossings.map(crossing => crossing.position)) {
+    left = model.without(strands, crossings, all[position + 1..])
+    right = model.without(strands, crossings, all[..position + 1])
+    beside =
+      right.map(crossing => Crossing { ..crossing, position: crossing.position + position + 1 })
+    expect coordinates(strands, left + beside) != whole
   }
 }

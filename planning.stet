@@ -5,6 +5,7 @@ import ./bystanders { keeping_to }
 import ./crossing { Crossing }
 import ./layer { Strands }
 import ./rounds { in_rounds }
+import ./wasted_pairs { without_wasted_pairs }
 
 // A crossing, with the strands that make it. They're named by where they started, before anything
 // was done.
@@ -42,8 +43,11 @@ fn check_fit(strands: Strands, crossings: [Crossing]) fails Problem {
 // Returns a short list for the same tangle. The caller's own list is usually the better one to
 // start from, but the braid's says which positions are needed, and sometimes it's shorter too.
 fn shortened(strands: Strands, crossings: [Crossing]) -> List<Crossing> fails Problem {
-  listed = Braid.of(strands, crossings).crossings()
-  own = keeping_to(strands, listed, crossings)
+  braid = Braid.of(strands, crossings)
+  listed = braid.crossings()
+  own = without_wasted_pairs(braid, keeping_to(strands, listed, crossings))
+
+  // The braid's list has no wasted pair, or there'd be a shorter one of its shape.
   if own.size <= listed.size { own } else { listed }
 }
 

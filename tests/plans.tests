@@ -3,7 +3,7 @@
 import braids { Braid, Crossing, Move, Plan, left_over, right_over }
 import ./coordinates { coordinates }
 import ./model
-import ./words { LongSample, Sample, WideSample, all_words }
+import ./words { LongSample, Sample, WideSample, all_words, undone }
 
 // Reads crossings such as "L0 R1".
 fn listed(text: Str) -> List<Crossing> {
@@ -56,6 +56,16 @@ fn moves_at(plan: Plan, positions: [Int]) -> Text {
   found.join(", ")
 }
 
+test "what's been done and is wanted is left as it is" {
+  expect shown(planned(6, "L0 L3", "L0 L0 R4 L2").rounds)
+    == "L0 (1 over 0), R3 (3 over 4) | L2 (2 over 3), R4 (5 over 4)"
+}
+
+test "a wasted pair is left out, even if its crossings are at different positions" {
+  plan = planned(6, "L0 L1 L0 R1 L3 R4", "")
+  expect moves_at(plan, [0, 1]) == "1: R0 (0 over 2), 2: R1 (1 over 2)"
+}
+
 test "a strand that only passed by is left alone" {
   plan = planned(6, "L0 L1 R0 R0 R1 R0 L3 R4 L3 R4 L3 R4", "")
   expect moves_at(plan, [0, 1, 2]) == "1: L1 (1 over 2), 2: L1 (2 over 1)"
@@ -106,12 +116,11 @@ test "a wide job gets a good plan" (sample: WideSample, cut: u8) {
 // makes the braid's own list a long one.
 test "a detour over a tangle is left out" (sample: Sample) {
   out = List.filled_by(sample.strands, position => left_over(position))
-  home = out.reversed().map(crossing => crossing.inverse())
   plait = List.filled_by(20, i => {
     if i % 2 == 0 { left_over(sample.strands + 1) } else { right_over(sample.strands + 2) }
   })
 
-  done = out + sample.crossings() + home + plait
+  done = out + sample.crossings() + undone(out) + plait
   plan = Plan.of(sample.strands + 4, done, [])
   expect plan.crossings().all(crossing => crossing.position != 0)
   expect plan.crossings().size <= sample.crossings().size + plait.size
@@ -133,6 +142,7 @@ fn expect_good_plan(strands: Size, crossings: [Crossing], cut: Size) {
   needed = Braid.of(strands, done).inverse().times(Braid.of(strands, wanted))
   expect plan.crossings().size <= needed.crossings().size
   expect_no_bystanders(strands, plan.crossings())
+  expect_no_wasted_pair(strands, plan.rounds.flat_map(round => copy round))
 }
 
 fn expect_tight_rounds(rounds: [List<Move>]) {
@@ -171,5 +181,19 @@ fn expect_no_bystanders(strands: Size, crossings: [Crossing]) {
     beside =
       right.map(crossing => Crossing { ..crossing, position: crossing.position + position + 1 })
     expect coordinates(strands, left + beside) != whole
+  }
+}
+
+// Leaving out a pair only keeps the windings if it's two opposite crossings of the same strands.
+fn expect_no_wasted_pair(strands: Size, moves: [Move]) {
+  crossings = moves.map(move => move.crossing)
+  for last, later in moves {
+    for first, earlier in moves[..last] {
+      if earlier.crossing.over == later.crossing.over { continue }
+      if min(earlier.over, earlier.under) != min(later.over, later.under) { continue }
+      if max(earlier.over, earlier.under) != max(later.over, later.under) { continue }
+      expect coordinates(strands, crossings[first..last + 1])
+        != coordinates(strands, crossings[first + 1..last])
+    }
   }
 }

@@ -10,6 +10,10 @@ pub fn word(letters: [Int]) -> List<Crossing> {
 
 pub fn braid(strands: Size, letters: [Int]) -> Braid { Braid.of(strands, word(letters)) }
 
+pub fn undone(crossings: [Crossing]) -> List<Crossing> {
+  crossings.reversed().map(crossing => crossing.inverse())
+}
+
 // Every list of at most `length` crossings.
 pub fn all_words(strands: Size, length: Size) -> List<List<Crossing>> {
   var words: List<List<Crossing>> = [[]], at = 0

@@ -1,0 +1,29 @@
+import ./tests/words { LongSample, undone, word }
+
+// Bigelow's braid on six strands, from "The Burau representation is not faithful for n = 5". It's
+// tangled, but has the fingerprint of straight strands.
+fn hidden_tangle() -> List<Crossing> {
+  (a, b) = (word([4, -5, -2, 1]), word([-4, 5, 5, 2, -1, -1]))
+  (one, other) = (undone(a) + word([3]) + a, undone(b) + word([3]) + b)
+  undone(one) + undone(other) + one + other
+}
+
+test "a tangle that fools the fingerprints is kept, and still loses its wasted pairs" {
+  crossings = word([1]) + hidden_tangle() + word([2, -2, -1])
+  braid = Braid.of(6, crossings)
+  expect thinned(6, crossings, :fingerprints).is_empty() and not braid.is_untangled()
+
+  kept = without_wasted_pairs(braid, crossings)
+  expect Braid.of(6, kept) == braid
+  for last in 0..kept.size {
+    for first in 0..last {
+      expect Braid.of(6, kept[..first] + kept[first + 1..last] + kept[last + 1..]) != braid
+    }
+  }
+}
+
+// If they weren't, plans would still be right, but slow.
+test "fingerprints are right about a drawn list" (sample: LongSample) {
+  expect thinned(sample.strands, sample.crossings(), :fingerprints)
+    == thinned(sample.strands, sample.crossings(), :normal_forms)
+}

@@ -1,7 +1,7 @@
 // Three robots trail tethers from a wall. They trade places and end up back in their own lanes,
-// and the planner wants to know whether the tethers are free.
+// and the planner wants to know whether the tethers are free, and if not, how to free them.
 
-import braids { Braid, Crossing, left_over, right_over }
+import braids { Braid, Crossing, Plan, left_over, right_over }
 
 const robots: List<Text> = ["Ada", "Bo", "Cy"]
 
@@ -21,6 +21,12 @@ fn report(title: Str, moves: [Crossing]) {
     if tethers.without([lane]).is_untangled() {
       Console.print("  unplugging {robot} frees the rest")
     }
+  }
+
+  Console.print("  to free them:")
+  for at, round in Plan.of(robots.size, moves, []).rounds {
+    passes = round.map(move => "{robots[move.over]} passes over {robots[move.under]}")
+    Console.print("    {at + 1}. {passes.join(", while ")}")
   }
 }
 

@@ -10,7 +10,7 @@ work() {
     sed -n 's/^ *cost: \([0-9]*\) units.*/\1/p' | grep .
 }
 
-for call in of cross times undo without ends windings layers crossings text; do
+for call in of cross times undo without ends windings layers crossings text plan; do
   for seed in 1 2 3 4; do
     narrow=$(work $call $seed 200)
     wide=$(work $call $seed 1600)

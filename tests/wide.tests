@@ -1,7 +1,7 @@
 // Braids with many more strands than their tangles use. A test is only allowed so much time, so
 // these also fail if the spare strands cost too much.
 
-import braids { Braid, Crossing, Winding, left_over, right_over }
+import braids { Braid, Crossing, Plan, Winding, left_over, right_over }
 import random
 import ./words { random_word }
 
@@ -28,7 +28,7 @@ fn patches(strands: Size, seed: u64) -> List<Crossing> {
   List.filled_by(40, _ => kinds[rng.below(kinds.size)])
 }
 
-type Call = of | cross | times | undo | without | ends | windings | layers | crossings | text
+type Call = of | cross | times | undo | without | ends | windings | layers | crossings | text | plan
 
 // Makes a drawn tangle and one call on it, for test/growth.sh to count the work. The result only
 // keeps the work from being dropped.
@@ -49,5 +49,6 @@ fn exercise(call: Call, seed: u64, strands: Size) -> Int {
     :layers => made.layers().size
     :crossings => made.crossings().size
     :text => "{made}".size
+    :plan => Plan.of(strands, crossings[..20], crossings[20..]).rounds.size
   }
 }

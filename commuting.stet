@@ -1,0 +1,44 @@
+// What it means to change the order of crossings that share no strand. None of this is compiled.
+
+import ./crossing { Crossing }
+import ./layer { across }
+import ./sliding { all_fit, back, basic, chain, inside, opposite, slides, stays, then }
+
+part proofs/commuting_laws
+
+// Whether two crossings have no lane in common.
+pub spec fn are_apart(a: Crossing, b: Crossing) -> Bool {
+  a.position + 1 < b.position or b.position + 1 < a.position
+}
+
+pub spec fn all_apart(tangle: [Crossing], crossing: Crossing) -> Bool {
+  every other in tangle { are_apart(other, crossing) }
+}
+
+// Whether these crossings are by rising position, and no two have a lane in common.
+pub spec fn are_side_by_side(round: [Crossing]) -> Bool {
+  every later in 0..round.size {
+    every earlier in 0..later { round[earlier].position + 1 < round[later].position }
+  }
+}
+
+// Whether leaving out these two crossings would leave the same tangle.
+pub spec fn is_wasted_pair(strands: Int, tangle: [Crossing], first: Int, last: Int) -> Bool {
+  0 <= first < last < tangle.size and slides(strands, tangle, tangle.without(last).without(first))
+}
+
+pub spec fn has_no_wasted_pair(strands: Int, tangle: [Crossing]) -> Bool {
+  opaque
+
+  every last in 0..tangle.size {
+    every first in 0..last { not is_wasted_pair(strands, tangle, first, last) }
+  }
+}
+
+// Whether `after` is the same crossings and the same tangle, and wastes a pair only if `before`
+// does.
+pub spec fn is_as_good(strands: Int, before: [Crossing], after: [Crossing]) -> Bool {
+  is_permutation(before, after)
+    and slides(strands, before, after)
+    and (has_no_wasted_pair(strands, after) or not has_no_wasted_pair(strands, before))
+}

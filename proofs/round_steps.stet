@@ -1,0 +1,113 @@
+// Why adding a crossing to an early round is as good as making it last.
+
+part of rounds
+
+// Whether `after` is `before` with the crossing put in ahead of some that it's apart from.
+spec fn is_slipped_in(before: [Crossing], crossing: Crossing, after: [Crossing]) -> Bool {
+  any at in 0..=before.size { is_slipped_in_at(before, crossing, after, at) }
+}
+
+spec fn is_slipped_in_at(
+  before: [Crossing],
+  crossing: Crossing,
+  after: [Crossing],
+  at: Int,
+) -> Bool {
+  opaque
+
+  0 <= at <= before.size
+    and after == before[..at] + [crossing] + before[at..]
+    and all_apart(before[at..], crossing)
+}
+
+proof fn slipping_in(
+  strands: Strands,
+  crossings: [Crossing],
+  done: Int,
+  before: [Crossing],
+  after: [Crossing],
+) {
+  require 0 <= done < crossings.size, all_fit(strands, crossings)
+  require is_as_good(strands, crossings, before + crossings[done..])
+  require is_slipped_in(before, crossings[done], after)
+  claim is_as_good(strands, crossings, after + crossings[done + 1..])
+
+  crossing = crossings[done]
+  rest = crossings[done + 1..]
+  prove all_fit(strands, before + crossings[done..])
+  prove every at in 0..=before.size {
+    if is_slipped_in_at(before, crossing, after, at) {
+      is_as_good(strands, crossings, after + rest)
+    }
+  } by {
+    prove before + crossings[done..] == before[..at] + before[at..] + [crossing] + rest
+    overtaking(strands, before[..at], before[at..], crossing, rest)
+    stays_as_good(strands, crossings, before + crossings[done..], after + rest)
+  }
+}
+
+proof fn all_rounds_are_apart(rounds: [List<Crossing>], crossing: Crossing) {
+  require every round in rounds { all_apart(round, crossing) }
+  decreases rounds.size
+  claim all_apart(in_turn(rounds), crossing)
+
+  if rounds.size > 0 { all_rounds_are_apart(rounds[1..], crossing) }
+}
+
+spec fn is_inserted(
+  before: [List<Crossing>],
+  at: Int,
+  place: Int,
+  crossing: Crossing,
+  after: [List<Crossing>],
+) -> Bool {
+  0 <= at < before.size
+    and 0 <= place <= before[at].size
+    and after.size == before.size
+    and after[at] == before[at][..place] + [crossing] + before[at][place..]
+    and every other in 0..before.size { other == at or after[other] == before[other] }
+}
+
+proof fn inserting(
+  before: [List<Crossing>],
+  at: Int,
+  place: Int,
+  crossing: Crossing,
+  after: [List<Crossing>],
+) {
+  require is_inserted(before, at, place, crossing, after)
+  require every later in at..before.size { all_apart(before[later], crossing) }
+  claim is_slipped_in(in_turn(before), crossing, in_turn(after))
+
+  ahead = in_turn(before[..at]) + before[at][..place]
+  passed = before[at][place..] + in_turn(before[at + 1..])
+  prove before == before[..at] + [before[at]] + before[at + 1..]
+  prove after == before[..at] + [after[at]] + before[at + 1..]
+  prove in_turn(before) == ahead + passed
+  prove in_turn(after) == ahead + [crossing] + passed
+  all_rounds_are_apart(before[at + 1..], crossing)
+  prove is_slipped_in_at(in_turn(before), crossing, in_turn(after), ahead.size)
+}
+
+proof fn staying_tight(
+  before: [List<Crossing>],
+  at: Int,
+  place: Int,
+  crossing: Crossing,
+  after: [List<Crossing>],
+) {
+  require is_inserted(before, at, place, crossing, after), all_apart(before[at], crossing)
+  require at == 0 or not all_apart(before[at - 1], crossing)
+  require every i in 0..place { before[at][i].position <= crossing.position }
+  require place == before[at].size or before[at][place].position > crossing.position
+  require every i in 0..before.size { is_tight_at(before, i) and (i == at or before[i].size > 0) }
+  claim are_tight(after)
+
+  prove is_tight_at(before, at)
+  prove are_side_by_side(after[at])
+  prove is_tight_at(after, at)
+  prove every i in 0..after.size { is_tight_at(after, i) } by {
+    prove is_tight_at(before, i)
+    cases i == at + 1
+  }
+}

@@ -1,39 +1,78 @@
 // Takes out the pairs of crossings that undo each other, however far apart they are.
 
-import ./braids { Braid, Problem }
+import ./braids { Braid, Problem, only_one_stands_for }
+import ./commuting { has_no_wasted_pair, is_wasted_pair }
 import ./crossing { Crossing }
-import ./fingerprint { cross_marks, straight_marks }
+import ./fingerprint { Mark, cross_marks, marks_along, sliding_keeps_marks, straight_marks }
 import ./layer { Strands }
+import ./sliding { all_fit, back, chain, inside, slides, stays, then, undoing, undoing_cancels }
+import ./spelling { drop_last }
+
+part proofs/pair_steps
 
 // What it takes for a pair to count as wasted.
 type Evidence = fingerprints | normal_forms
 
 // Returns a list for the same braid, from which no two crossings can be left out.
 pub fn without_wasted_pairs(braid: Braid, crossings: [Crossing]) -> List<Crossing> fails Problem {
+  proved require all_fit(braid.strands, crossings), braid.stands_for(crossings)
+  claim succeeds and is_drawn_from(crossings, result) and has_no_wasted_pair(braid.strands, result)
+  claim succeeds and slides(braid.strands, crossings, result)
+
   // Normal forms are slow, and fingerprints are hardly ever wrong. So it's far quicker to check
   // the outcome once than to check each pair.
   guess = thinned(braid.strands, crossings, :fingerprints)
+  proof stays(braid.strands, crossings)
+  proof if braid.stands_for(guess) {
+    then(braid.strands, crossings, [], braid.tangle(), guess, [])
+  }
+
   if guess.size == crossings.size or Braid.of(braid.strands, guess) == braid { return guess }
   thinned(braid.strands, crossings, :normal_forms)
 }
 
-fn thinned(strands: Strands, take crossings: List<Crossing>, evidence: Evidence) -> List<Crossing>
+fn thinned(strands: Strands, crossings: [Crossing], evidence: Evidence) -> List<Crossing>
     fails Problem {
+  proved require all_fit(strands, crossings)
+  claim succeeds and is_thinned(strands, crossings, result, evidence)
+  claim succeeds and has_no_wasted_pair(strands, result)
+
+  var kept = copy crossings
+  proof stays(strands, crossings)
+
   // Taking out one pair can leave another wasted, even one that's been tried.
   loop {
-    size = crossings.size
-    sweep(strands, edit crossings, evidence)
-    if crossings.size == size { return crossings }
+    invariant is_thinned(strands, crossings, kept, evidence)
+    decreases kept.size
+
+    size = kept.size
+    spec before = kept
+    sweep(strands, edit kept, evidence)
+    proof thinning_further(strands, crossings, before, kept, evidence)
+    if kept.size == size { return kept }
   }
 }
 
 // Tries each crossing as the first of a pair. It starts from the end, so that the inner pairs of a
 // nest go before the outer ones.
 fn sweep(strands: Strands, edit crossings: List<Crossing>, evidence: Evidence) fails Problem {
+  proved require all_fit(strands, crossings)
+  claim succeeds and is_thinned(strands, old crossings, crossings, evidence)
+  claim if crossings.size == old crossings.size { has_no_wasted_pair(strands, crossings) }
+
+  proof stays(strands, crossings)
   for first in reverse 0..crossings.size {
+    invariant first <= crossings.size and is_thinned(strands, old crossings, crossings, evidence)
+    invariant if crossings.size == old crossings.size {
+      every tried in first..crossings.size { has_no_partner(strands, crossings, tried) }
+    }
+
     if partner(strands, crossings, first, evidence) is some(last) {
+      spec before = crossings
       _ = crossings.remove(last)
       _ = crossings.remove(first)
+      prove crossings == before.without(last).without(first)
+      proof thinning_further(strands, old crossings, before, crossings, evidence)
     }
   }
 }
@@ -42,21 +81,53 @@ fn sweep(strands: Strands, edit crossings: List<Crossing>, evidence: Evidence) f
 // crossings from one to the other are the same tangle as just those between them.
 fn partner(strands: Strands, crossings: [Crossing], first: Size, evidence: Evidence) -> Size?
     fails Problem {
+  proved require all_fit(strands, crossings), first < crossings.size
+  claim succeeds and match result {
+    none => has_no_partner(strands, crossings, first)
+    some(last) => first < last < crossings.size
+      and (evidence is :fingerprints or is_wasted_pair(strands, crossings, first, last))
+  }
+
   var between = straight_marks(strands), whole = straight_marks(strands)
+  spec straight = between
   cross_marks(edit whole, crossings[first])
   for last in first + 1..crossings.size {
+    invariant whole == marks_along(crossings[first..last], straight)
+    invariant between == marks_along(crossings[first + 1..last], straight)
+    invariant every tried in first + 1..last {
+      not is_wasted_pair(strands, crossings, first, tried)
+    }
+
     crossing = crossings[last]
     cross_marks(edit whole, crossing)
+    prove whole == marks_along(crossings[first..last + 1], straight)
+    proof only_the_stretch_matters(strands, crossings, first, last)
+    proof if is_wasted_pair(strands, crossings, first, last) {
+      sliding_keeps_marks(crossings[first..last + 1], crossings[first + 1..last], straight)
+    }
 
     // One mark nearly always settles it, which saves comparing every strand's.
     if whole[crossing.position] == between[crossing.position] and whole == between {
       if evidence is :fingerprints { return last }
-      inner = Braid.of(strands, crossings[first + 1..last])
-      if Braid.of(strands, crossings[first..last + 1]) == inner { return last }
+      if are_same(strands, crossings[first..last + 1], crossings[first + 1..last]) { return last }
     }
 
     cross_marks(edit between, crossing)
   }
 
   none
+}
+
+fn are_same(strands: Strands, a: [Crossing], b: [Crossing]) -> Bool fails Problem {
+  proved require all_fit(strands, a), all_fit(strands, b)
+  claim succeeds and result == slides(strands, a, b)
+
+  (one, other) = (Braid.of(strands, a), Braid.of(strands, b))
+  proof comparing(one, a, other, b)
+  one == other
+}
+
+// Whether `kept` is no longer than `whole`, and has only crossings that it has.
+pub spec fn is_drawn_from(whole: [Crossing], kept: [Crossing]) -> Bool {
+  kept.size <= whole.size and every crossing in kept { whole.has(crossing) }
 }

@@ -1,31 +1,83 @@
 // Takes out the crossings at positions that a tangle doesn't need.
 
+import ./closing_up { kept_count, rank, ranks_rise }
+import ./counting { all_over, rights_come_first }
 import ./crossing { Crossing }
-import ./layer { Strands }
+import ./erasing {
+  crossing_shifts_one_rank, erasing_joins, erasing_keeps_count, kept_after, kept_along,
+  slid_erases_alike,
+}
+import ./layer { Strands, across }
+import ./sliding {
+  Route, Slide, Step, all_fit, back, basic, chain, inside, leads, left, opposite, slides, stays,
+  then,
+}
+
+part proofs/parting_laws
 
 // Returns a list for the same tangle as `crossings`, which keeps to the positions that `lean` uses.
 // `lean` has to be that tangle too.
-pub fn keeping_to(
-  strands: Strands,
-  lean: [Crossing],
-  take crossings: List<Crossing>,
-) -> List<Crossing> {
+pub fn keeping_to(strands: Strands, lean: [Crossing], crossings: [Crossing]) -> List<Crossing> {
+  proved require all_fit(strands, lean),
+    all_fit(strands, crossings),
+    slides(strands, crossings, lean)
+  claim all_fit(strands, result) and slides(strands, crossings, result)
+  claim result.size <= crossings.size and keeps_to(lean, result)
+
   needed = Set.of(lean.map(crossing => crossing.position))
-  while crossings.find_where(crossing => not needed.has(crossing.position)) is some(at) {
-    crossings = parted(strands, crossings, crossings[at].position + 1)
+  prove every position: Int { needed.has(position) == crosses_at(lean, position) }
+  var kept = copy crossings
+  proof stays(strands, crossings)
+  while kept.find_where(crossing => not needed.has(crossing.position)) is some(at) {
+    invariant all_fit(strands, kept) and kept.size <= crossings.size
+    invariant slides(strands, crossings, kept)
+    decreases kept.size
+
+    position = kept[at].position
+    spec before = kept
+    kept = parted(strands, kept, position + 1)
+    proof {
+      back(strands, crossings, before)
+      chain(strands, before, crossings, lean)
+      parting_at_a_bystander(strands, before, lean, position)
+      chain(strands, crossings, before, kept)
+    }
   }
 
-  crossings
+  kept
 }
 
 // Pulls the first `lefts` strands clear of the others. The crossings between the two groups are
 // left out, and the rest are made at their place within their own group.
 fn parted(strands: Strands, crossings: [Crossing], lefts: Size) -> List<Crossing> {
+  proved require all_fit(strands, crossings), lefts <= strands
+  claim result == pulled_clear(crossings, first_strands(strands, lefts))
+
   // How many strands of the left group are before each position, as the two groups mingle.
   var before: List<Size> = List.filled_by(strands + 1, at => min(at, lefts))
   var kept = List<Crossing>()
-  for crossing in crossings {
+  spec start = first_strands(strands, lefts)
+  prove every at in 0..=strands { rank(start, at) == min(at, lefts) } by {
+    first_ranks(strands, lefts, at)
+  }
+
+  for done, crossing in crossings {
+    invariant are_ranks(before, kept_along(crossings[..done], start))
+    invariant kept == pulled_clear(crossings[..done], start)
+
     at = crossing.position
+    spec is_left = kept_along(crossings[..done], start)
+    proof parting_one_more(crossings, done, start)
+    prove before[at] == rank(is_left, at)
+      and before[at + 1] == rank(is_left, at + 1)
+      and before[at + 2] == rank(is_left, at + 2)
+    prove every i in 0..=strands {
+      rank(kept_after(at, is_left), i)
+        == if i == at + 1 { before[at] + before[at + 2] - before[at + 1] } else { before[i] }
+    } by {
+      crossing_shifts_one_rank(at, is_left, i)
+    }
+
     match before[at + 2] - before[at] {
       2 => kept.push(Crossing { ..crossing, position: before[at] })
       0 => kept.push(Crossing { ..crossing, position: lefts + at - before[at] })
@@ -34,4 +86,13 @@ fn parted(strands: Strands, crossings: [Crossing], lefts: Size) -> List<Crossing
   }
 
   kept
+}
+
+pub spec fn crosses_at(tangle: [Crossing], position: Int) -> Bool {
+  any crossing in tangle { crossing.position == position }
+}
+
+// Whether a tangle only has crossings at positions where `lean` has.
+pub spec fn keeps_to(lean: [Crossing], tangle: [Crossing]) -> Bool {
+  every crossing in tangle { crosses_at(lean, crossing.position) }
 }

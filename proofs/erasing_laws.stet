@@ -2,7 +2,7 @@
 
 part of erasing
 
-proof fn crossing_shifts_one_rank(position: Int, is_kept: [Bool], at: Int) {
+pub proof fn crossing_shifts_one_rank(position: Int, is_kept: [Bool], at: Int) {
   require 0 <= position < is_kept.size - 1, 0 <= at <= is_kept.size
   decreases at
   claim rank(kept_after(position, is_kept), at)

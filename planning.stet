@@ -1,11 +1,21 @@
 // Plans the moves that take the strands from one tangle to another.
 
-import ./braids { Braid, Problem }
-import ./bystanders { keeping_to }
+import ./braids { Braid, Problem, first_bad_crossing }
+import ./bystanders {
+  crosses_at, first_strands, keeping_to, keeps_to, parting_at_a_bystander, pulled_clear,
+}
+import ./commuting { has_no_wasted_pair, is_as_good, is_wasted_pair }
+import ./counting { rights_come_first }
 import ./crossing { Crossing }
-import ./layer { Strands }
-import ./rounds { in_rounds }
+import ./following { end_along, following_joins }
+import ./layer { Strands, across }
+import ./rounds { are_tight, in_rounds, in_turn }
+import ./sliding {
+  all_fit, back, chain, inside, slides, stays, then, undoing, undoing_cancels, undoing_reverses,
+}
 import ./wasted_pairs { without_wasted_pairs }
+
+part proofs/plan_steps
 
 // A crossing, with the strands that make it. They're named by where they started, before anything
 // was done.
@@ -23,18 +33,41 @@ pub Plan is Equal
 // Returns moves that turn what's been `done` into what's `wanted`. Both lists are from the same
 // straight start, so an empty `wanted` frees the strands. A plan needn't be the shortest possible.
 pub fn Plan.of(strands: Strands, done: [Crossing], wanted: [Crossing]) -> Plan fails Problem {
+  claim terminates
+  claim succeeds == (all_fit(strands, done) and all_fit(strands, wanted))
+  claim if first_bad_crossing(strands, done + wanted) is some(bad) { fails :no_such_crossing(bad) }
+  claim if succeeds {
+    are_tight(unnamed(result.rounds)) and are_named(done, result.rounds)
+  }
+
+  claim if succeeds { does_job(strands, done, result.tangle(), wanted) }
+  claim if succeeds { result.tangle().size <= done.size + wanted.size }
+  claim if succeeds { is_lean(strands, result.tangle()) }
+
   check_fit(strands, done)
   check_fit(strands, wanted)
   retraced = done.reversed().map(crossing => crossing.inverse()) + wanted
-  Plan { rounds: named(strands, done, in_rounds(shortened(strands, retraced))) }
+  proof undoing_reverses(done)
+  prove retraced == undoing(done) + wanted
+  short = shortened(strands, retraced)
+  rounds = in_rounds(short)
+  proof reordering_stays_lean(strands, short, in_turn(rounds))
+  proof chain(strands, retraced, short, in_turn(rounds))
+  proof retracing_does_job(strands, done, in_turn(rounds), wanted)
+  Plan { rounds: named(strands, done, rounds) }
 }
 
 // Returns the moves' crossings, round by round.
 pub fn Plan.crossings(self) -> List<Crossing> {
+  claim result == @tangle()
+
   @rounds.flat_map(round => round.map(move => move.crossing))
 }
 
 fn check_fit(strands: Strands, crossings: [Crossing]) fails Problem {
+  claim succeeds == all_fit(strands, crossings)
+  claim if first_bad_crossing(strands, crossings) is some(bad) { fails :no_such_crossing(bad) }
+
   if crossings.first_where(crossing => not crossing.fits(strands)) is some(bad) {
     fail :no_such_crossing(bad)
   }
@@ -43,9 +76,22 @@ fn check_fit(strands: Strands, crossings: [Crossing]) fails Problem {
 // Returns a short list for the same tangle. The caller's own list is usually the better one to
 // start from, but the braid's says which positions are needed, and sometimes it's shorter too.
 fn shortened(strands: Strands, crossings: [Crossing]) -> List<Crossing> fails Problem {
+  proved require all_fit(strands, crossings)
+  claim succeeds and all_fit(strands, result) and slides(strands, crossings, result)
+  claim succeeds and result.size <= crossings.size and is_lean(strands, result)
+
   braid = Braid.of(strands, crossings)
   listed = braid.crossings()
-  own = without_wasted_pairs(braid, keeping_to(strands, listed, crossings))
+  proof listing_is_lean(braid, listed)
+  proof then(strands, crossings, [], braid.tangle(), listed, [])
+  narrowed = keeping_to(strands, listed, crossings)
+  proof back(strands, crossings, narrowed)
+  proof chain(strands, narrowed, crossings, braid.tangle())
+  own = without_wasted_pairs(braid, narrowed)
+  proof chain(strands, crossings, narrowed, own)
+  proof back(strands, crossings, listed)
+  proof chain(strands, listed, crossings, own)
+  proof if own.size <= listed.size { as_lean_as(strands, listed, own) }
 
   // The braid's list has no wasted pair, or there'd be a shorter one of its shape.
   if own.size <= listed.size { own } else { listed }
@@ -53,14 +99,26 @@ fn shortened(strands: Strands, crossings: [Crossing]) -> List<Crossing> fails Pr
 
 // Follows the strands through what's been done, and then through the rounds.
 fn named(strands: Strands, done: [Crossing], rounds: [List<Crossing>]) -> List<List<Move>> {
+  proved require all_fit(strands, done), all_fit(strands, in_turn(rounds))
+  claim unnamed(result) == rounds and are_named(done, result)
+
   // An untangled braid may have more strands than there's memory to list.
   if rounds.is_empty() { return [] }
 
   var order: List<Size> = List.filled_by(strands, strand => strand), moves = List<List<Move>>()
+  spec straight = order
   follow(edit order, done)
-  for round in rounds {
+  proof following_on(straight, [], done, order)
+  for at, round in rounds {
+    invariant order.size == strands and is_order_after(done + in_turn(rounds[..at]), order)
+    invariant unnamed(moves) == rounds[..at] and are_named(done, moves)
+
+    proof one_more_round(strands, rounds, at)
+    spec (before, earlier) = (order, moves)
     moves.push(round.map(crossing => move_at(order, crossing)))
+    proof naming_a_round(done, earlier, moves[at])
     follow(edit order, round)
+    proof following_on(before, done + in_turn(rounds[..at]), round, order)
   }
 
   moves
@@ -68,13 +126,67 @@ fn named(strands: Strands, done: [Crossing], rounds: [List<Crossing>]) -> List<L
 
 // `order` says which strand is at each position.
 fn follow(edit order: [Size], crossings: [Crossing]) {
-  for crossing in crossings { order.swap(crossing.position, crossing.position + 1) }
+  proved require all_fit(order.size, crossings)
+  claim order == shuffled(old order, crossings)
+
+  for done, crossing in crossings {
+    invariant order == shuffled(old order, crossings[..done])
+
+    order.swap(crossing.position, crossing.position + 1)
+  }
 }
 
 fn move_at(order: [Size], crossing: Crossing) -> Move {
+  require 0 <= crossing.position < order.size - 1
+
   (left, right) = (order[crossing.position], order[crossing.position + 1])
   match crossing.over {
     :left => Move { crossing, over: left, under: right }
     :right => Move { crossing, over: right, under: left }
+  }
+}
+
+// The claims are written in these terms, which are never compiled.
+
+pub spec fn Plan.tangle(self) -> [Crossing] { in_turn(unnamed(@rounds)) }
+
+pub spec fn unnamed(rounds: [List<Move>]) -> [List<Crossing>] {
+  rounds.map(round => round.map(move => move.crossing))
+}
+
+// Whether making these crossings, after what's been done, leaves the wanted tangle.
+pub spec fn does_job(
+  strands: Int,
+  done: [Crossing],
+  crossings: [Crossing],
+  wanted: [Crossing],
+) -> Bool {
+  all_fit(strands, crossings) and slides(strands, done + crossings, wanted)
+}
+
+// Whether a list has no wasted pair, and no other list for its tangle outdoes it.
+pub spec fn is_lean(strands: Int, tangle: [Crossing]) -> Bool {
+  has_no_wasted_pair(strands, tangle) and every other: List<Crossing> {
+    if all_fit(strands, other) and slides(strands, tangle, other) { holds_up(tangle, other) }
+  }
+}
+
+// Whether a list uses no position that the other doesn't. If the other has the shape of a braid's
+// list, this one mustn't be longer either.
+pub spec fn holds_up(tangle: [Crossing], other: [Crossing]) -> Bool {
+  keeps_to(other, tangle) and (tangle.size <= other.size or not rights_come_first(other))
+}
+
+// Whether the move's strands are at its crossing after this tangle, each on the side that it says.
+pub spec fn Move.can_follow(self, tangle: [Crossing]) -> Bool {
+  (left, right) = if @crossing.over is :left { (@over, @under) } else { (@under, @over) }
+  end_along(tangle, left) == @crossing.position
+    and end_along(tangle, right) == @crossing.position + 1
+}
+
+// Whether each move names the strands that are at its crossing as its round begins.
+pub spec fn are_named(done: [Crossing], rounds: [List<Move>]) -> Bool {
+  every at in 0..rounds.size {
+    every move in rounds[at] { move.can_follow(done + in_turn(unnamed(rounds)[..at])) }
   }
 }

@@ -1,0 +1,144 @@
+// Why a plan does its job, with few moves that are rightly named.
+
+part of planning
+
+proof fn retracing_does_job(
+  strands: Int,
+  done: [Crossing],
+  crossings: [Crossing],
+  wanted: [Crossing],
+) {
+  require all_fit(strands, done), slides(strands, undoing(done) + wanted, crossings)
+  claim slides(strands, done + crossings, wanted)
+
+  start = done + crossings
+  undoing_cancels(strands, done)
+  stays(strands, start)
+  then(strands, start, done, crossings, undoing(done) + wanted, [])
+  then(strands, start, [], done + undoing(done), [], wanted)
+}
+
+// Whether this is a list that `Braid.crossings` could return.
+spec fn is_listing(braid: Braid, listed: [Crossing]) -> Bool {
+  listed.size <= 1 << 48 and braid.is_listed_by(listed) and every other: List<Crossing> {
+    if braid.is_listed_by(other) { listed.size <= other.size }
+  }
+}
+
+proof fn listing_is_shortest(braid: Braid, listed: [Crossing], other: [Crossing]) {
+  require is_listing(braid, listed), slides(braid.strands, listed, other)
+  require all_fit(braid.strands, other), rights_come_first(other)
+  claim listed.size <= other.size
+
+  back(braid.strands, listed, other)
+  chain(braid.strands, other, listed, braid.tangle())
+  prove braid.is_listed_by(other)
+}
+
+// Leaving out a wasted pair, or parting the list at a bystander, would give a shorter list of the
+// same shape.
+pub proof fn listing_is_lean(braid: Braid, listed: [Crossing]) {
+  require is_listing(braid, listed)
+  claim is_lean(braid.strands, listed)
+
+  strands = braid.strands
+  prove every last in 0..listed.size {
+    every first in 0..last { not is_wasted_pair(strands, listed, first, last) }
+  } by {
+    if is_wasted_pair(strands, listed, first, last) {
+      listing_is_shortest(braid, listed, listed.without(last).without(first))
+    }
+  }
+
+  prove every other: List<Crossing> {
+    if all_fit(strands, other) and slides(strands, listed, other) { holds_up(listed, other) }
+  } by {
+    if rights_come_first(other) { listing_is_shortest(braid, listed, other) }
+    prove every crossing in listed { crosses_at(other, crossing.position) } by {
+      if not crosses_at(other, crossing.position) {
+        parting_at_a_bystander(strands, listed, other, crossing.position)
+        is_left = first_strands(strands, crossing.position + 1)
+        listing_is_shortest(braid, listed, pulled_clear(listed, is_left))
+      }
+    }
+  }
+}
+
+proof fn as_lean_as(strands: Int, lean: [Crossing], tangle: [Crossing]) {
+  require is_lean(strands, lean), slides(strands, lean, tangle)
+  require has_no_wasted_pair(strands, tangle), keeps_to(lean, tangle), tangle.size <= lean.size
+  claim is_lean(strands, tangle)
+
+  prove every other: List<Crossing> {
+    if all_fit(strands, other) and slides(strands, tangle, other) { holds_up(tangle, other) }
+  } by {
+    chain(strands, lean, tangle, other)
+    prove holds_up(lean, other)
+  }
+}
+
+proof fn reordering_stays_lean(strands: Int, lean: [Crossing], tangle: [Crossing]) {
+  require all_fit(strands, lean), is_lean(strands, lean), is_as_good(strands, lean, tangle)
+  claim all_fit(strands, tangle) and is_lean(strands, tangle)
+
+  prove every crossing in tangle { lean.has(crossing) }
+
+  as_lean_as(strands, lean, tangle)
+}
+
+// Which strand is at each position, after these crossings.
+spec fn shuffled(order: [Size], crossings: [Crossing]) -> [Size] {
+  claim result.size == order.size
+
+  last = crossings.last() else return order
+  before = shuffled(order, crossings[..crossings.size - 1])
+  at = last.position
+  if not (0 <= at < order.size - 1) { return before }
+  before.with_item_at(at, before[at + 1]).with_item_at(at + 1, before[at])
+}
+
+spec fn is_order_after(tangle: [Crossing], order: [Size]) -> Bool {
+  every at in 0..order.size { end_along(tangle, order[at]) == at }
+}
+
+proof fn following_on(before: [Size], so_far: [Crossing], more: [Crossing], after: [Size]) {
+  require is_order_after(so_far, before),
+    all_fit(before.size, more),
+    after == shuffled(before, more)
+  decreases more.size
+  claim is_order_after(so_far + more, after)
+
+  if more.last() is some(last) {
+    rest = more[..more.size - 1]
+    between = shuffled(before, rest)
+    following_on(before, so_far, rest, between)
+    prove so_far + more == so_far + rest + [last]
+    prove every at in 0..after.size { end_along(so_far + more, after[at]) == at } by {
+      prove after[at] == between[across(last.position, at)]
+      following_joins(so_far + rest, [last], after[at], after[at])
+    }
+  }
+}
+
+pub proof fn one_more_round(strands: Int, rounds: [List<Crossing>], at: Int) {
+  require 0 <= at < rounds.size, all_fit(strands, in_turn(rounds))
+  claim in_turn(rounds[..at + 1]) == in_turn(rounds[..at]) + rounds[at]
+  claim all_fit(strands, in_turn(rounds[..at])) and all_fit(strands, rounds[at])
+
+  prove rounds == rounds[..at] + [rounds[at]] + rounds[at + 1..]
+  prove in_turn(rounds) == in_turn(rounds[..at]) + rounds[at] + in_turn(rounds[at + 1..])
+}
+
+proof fn naming_a_round(done: [Crossing], earlier: [List<Move>], round: List<Move>) {
+  require are_named(done, earlier)
+  require every move in round { move.can_follow(done + in_turn(unnamed(earlier))) }
+  claim are_named(done, earlier + [round])
+
+  rounds = earlier + [round]
+  prove every at in 0..rounds.size {
+    every move in rounds[at] { move.can_follow(done + in_turn(unnamed(rounds)[..at])) }
+  } by {
+    prove unnamed(rounds)[..at] == unnamed(earlier)[..at]
+    cases at == earlier.size
+  }
+}

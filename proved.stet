@@ -1,12 +1,22 @@
 // The laws that compare several calls. This file is only here for its proofs.
 
 import ./braids {
-  Braid, Crossing, Layer, Side, Strands, joining, left_over, only_one_stands_for, right_over,
+  Braid, Crossing, Layer, Plan, Side, Strands, joining, left_over, only_one_stands_for, right_over,
 }
+import ./bystanders { keeps_to }
+import ./commuting { all_apart, any_order_slides, are_apart, are_side_by_side, is_wasted_pair }
 import ./counting { all_over, rights_come_first, sliding_keeps_balance }
 import ./erasing { all_but, erased, slid_erases_alike }
-import ./following { end_along, following_layer, half_turns_along, slid_looks_alike }
-import ./sliding { all_fit, back, chain, slides, then }
+import ./following {
+  end_along, following_joins, following_layer, half_turns_along, slid_looks_alike,
+}
+import ./layer { across }
+import ./planning { Move, does_job, holds_up, listing_is_lean, one_more_round, unnamed }
+import ./rounds { in_turn, is_tight_at }
+import ./sliding { all_fit, back, chain, inside, slides, stays, then }
+import ./wasted_pairs { drop_first }
+
+part proved_plans, proofs/any_order
 
 // Two lists of crossings have the same normal form exactly when one can be slid into the other.
 pub proof fn same_exactly_when_they_slide(strands: Strands, a: [Crossing], b: [Crossing]) {
@@ -109,6 +119,16 @@ pub proof fn one_kind_keeps_its_length(strands: Strands, side: Side, crossings: 
   prove braid.is_listed_by(crossings)
   sliding_keeps_balance(strands, crossings, braid.tangle())
   sliding_keeps_balance(strands, braid.crossings(), braid.tangle())
+}
+
+// No crossing comes back at a position that the caller's list didn't use.
+pub proof fn crossings_keep_to_their_positions(strands: Strands, crossings: List<Crossing>) {
+  require all_fit(strands, crossings)
+  claim keeps_to(crossings, Braid.of(strands, crossings).crossings())
+
+  braid = Braid.of(strands, crossings)
+  listing_is_lean(braid, braid.crossings())
+  then(strands, braid.crossings(), [], braid.tangle(), crossings, [])
 }
 
 // Strands that are free are never told to move, and those that aren't always are.

@@ -44,7 +44,7 @@ proof fn comparing(one: Braid, a: [Crossing], other: Braid, b: [Crossing]) {
 }
 
 // If two tangles slide into each other once `first` comes before both, they did without it.
-proof fn drop_first(strands: Strands, first: [Crossing], a: [Crossing], b: [Crossing]) {
+pub proof fn drop_first(strands: Strands, first: [Crossing], a: [Crossing], b: [Crossing]) {
   require all_fit(strands, first), slides(strands, first + a, first + b)
   claim slides(strands, a, b)
 

@@ -1,6 +1,6 @@
 # braids
 
-Tells whether two series of crossings leave the same tangle, for cable routers, weaving tools and planners for tethered robots. You list which neighboring strands cross, and which goes over. The `Braid` that you get is in Garside's normal form, so `==` says whether one tangle can be slid into another with the ends held, and a braid can be the key of a Map.
+Tells whether two series of crossings leave the same tangle, for cable routers, weaving tools and planners for tethered robots. You list which neighboring strands cross, and which goes over. The `Braid` that you get is in Garside's normal form, so `==` says whether one tangle can be slid into another with the ends held, and a braid can be the key of a Map. A `Plan` gives the moves that free the strands, or reach another tangle.
 
 Add it to your project with `stet add PATH/TO/THIS/FOLDER local/braids`, and then:
 
@@ -24,7 +24,7 @@ fn main() {
 }
 ```
 
-demo/main.stet is a longer example, with three tethered robots. Build it with `stet build demo/main.stet -o tmp/demo`.
+demo/main.stet is a longer example, with three tethered robots and how to free them. Build it with `stet build demo/main.stet -o tmp/demo`.
 
 ## Calls
 
@@ -42,8 +42,41 @@ A strand is named by the position where it starts.
 | `windings()` | Lists the pairs whose count isn't 0. |
 | `without(strands)` | Pulls some strands out, and closes up the rest. |
 | `crossings()` | Returns a list that leaves the same tangle, which is a way to save a braid. |
+| `Plan.of(strands, done, wanted)` | Plans the moves from one list's tangle to another's. The plan has its `rounds` and its `crossings()`. |
 
 A call fails with a `Problem` if it names a crossing or a strand that isn't there, if it joins braids with different numbers of strands, or if the half twists might outgrow an Int.
+
+## Plans
+
+Give `Plan.of` what's been done and what's wanted, both from the same straight start. To free the strands, want nothing.
+
+```stet
+import local/braids { Plan, left_over, right_over }
+
+fn main() {
+  freeing = Plan.of(3, [left_over(0), right_over(1)], [])
+  Console.print("{freeing.rounds}")  // [[2 over 0 at position 1], [0 over 1 at position 0]]
+
+  // The moves of a round happen at once.
+  wanted = [left_over(0), left_over(0), right_over(4), left_over(2)]
+  plan = Plan.of(6, [left_over(0), left_over(3)], wanted)
+  Console.print("{plan.rounds.size} rounds, {plan.crossings().size} moves")  // 2 rounds, 4 moves
+  Console.print("{plan.rounds[1]}")  // [2 over 3 at position 2, 5 over 4 at position 4]
+
+  move = plan.rounds[0][0]
+  Console.print("{move.over} {move.under} {move.crossing == left_over(0)}")  // 1 0 true
+}
+```
+
+A `Move` has its `crossing`, and the strands that go `over` and `under`, named by where they started before anything was done. No strand is in two moves of a round, and each move is in the earliest round that it can reach. `plan.crossings()` lists the crossings round by round.
+
+A plan needn't be the shortest possible, but:
+
+- It has no more moves than your two lists together, or than the `crossings()` of the braid that's needed, which is the inverse of done followed by wanted.
+- No two of its moves, however far apart, can both be left out.
+- If the job can be done with no crossing at some position, it has none there.
+
+**Plan from your own list if you still have it.** That usually gives far fewer moves than planning from a list that a braid gave back. Undoing 200 random crossings on 24 strands took 136 moves from the list itself, and 728 from its braid's `crossings()`.
 
 ## The list from `crossings()`
 
@@ -55,7 +88,7 @@ A list that mixes the two kinds may come back longer than yours, since this need
 
 ## Two things to check first
 
-**A count of strands that comes from outside.** `Braid.of` and `Braid.untangled` take a `Strands`, which is an Int from 0 to 2^48. Any other number, such as -1, panics at your call, and there's no `Problem` to catch. `Strands.of` returns none for such a number:
+**A count of strands that comes from outside.** `Braid.of`, `Braid.untangled` and `Plan.of` take a `Strands`, which is an Int from 0 to 2^48. Any other number, such as -1, panics at your call, and there's no `Problem` to catch. `Strands.of` returns none for such a number:
 
 ```stet
 import local/braids { Braid, Strands }
@@ -73,7 +106,7 @@ fn main() {
 
 A count that passes may still be too large to use, since one crossing among a billion strands takes 16 GB. So if you don't trust its source, set a limit of your own too.
 
-**The length of the list, before you call `crossings()`.** Each crossing takes about 9 bytes. One half twist that's been squared 40 times is still a tiny braid, but on three strands its list would take some 30 TB. If the list doesn't fit, the call uses up the memory and stops your program, with no `Problem`. No other call spells out half twists, so such a braid can still be compared, printed, multiplied and followed.
+**The length of the list, before you call `crossings()`.** Each crossing takes about 9 bytes. One half twist that's been squared 40 times is still a tiny braid, but on three strands its list would take some 30 TB. If the list doesn't fit, the call uses up the memory and stops your program, with no `Problem`. No other call on a braid spells out half twists, so such a braid can still be compared, printed, multiplied and followed.
 
 With n strands, a half twist takes n(n - 1)/2 crossings. But `half_twists` alone doesn't tell you the length, because negative ones cancel against the first layers, one each, and leave only the crossings that those layers lack. `length_bound` allows for that, and spells nothing out. Its answer is never less than the list's length, or more than twice it:
 
@@ -106,7 +139,7 @@ fn main() {
 
 ## What's proved
 
-These hold for any number of strands and crossings, as long as memory lasts. "Slid" means Artin's three moves, which sliding.stet defines. proved.stet states the laws that compare calls.
+These hold for any number of strands and crossings, as long as memory lasts. "Slid" means Artin's three moves, which sliding.stet defines. proved.stet and proved_plans.stet state the laws that compare calls.
 
 - Two lists of crossings give equal braids exactly when one can be slid into the other.
 - A braid is called untangled exactly when its crossings can be slid away. So it never is if a strand ends out of place, or a pair winds.
@@ -115,15 +148,19 @@ These hold for any number of strands and crossings, as long as memory lasts. "Sl
 - `left_over` and `right_over` cross the strands that you name, and wind them by +1 and -1.
 - Ends and windings are what following the strands through your crossings finds (following.stet). `windings()` lists each pair that winds once, in order of the first strand and then the second.
 - Removing strands leaves the tangle that you'd get by leaving out their crossings (erasing.stet).
-- `Braid.of` gives a braid back from its `crossings()`. That list has its `right_over`s first, and no list of that shape for the same tangle is shorter. A list with one kind of crossing comes back at its own length, and a braid's list is empty exactly when it's untangled. All of that is for a call that returns: nothing proves that the list fits in memory.
-- `Braid.of` refuses a list only if a crossing in it isn't there. A crossing or a strand that isn't there is always refused, and a refused `cross` or `append` changes nothing.
-- A refusal gives the right `Problem`: the first crossing or strand that isn't there, or the two counts of strands in order, and only otherwise `too_twisted`.
+- `Braid.of` gives a braid back from its `crossings()`. That list has its `right_over`s first, and no list of that shape for the same tangle is shorter. A list with one kind of crossing comes back at its own length, no crossing comes back at a position that your list didn't use, and a braid's list is empty exactly when it's untangled. All of that is for a call that returns: nothing proves that the list fits in memory.
+- What's been done, followed by a plan, is the wanted tangle, in whatever order each round's moves are made. A plan has no rounds exactly when the two are the same tangle already.
+- In any such order, each move names the two strands that are at its crossing when its turn comes, with the correct one on top.
+- No round is empty, its moves are by rising position, and no strand is in two of them. After the first round, each move shares a strand with one in the round just before.
+- A plan is within both limits on its length, has no wasted pair, and has no crossing at a position that any list for the job does without.
+- `Braid.of` and `Plan.of` refuse a list only if a crossing in it isn't there. A crossing or a strand that isn't there is always refused, and a refused `cross` or `append` changes nothing.
+- A refusal gives the right `Problem`: the first crossing or strand that isn't there, with a plan's `done` before its `wanted`, or the two counts of strands in order, and only otherwise `too_twisted`.
 - `too_twisted` is given exactly when a change could take the half twists below -(2^63 - 1), or the half twists plus the layers above 2^63 - 1, before anything cancels. So `cross` only gives it for a braid that's already at the limit on that side.
-- Given a count that is a `Strands`, no call panics unless memory runs out: every index is in range, and no count overflows. Reducing, multiplying, inverting and removing strands always come to an end.
+- Given a count that is a `Strands`, no call panics unless memory runs out: every index is in range, and no count overflows. Reducing, multiplying, inverting, removing strands and planning always come to an end.
 
-Only tested: the printed text of a braid and of a `Problem`, that `crossings()` keeps to the positions that your list used, and `length_bound` above. As a check on the definitions, the tests also compare sameness with two methods that share nothing with them: Artin's loops, up to 20 crossings, and Dynnikov's coordinates, from 33 to 140, where a list is reduced in halves. Ends, windings and removal are compared with plain models at those lengths too. Nothing is proved about time or memory. test/growth.sh checks that the work on a short tangle grows about in step with the number of strands.
+Only tested: the printed text of a braid, a move and a `Problem`, and `length_bound` above. As a check on the definitions, the tests also compare sameness with two methods that share nothing with them: Artin's loops, up to 20 crossings, and Dynnikov's coordinates, from 33 to 140, where a list is reduced in halves. Ends, windings and removal are compared with plain models at those lengths too, and plans are judged by the coordinates and those models. Nothing is proved about time or memory. test/growth.sh checks that the work on a short tangle grows about in step with the number of strands, and test/prompt_plans.stet that plans for 1,000 random crossings, or a plait of 600, take under 10 s.
 
-`stet add` says that 2 loops may not terminate, because it doesn't use a package's claims. Those loops are in `push_and_settle` and `Layer.crossings`, and are proved to end. `stet prove deps` checks that in your project.
+`stet add` says that 4 loops may not terminate, because it doesn't use a package's claims. Those loops are in `push_and_settle`, `Layer.crossings`, `keeping_to` and `thinned`, and are proved to end. `stet prove deps` checks that in your project.
 
 ## Speed
 
@@ -147,3 +184,25 @@ The last two rows are the slow kind: each new crossing has to be slid past many 
 `windings()` takes a step in each layer for each pair of strands that come near each other. `half_turns` follows just one pair.
 
 A braid takes 16 bytes for each strand in each layer, and a little more for the layer itself.
+
+### Plans
+
+bench/plans.stet took about this long to plan how to undo each list. It runs for five minutes, nearly all of them on the last row.
+
+| Strands | Crossings | Moves | Time |
+|-:|-|-:|-:|
+| 3 | 1,000 at random | 362 | 0.002 s |
+| 10 | 1,000 at random | 588 | 0.005 s |
+| 24 | 1,000 at random | 642 | 0.01 s |
+| 1,000 | 1,000 at random | 792 | 0.04 s |
+| 24 | 10,000 at random | 6,124 | 0.5 s |
+| 1,000 | 10,000 at random | 6,440 | 0.9 s |
+| 24 | 600 that plait three of the strands | 600 | 0.04 s |
+| 1,000 | 1,000 that plait three of the strands | 1,000 | 2 s |
+| 1,000 | 1,000 that twist one pair, and then another the other way | 998 | 9 s |
+| 24 | 1,000 built to fool the fingerprints | 700 | 18 s |
+| 1,000 | the same | 700 | 265 s |
+
+The search for wasted pairs takes time that grows at least with the square of the length. Planning also reduces the lists, usually twice, so the kinds that are slow to reduce are slow here too. And it spells out the needed braid's `crossings()`, which has to fit in memory. The longest that we found for 1,000 crossings had 2.8 million.
+
+The last two rows are the slowest kind that we found. Wasted pairs are spotted by a cheap fingerprint, and the outcome is checked once against the normal form. If a tangle fools the fingerprint, each pair is checked by itself, so the plan is still right. Those rows have a known tangle of 44 crossings that does, beside 150 wasted pairs around a long plait. No drawn list in the tests has fooled it, but limit the time if your lists come from someone you don't trust.

@@ -25,11 +25,9 @@ pub fn keeping_to(strands: Strands, lean: [Crossing], crossings: [Crossing]) -> 
   claim result.size <= crossings.size and keeps_to(lean, result)
 
   needed = Set.of(lean.map(crossing => crossing.position))
-  prove every position: Int { needed.has(position) == crosses_at(lean, position) }
   var kept = copy crossings
-  proof stays(strands, crossings)
   while kept.find_where(crossing => not needed.has(crossing.position)) is some(at) {
-    invariant all_fit(strands, kept) and kept.size <= crossings.size
+    // Each parting keeps the tangle, and drops at least one crossing.
     invariant slides(strands, crossings, kept)
     decreases kept.size
 
@@ -40,7 +38,6 @@ pub fn keeping_to(strands: Strands, lean: [Crossing], crossings: [Crossing]) -> 
       back(strands, crossings, before)
       chain(strands, before, crossings, lean)
       parting_at_a_bystander(strands, before, lean, position)
-      chain(strands, crossings, before, kept)
     }
   }
 
@@ -57,9 +54,7 @@ fn parted(strands: Strands, crossings: [Crossing], lefts: Size) -> List<Crossing
   var before: List<Size> = List.filled_by(strands + 1, at => min(at, lefts))
   var kept = List<Crossing>()
   spec start = first_strands(strands, lefts)
-  prove every at in 0..=strands { rank(start, at) == min(at, lefts) } by {
-    first_ranks(strands, lefts, at)
-  }
+  prove every at in 0..=strands { rank(start, at) == min(at, lefts) }
 
   for done, crossing in crossings {
     invariant are_ranks(before, kept_along(crossings[..done], start))

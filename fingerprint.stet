@@ -6,7 +6,7 @@
 
 import ./crossing { Crossing }
 import ./layer { Strands }
-import ./sliding { Route, Slide, Step, all_fit, leads, left, opposite, slides }
+import ./sliding { Route, Slide, Step, leads, left, opposite, slides }
 
 part proofs/fingerprint_laws
 

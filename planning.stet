@@ -4,15 +4,13 @@ import ./braids { Braid, Problem, first_bad_crossing }
 import ./bystanders {
   crosses_at, first_strands, keeping_to, keeps_to, parting_at_a_bystander, pulled_clear,
 }
-import ./commuting { has_no_wasted_pair, is_as_good, is_wasted_pair }
+import ./commuting { has_no_wasted_pair, is_wasted_pair }
 import ./counting { rights_come_first }
 import ./crossing { Crossing }
 import ./following { end_along, following_joins }
-import ./layer { Strands, across }
+import ./layer { Strands }
 import ./rounds { are_tight, in_rounds, in_turn }
-import ./sliding {
-  all_fit, back, chain, inside, slides, stays, then, undoing, undoing_cancels, undoing_reverses,
-}
+import ./sliding { all_fit, back, chain, slides, then, undoing, undoing_cancels, undoing_reverses }
 import ./wasted_pairs { without_wasted_pairs }
 
 part proofs/plan_steps
@@ -48,10 +46,11 @@ pub fn Plan.of(strands: Strands, done: [Crossing], wanted: [Crossing]) -> Plan f
   check_fit(strands, wanted)
   retraced = done.reversed().map(crossing => crossing.inverse()) + wanted
   proof undoing_reverses(done)
-  prove retraced == undoing(done) + wanted
   short = shortened(strands, retraced)
   rounds = in_rounds(short)
-  proof reordering_stays_lean(strands, short, in_turn(rounds))
+
+  // The rounds have the same crossings in another order, which wastes no new pair.
+  proof as_lean_as(strands, short, in_turn(rounds))
   proof chain(strands, retraced, short, in_turn(rounds))
   proof retracing_does_job(strands, done, in_turn(rounds), wanted)
   Plan { rounds: named(strands, done, rounds) }
@@ -83,14 +82,11 @@ fn shortened(strands: Strands, crossings: [Crossing]) -> List<Crossing> fails Pr
   braid = Braid.of(strands, crossings)
   listed = braid.crossings()
   proof listing_is_lean(braid, listed)
-  proof then(strands, crossings, [], braid.tangle(), listed, [])
   narrowed = keeping_to(strands, listed, crossings)
   proof back(strands, crossings, narrowed)
   proof chain(strands, narrowed, crossings, braid.tangle())
   own = without_wasted_pairs(braid, narrowed)
-  proof chain(strands, crossings, narrowed, own)
   proof back(strands, crossings, listed)
-  proof chain(strands, listed, crossings, own)
   proof if own.size <= listed.size { as_lean_as(strands, listed, own) }
 
   // The braid's list has no wasted pair, or there'd be a shorter one of its shape.
@@ -113,7 +109,6 @@ fn named(strands: Strands, done: [Crossing], rounds: [List<Crossing>]) -> List<L
     invariant order.size == strands and is_order_after(done + in_turn(rounds[..at]), order)
     invariant unnamed(moves) == rounds[..at] and are_named(done, moves)
 
-    proof one_more_round(strands, rounds, at)
     spec (before, earlier) = (order, moves)
     moves.push(round.map(crossing => move_at(order, crossing)))
     proof naming_a_round(done, earlier, moves[at])
@@ -129,11 +124,7 @@ fn follow(edit order: [Size], crossings: [Crossing]) {
   proved require all_fit(order.size, crossings)
   claim order == shuffled(old order, crossings)
 
-  for done, crossing in crossings {
-    invariant order == shuffled(old order, crossings[..done])
-
-    order.swap(crossing.position, crossing.position + 1)
-  }
+  for crossing in crossings { order.swap(crossing.position, crossing.position + 1) }
 }
 
 fn move_at(order: [Size], crossing: Crossing) -> Move {

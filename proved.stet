@@ -4,14 +4,14 @@ import ./braids {
   Braid, Crossing, Layer, Plan, Side, Strands, joining, left_over, only_one_stands_for, right_over,
 }
 import ./bystanders { keeps_to }
-import ./commuting { all_apart, any_order_slides, are_apart, are_side_by_side, is_wasted_pair }
+import ./commuting { all_apart, any_order_slides, are_apart, are_side_by_side }
 import ./counting { all_over, rights_come_first, sliding_keeps_balance }
 import ./erasing { all_but, erased, slid_erases_alike }
 import ./following {
   end_along, following_joins, following_layer, half_turns_along, slid_looks_alike,
 }
 import ./layer { across }
-import ./planning { Move, does_job, holds_up, listing_is_lean, one_more_round, unnamed }
+import ./planning { Move, does_job, holds_up, listing_is_lean, unnamed }
 import ./rounds { in_turn, is_tight_at }
 import ./sliding { all_fit, back, chain, inside, slides, stays, then }
 import ./wasted_pairs { drop_first }
@@ -128,7 +128,6 @@ pub proof fn crossings_keep_to_their_positions(strands: Strands, crossings: List
 
   braid = Braid.of(strands, crossings)
   listing_is_lean(braid, braid.crossings())
-  then(strands, braid.crossings(), [], braid.tangle(), crossings, [])
 }
 
 // Strands that are free are never told to move, and those that aren't always are.

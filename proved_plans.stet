@@ -26,7 +26,6 @@ pub proof fn plan_arrives(
   if is_a_way_to_make(plan, made) {
     rounds = unnamed(plan.rounds)
     rounds_slide(strands, done, rounds, made, made.size)
-    prove rounds[..made.size] == rounds and made[..made.size] == made
     chain(strands, done + in_turn(made), done + in_turn(rounds), wanted)
   }
 }
@@ -73,8 +72,6 @@ pub proof fn moves_name_their_strands(
     so_far = done + in_turn(made[..round])
     rounds_slide(strands, done, rounds, made, round)
     slid_looks_alike(strands, so_far, done + in_turn(rounds[..round]), move.over, move.under)
-    prove move.can_follow(so_far) and is_tight_at(rounds, round)
-    others_are_apart(rounds[round], made[round], turn)
     others_pass_by(made[round][..turn], move.crossing)
     following_joins(so_far, made[round][..turn], move.over, move.under)
   }
@@ -126,10 +123,8 @@ pub proof fn no_move_waits_without_need(
     rounds = unnamed(plan.rounds)
     prove is_tight_at(rounds, round) and is_tight_at(rounds, round + 1)
     prove not all_apart(rounds[round], move.crossing)
-    one_more_round(strands, rounds, round)
     if rounds[round].find_where(other => not are_apart(other, move.crossing)) is some(at) {
       so_far = done + in_turn(rounds[..round])
-      prove done + in_turn(rounds[..round + 1]) == so_far + rounds[round]
       neighbors_share(so_far, rounds[round], at, plan.rounds[round][at], move)
     }
   }
@@ -192,7 +187,6 @@ pub proof fn plan_wastes_no_pair(
   moves = Plan.of(strands, done, wanted).crossings()
   if first < last < moves.size {
     rest = moves.without(last).without(first)
-    prove not is_wasted_pair(strands, moves, first, last)
     if slides(strands, done + rest, wanted) {
       then(strands, done + moves, [], wanted, done + rest, [])
       drop_first(strands, done, moves, rest)
@@ -212,13 +206,8 @@ pub proof fn only_a_finished_job_has_no_rounds(
 
   plan = Plan.of(strands, done, wanted)
   same_exactly_when_they_slide(strands, done, wanted)
-  prove if plan.rounds.size > 0 { plan.tangle().size > 0 } by {
-    prove unnamed(plan.rounds)[0].size > 0
-  }
 
   prove if slides(strands, done, wanted) { plan.rounds.size == 0 } by {
     plan_holds_up(strands, done, wanted, [])
   }
-
-  prove if plan.rounds.size == 0 { slides(strands, done, wanted) }
 }

@@ -1,6 +1,6 @@
 // Gathers crossings into rounds, whose crossings can all be made at once.
 
-import ./commuting { all_apart, are_side_by_side, is_as_good, overtaking, stays_as_good }
+import ./commuting { all_apart, are_side_by_side, is_as_good, overtaking }
 import ./crossing { Crossing }
 import ./layer { Strands }
 import ./sliding { all_fit, stays }
@@ -49,6 +49,7 @@ fn add_to_rounds(edit rounds: List<List<Crossing>>, crossing: Crossing) {
 
   var at = rounds.size
   while at > 0 and not is_in_the_way(rounds[at - 1], crossing) {
+    // The crossing shares no lane with the rounds that it has passed.
     invariant at <= rounds.size
       and every later in at..rounds.size { all_apart(rounds[later], crossing) }
 

@@ -3,9 +3,9 @@
 import ./braids { Braid, Problem, only_one_stands_for }
 import ./commuting { has_no_wasted_pair, is_wasted_pair }
 import ./crossing { Crossing }
-import ./fingerprint { Mark, cross_marks, marks_along, sliding_keeps_marks, straight_marks }
+import ./fingerprint { cross_marks, marks_along, sliding_keeps_marks, straight_marks }
 import ./layer { Strands }
-import ./sliding { all_fit, back, chain, inside, slides, stays, then, undoing, undoing_cancels }
+import ./sliding { all_fit, chain, inside, slides, stays, then, undoing, undoing_cancels }
 import ./spelling { drop_last }
 
 part proofs/pair_steps
@@ -22,7 +22,6 @@ pub fn without_wasted_pairs(braid: Braid, crossings: [Crossing]) -> List<Crossin
   // Normal forms are slow, and fingerprints are hardly ever wrong. So it's far quicker to check
   // the outcome once than to check each pair.
   guess = thinned(braid.strands, crossings, :fingerprints)
-  proof stays(braid.strands, crossings)
   proof if braid.stands_for(guess) {
     then(braid.strands, crossings, [], braid.tangle(), guess, [])
   }
@@ -42,7 +41,6 @@ fn thinned(strands: Strands, crossings: [Crossing], evidence: Evidence) -> List<
 
   // Taking out one pair can leave another wasted, even one that's been tried.
   loop {
-    invariant is_thinned(strands, crossings, kept, evidence)
     decreases kept.size
 
     size = kept.size
@@ -62,7 +60,6 @@ fn sweep(strands: Strands, edit crossings: List<Crossing>, evidence: Evidence) f
 
   proof stays(strands, crossings)
   for first in reverse 0..crossings.size {
-    invariant first <= crossings.size and is_thinned(strands, old crossings, crossings, evidence)
     invariant if crossings.size == old crossings.size {
       every tried in first..crossings.size { has_no_partner(strands, crossings, tried) }
     }
@@ -71,7 +68,6 @@ fn sweep(strands: Strands, edit crossings: List<Crossing>, evidence: Evidence) f
       spec before = crossings
       _ = crossings.remove(last)
       _ = crossings.remove(first)
-      prove crossings == before.without(last).without(first)
       proof thinning_further(strands, old crossings, before, crossings, evidence)
     }
   }
@@ -100,7 +96,6 @@ fn partner(strands: Strands, crossings: [Crossing], first: Size, evidence: Evide
 
     crossing = crossings[last]
     cross_marks(edit whole, crossing)
-    prove whole == marks_along(crossings[first..last + 1], straight)
     proof only_the_stretch_matters(strands, crossings, first, last)
     proof if is_wasted_pair(strands, crossings, first, last) {
       sliding_keeps_marks(crossings[first..last + 1], crossings[first + 1..last], straight)

@@ -23,19 +23,10 @@ proof fn rounds_slide(
     at = count - 1
     so_far = done + in_turn(rounds[..at])
     rounds_slide(strands, done, rounds, made, at)
-    one_more_round(strands, rounds, at)
-    prove in_turn(made[..count]) == in_turn(made[..at]) + made[at]
     any_order_slides(strands, rounds[at], made[at])
     inside(strands, [], done + in_turn(made[..at]), so_far, made[at])
     then(strands, done + in_turn(made[..count]), so_far, made[at], rounds[at], [])
   }
-}
-
-proof fn others_are_apart(round: [Crossing], made: [Crossing], turn: Int) {
-  require are_side_by_side(round), is_permutation(round, made), 0 <= turn < made.size
-  claim all_apart(made[..turn], made[turn])
-
-  permutation_all_pairs(made, round, (a, b) => are_apart(a, b))
 }
 
 proof fn others_pass_by(others: [Crossing], crossing: Crossing) {

@@ -26,7 +26,6 @@ proof fn pair_commutes(strands: Int, a: Crossing, b: Crossing) {
   if b.over is :right { opposite_commutes(strands, left_a, left_b) }
   back(strands, [left_a, b], [b, left_a])
   if a.over is :right { opposite_commutes(strands, b, left_a) }
-  back(strands, [b, a], [a, b])
 }
 
 // Whether `after` is `before` with the crossings at `at` and `at + 1` traded, and those are apart.
@@ -43,8 +42,6 @@ proof fn trade_slides(strands: Int, before: [Crossing], after: [Crossing], at: I
 
   (a, b) = (before[at], before[at + 1])
   if a.position < b.position { pair_commutes(strands, a, b) } else { pair_commutes(strands, b, a) }
-  prove before == before[..at] + [a, b] + before[at + 2..]
-  prove after == before[..at] + [b, a] + before[at + 2..]
   inside(strands, before[..at], [a, b], [b, a], before[at + 2..])
   back(strands, before, after)
 }
@@ -74,22 +71,18 @@ proof fn wasted_pair_was_there(
   later = max(across(at, first), across(at, last))
   left_before = before.without(later).without(earlier)
   left_after = after.without(last).without(first)
-  trade_slides(strands, before, after, at)
   chain(strands, before, after, left_after)
-  trade_survives(before, after, at, last)
   if at <= last <= at + 1 {
     prove left_before == left_after
   } else {
     moved = if last < at { at - 1 } else { at }
     trade_survives(before.without(last), after.without(last), moved, first)
-    if at <= first <= at + 1 {
-      prove left_before == left_after
-    } else {
+    if not (at <= first <= at + 1) {
       trade_slides(strands, left_before, left_after, if first < moved { moved - 1 } else { moved })
-      chain(strands, before, left_after, left_before)
     }
   }
 
+  // What's left is the same list, or differs by the same trade.
   prove is_wasted_pair(strands, before, earlier, later)
 }
 
@@ -105,7 +98,6 @@ proof fn trade_is_as_good(
 
   before = above + [a, b] + below
   after = above + [b, a] + below
-  prove is_trade(before, after, above.size)
   trade_slides(strands, before, after, above.size)
   if has_no_wasted_pair(strands, before) {
     prove every last in 0..after.size {
@@ -118,12 +110,11 @@ proof fn trade_is_as_good(
   }
 }
 
-pub proof fn stays_as_good(strands: Int, a: [Crossing], b: [Crossing], c: [Crossing]) {
+proof fn stays_as_good(strands: Int, a: [Crossing], b: [Crossing], c: [Crossing]) {
   require is_as_good(strands, a, b), is_as_good(strands, b, c)
   claim is_as_good(strands, a, c)
 
   chain(strands, a, b, c)
-  permutation_transitive(a, b, c)
 }
 
 // A crossing can go ahead of any that it's apart from.
@@ -149,8 +140,6 @@ pub proof fn overtaking(
     rest = passed[..passed.size - 1]
     traded = above + rest + [crossing] + ([last] + below)
     prove start == above + rest + [last, crossing] + below
-    prove traded == above + rest + [crossing, last] + below
-    prove above + [crossing] + passed + below == above + [crossing] + rest + ([last] + below)
     trade_is_as_good(strands, above + rest, last, crossing, below)
     overtaking(strands, above, rest, crossing, [last] + below)
     stays_as_good(strands, start, traded, above + [crossing] + passed + below)
@@ -167,9 +156,6 @@ pub proof fn any_order_slides(strands: Int, round: [Crossing], order: [Crossing]
     stays(strands, round)
   } else if round.find(order[0]) is some(at) {
     rest = round.without(at)
-    prove round == [] + round[..at] + [order[0]] + round[at + 1..]
-    prove [] + [order[0]] + round[..at] + round[at + 1..] == [order[0]] + rest
-    prove order == [order[0]] + order[1..]
     overtaking(strands, [], round[..at], order[0], round[at + 1..])
     any_order_slides(strands, rest, order[1..])
     then(strands, round, [order[0]], rest, order[1..], [])

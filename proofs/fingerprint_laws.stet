@@ -50,9 +50,7 @@ proof fn steps_keep_marks(steps: [Step], one: [Crossing], other: [Crossing], mar
   if steps.size > 0 {
     step = steps[0]
     basic_keeps_marks(step.slide, marks_along(step.above, marks))
-    marking_joins(step.above, step.slide.from(), marks)
     marking_joins(step.above + step.slide.from(), step.below, marks)
-    marking_joins(step.above, step.slide.to(), marks)
     marking_joins(step.above + step.slide.to(), step.below, marks)
     steps_keep_marks(steps[1..], step.to(), other, marks)
   }

@@ -49,7 +49,6 @@ pub proof fn drop_first(strands: Strands, first: [Crossing], a: [Crossing], b: [
   claim slides(strands, a, b)
 
   undoing_cancels(strands, first)
-  stays(strands, a)
   then(strands, a, [], [], undoing(first) + first, a)
   then(strands, a, undoing(first), first + a, first + b, [])
   then(strands, a, [], undoing(first) + first, [], b)
@@ -62,8 +61,6 @@ proof fn only_the_stretch_matters(strands: Strands, crossings: [Crossing], first
 
   (above, below) = (crossings[..first], crossings[last + 1..])
   (whole, between) = (crossings[first..last + 1], crossings[first + 1..last])
-  prove crossings == above + whole + below
-  prove crossings.without(last).without(first) == above + between + below
   if slides(strands, whole, between) { inside(strands, above, whole, between, below) }
   if is_wasted_pair(strands, crossings, first, last) {
     drop_last(strands, above + whole, above + between, below)

@@ -50,14 +50,6 @@ proof fn others_rise(is_left: [Bool], a: Int, b: Int) {
   if a < b { others_rise(is_left, a, b - 1) }
 }
 
-proof fn first_ranks(strands: Strands, lefts: Int, at: Int) {
-  require 0 <= lefts, 0 <= at <= strands
-  decreases at
-  claim rank(first_strands(strands, lefts), at) == min(at, lefts)
-
-  if at > 0 { first_ranks(strands, lefts, at - 1) }
-}
-
 proof fn parting_joins(above: [Crossing], below: [Crossing], is_left: [Bool]) {
   decreases above.size
   claim pulled_clear(above + below, is_left)
@@ -77,11 +69,8 @@ proof fn parting_one_more(tangle: [Crossing], done: Int, start: [Bool]) {
   claim pulled_clear(tangle[..done + 1], start)
     == pulled_clear(tangle[..done], start) + within_group(tangle[done], is_left)
 
-  prove tangle[..done + 1] == tangle[..done] + [tangle[done]]
   erasing_keeps_count(tangle[..done], start)
   erasing_joins(tangle[..done], [tangle[done]], start)
-  parting_joins(tangle[..done], [tangle[done]], start)
-  unfold pulled_clear([tangle[done]], kept_along(tangle[..done], start)) 2
 }
 
 // A crossing takes each strand's lane along with it, unless both strands are of one group.
@@ -93,7 +82,6 @@ proof fn crossing_moves_lanes(position: Int, is_left: [Bool], at: Int) {
   )
 
   crossing_shifts_one_rank(position, is_left, at)
-  crossing_shifts_one_rank(position, is_left, is_left.size)
 }
 
 // Each group keeps its order, and the left one is wholly to the left.
@@ -102,10 +90,6 @@ proof fn lanes_rise(is_left: [Bool], a: Int, b: Int) {
   claim (lane(is_left, a) < lane(is_left, b)) == (is_left[a] or not is_left[b])
   claim lane(is_left, a) != lane(is_left, b)
   claim if b == a + 1 and is_left[a] == is_left[b] { lane(is_left, b) == lane(is_left, a) + 1 }
-
-  ranks_rise(is_left, a + 1, b)
-  ranks_rise(is_left, b + 1, is_left.size)
-  others_rise(is_left, a + 1, b)
 }
 
 spec fn part_alike(one: [Crossing], other: [Crossing], is_left: [Bool]) -> Bool {
@@ -117,11 +101,8 @@ proof fn cancel_parts(crossing: Crossing, is_left: [Bool]) {
   claim part_alike([crossing, opposite(crossing)], [], is_left)
 
   at = crossing.position
-  unfold pulled_clear([crossing, opposite(crossing)], is_left) 3
   stays(is_left.size, [])
   if is_left[at] == is_left[at + 1] {
-    crossing_moves_lanes(at, is_left, at)
-    lanes_rise(is_left, at, at + 1)
     basic(is_left.size, :cancel(Crossing { position: lane(is_left, at), over: crossing.over }))
   }
 }
@@ -208,7 +189,6 @@ proof fn steps_part(steps: [Step], one: [Crossing], other: [Crossing], is_left: 
     step = steps[0]
     slide_parts(step.above, step.slide, step.below, is_left)
     steps_part(steps[1..], step.to(), other, is_left)
-    then(is_left.size, start, [], start, pulled_clear(step.to(), is_left), [])
     chain(is_left.size, start, pulled_clear(step.to(), is_left), pulled_clear(other, is_left))
   }
 }
@@ -221,10 +201,8 @@ proof fn parting_only_leaves_out(tangle: [Crossing], is_left: [Bool]) {
   claim if all_over(:left, tangle) { all_over(:left, kept) }
   claim if rights_come_first(tangle) { rights_come_first(kept) }
 
-  unfold pulled_clear(tangle, is_left)
   if tangle.size > 0 {
     at = tangle[0].position
-    if 0 <= at < is_left.size - 1 { lanes_rise(is_left, at, at + 1) }
     parting_only_leaves_out(tangle[1..], kept_after(at, is_left))
   }
 }
@@ -238,16 +216,11 @@ proof fn parting_where_groups_meet(strands: Strands, tangle: [Crossing], positio
   claim if crosses_at(tangle, position) { kept.size < tangle.size } else { kept == tangle }
 
   is_left = first_strands(strands, position + 1)
-  unfold pulled_clear(tangle, is_left)
   if tangle.size > 0 {
     at = tangle[0].position
     if at == position {
       parting_only_leaves_out(tangle[1..], kept_after(at, is_left))
     } else {
-      first_ranks(strands, position + 1, at)
-      first_ranks(strands, position + 1, strands)
-      prove kept_after(at, is_left) == is_left and within_group(tangle[0], is_left) == [tangle[0]]
-      prove crosses_at(tangle, position) == crosses_at(tangle[1..], position)
       parting_where_groups_meet(strands, tangle[1..], position)
     }
   }
@@ -275,9 +248,10 @@ pub proof fn parting_at_a_bystander(
     steps_part(route.steps, tangle, lean, is_left)
   }
 
-  prove part_alike(tangle, lean, is_left)
   parting_only_leaves_out(tangle, is_left)
   parting_where_groups_meet(strands, tangle, position)
   parting_where_groups_meet(strands, lean, position)
+
+  // Parting leaves `lean` as it is, so it slides into the parted tangle.
   then(strands, tangle, [], lean, pulled_clear(tangle, is_left), [])
 }

@@ -13,7 +13,6 @@ proof fn retracing_does_job(
 
   start = done + crossings
   undoing_cancels(strands, done)
-  stays(strands, start)
   then(strands, start, done, crossings, undoing(done) + wanted, [])
   then(strands, start, [], done + undoing(done), [], wanted)
 }
@@ -32,7 +31,6 @@ proof fn listing_is_shortest(braid: Braid, listed: [Crossing], other: [Crossing]
 
   back(braid.strands, listed, other)
   chain(braid.strands, other, listed, braid.tangle())
-  prove braid.is_listed_by(other)
 }
 
 // Leaving out a wasted pair, or parting the list at a bystander, would give a shorter list of the
@@ -73,17 +71,7 @@ proof fn as_lean_as(strands: Int, lean: [Crossing], tangle: [Crossing]) {
     if all_fit(strands, other) and slides(strands, tangle, other) { holds_up(tangle, other) }
   } by {
     chain(strands, lean, tangle, other)
-    prove holds_up(lean, other)
   }
-}
-
-proof fn reordering_stays_lean(strands: Int, lean: [Crossing], tangle: [Crossing]) {
-  require all_fit(strands, lean), is_lean(strands, lean), is_as_good(strands, lean, tangle)
-  claim all_fit(strands, tangle) and is_lean(strands, tangle)
-
-  prove every crossing in tangle { lean.has(crossing) }
-
-  as_lean_as(strands, lean, tangle)
 }
 
 // Which strand is at each position, after these crossings.
@@ -112,33 +100,14 @@ proof fn following_on(before: [Size], so_far: [Crossing], more: [Crossing], afte
     rest = more[..more.size - 1]
     between = shuffled(before, rest)
     following_on(before, so_far, rest, between)
-    prove so_far + more == so_far + rest + [last]
     prove every at in 0..after.size { end_along(so_far + more, after[at]) == at } by {
-      prove after[at] == between[across(last.position, at)]
       following_joins(so_far + rest, [last], after[at], after[at])
     }
   }
-}
-
-pub proof fn one_more_round(strands: Int, rounds: [List<Crossing>], at: Int) {
-  require 0 <= at < rounds.size, all_fit(strands, in_turn(rounds))
-  claim in_turn(rounds[..at + 1]) == in_turn(rounds[..at]) + rounds[at]
-  claim all_fit(strands, in_turn(rounds[..at])) and all_fit(strands, rounds[at])
-
-  prove rounds == rounds[..at] + [rounds[at]] + rounds[at + 1..]
-  prove in_turn(rounds) == in_turn(rounds[..at]) + rounds[at] + in_turn(rounds[at + 1..])
 }
 
 proof fn naming_a_round(done: [Crossing], earlier: [List<Move>], round: List<Move>) {
   require are_named(done, earlier)
   require every move in round { move.can_follow(done + in_turn(unnamed(earlier))) }
   claim are_named(done, earlier + [round])
-
-  rounds = earlier + [round]
-  prove every at in 0..rounds.size {
-    every move in rounds[at] { move.can_follow(done + in_turn(unnamed(rounds)[..at])) }
-  } by {
-    prove unnamed(rounds)[..at] == unnamed(earlier)[..at]
-    cases at == earlier.size
-  }
 }

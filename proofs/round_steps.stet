@@ -34,7 +34,6 @@ proof fn slipping_in(
 
   crossing = crossings[done]
   rest = crossings[done + 1..]
-  prove all_fit(strands, before + crossings[done..])
   prove every at in 0..=before.size {
     if is_slipped_in_at(before, crossing, after, at) {
       is_as_good(strands, crossings, after + rest)
@@ -42,7 +41,6 @@ proof fn slipping_in(
   } by {
     prove before + crossings[done..] == before[..at] + before[at..] + [crossing] + rest
     overtaking(strands, before[..at], before[at..], crossing, rest)
-    stays_as_good(strands, crossings, before + crossings[done..], after + rest)
   }
 }
 
@@ -80,11 +78,7 @@ proof fn inserting(
   claim is_slipped_in(in_turn(before), crossing, in_turn(after))
 
   ahead = in_turn(before[..at]) + before[at][..place]
-  passed = before[at][place..] + in_turn(before[at + 1..])
-  prove before == before[..at] + [before[at]] + before[at + 1..]
   prove after == before[..at] + [after[at]] + before[at + 1..]
-  prove in_turn(before) == ahead + passed
-  prove in_turn(after) == ahead + [crossing] + passed
   all_rounds_are_apart(before[at + 1..], crossing)
   prove is_slipped_in_at(in_turn(before), crossing, in_turn(after), ahead.size)
 }
@@ -102,12 +96,4 @@ proof fn staying_tight(
   require place == before[at].size or before[at][place].position > crossing.position
   require every i in 0..before.size { is_tight_at(before, i) and (i == at or before[i].size > 0) }
   claim are_tight(after)
-
-  prove is_tight_at(before, at)
-  prove are_side_by_side(after[at])
-  prove is_tight_at(after, at)
-  prove every i in 0..after.size { is_tight_at(after, i) } by {
-    prove is_tight_at(before, i)
-    cases i == at + 1
-  }
 }

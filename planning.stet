@@ -23,10 +23,14 @@ pub Move is Shown {
   fn text(self) -> Text { "{@over} over {@under} at position {@crossing.position}" }
 }
 
-// The moves of a round happen at once, and are listed by rising position.
-pub type Plan { pub readonly rounds: List<List<Move>> }
+// The moves of a round happen at once, and are listed by rising position. A plan remembers what it
+// starts from, since its moves don't say how many strands there are, or where the idle ones lie.
+pub type Plan { pub readonly rounds: List<List<Move>>, strands: Strands, done: List<Crossing> }
+  claim all_fit(@strands, @done) and all_fit(@strands, in_turn(unnamed(@rounds)))
 
-pub Plan is Equal
+pub Plan is Equal {
+  fn equals(self, other: Self) -> Bool { @rounds == other.rounds }
+}
 
 // Returns moves that turn what's been `done` into what's `wanted`. Both lists are from the same
 // straight start, so an empty `wanted` frees the strands. A plan needn't be the shortest possible.
@@ -53,7 +57,7 @@ pub fn Plan.of(strands: Strands, done: [Crossing], wanted: [Crossing]) -> Plan f
   proof as_lean_as(strands, short, in_turn(rounds))
   proof chain(strands, retraced, short, in_turn(rounds))
   proof retracing_does_job(strands, done, in_turn(rounds), wanted)
-  Plan { rounds: named(strands, done, rounds) }
+  Plan { rounds: named(strands, done, rounds), strands, done }
 }
 
 // Returns the moves' crossings, round by round.

@@ -79,6 +79,20 @@ test "two empty lists need no rounds, on any count of strands" {
   expect planned(each(0, 1, 2, 1 << 48), "", "").rounds.is_empty()
 }
 
+test "plans are equal exactly when their rounds are, whatever they start from" {
+  expect planned(3, "", "") == planned(4, "L2", "L2")
+  expect planned(2, "", "L0") == planned(5, "L3", "L3 L0")
+  expect planned(2, "", "L0") != planned(2, "", "R0")
+
+  // These have the same crossing, but the strands have traded places.
+  expect planned(2, "", "L0") != planned(2, "L0", "L0 L0")
+}
+
+test "a plan's rounds can be a key" {
+  plans = [planned(2, "", "L0"), planned(5, "L3", "L3 L0"), planned(2, "", "R0")]
+  expect Set.of(plans.map(plan => plan.rounds)).size == 2
+}
+
 test "a refusal names the first bad crossing that was done, or else the first that's wanted" {
   expect planned(3, "L0 R5 L5", "L2") fails :no_such_crossing(Crossing {
     position: 5,

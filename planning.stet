@@ -9,6 +9,7 @@ import ./counting { rights_come_first }
 import ./crossing { Crossing }
 import ./following { end_along, following_joins }
 import ./layer { Strands }
+import ./pulling_out { among_the_rest, count_the_rest }
 import ./rounds { are_tight, in_rounds, in_turn }
 import ./sliding { all_fit, back, chain, slides, then, undoing, undoing_cancels, undoing_reverses }
 import ./wasted_pairs { without_wasted_pairs }
@@ -50,14 +51,23 @@ pub fn Plan.of(strands: Strands, done: [Crossing], wanted: [Crossing]) -> Plan f
   check_fit(strands, wanted)
   retraced = done.reversed().map(crossing => crossing.inverse()) + wanted
   proof undoing_reverses(done)
-  short = shortened(strands, retraced)
-  rounds = in_rounds(short)
+  plan = Plan.making(strands, done, retraced)
+  proof retracing_does_job(strands, done, plan.tangle(), wanted)
+  plan
+}
 
-  // The rounds have the same crossings in another order, which wastes no new pair.
-  proof as_lean_as(strands, short, in_turn(rounds))
-  proof chain(strands, retraced, short, in_turn(rounds))
-  proof retracing_does_job(strands, done, in_turn(rounds), wanted)
-  Plan { rounds: named(strands, done, rounds), strands, done }
+// Returns a plan for what's left when the strands that started at these positions are pulled out.
+// The others close up, and are numbered afresh. Moves that are no longer needed are left out too.
+pub fn Plan.without(self, removed: [Int]) -> Plan fails Problem {
+  if removed.first_where(strand => not (0 <= strand < @strands)) is some(bad) {
+    fail :no_such_strand(bad)
+  }
+
+  done = among_the_rest(@strands, @done, removed)
+  whole = among_the_rest(@strands, @done + @crossings(), removed)
+
+  // Some of the moves that are left may only have been needed because of a strand that's gone.
+  Plan.making(count_the_rest(@strands, removed), done, whole[done.size..])
 }
 
 // Returns the moves' crossings, round by round.
@@ -74,6 +84,19 @@ fn check_fit(strands: Strands, crossings: [Crossing]) fails Problem {
   if crossings.first_where(crossing => not crossing.fits(strands)) is some(bad) {
     fail :no_such_crossing(bad)
   }
+}
+
+// Returns a plan that adds the tangle of these crossings to what's been done.
+fn Plan.making(strands: Strands, done: [Crossing], crossings: [Crossing]) -> Plan fails Problem {
+  proved require all_fit(strands, done), all_fit(strands, crossings)
+
+  short = shortened(strands, crossings)
+  rounds = in_rounds(short)
+
+  // The rounds have the same crossings in another order, which wastes no new pair.
+  proof as_lean_as(strands, short, in_turn(rounds))
+  proof chain(strands, crossings, short, in_turn(rounds))
+  Plan { rounds: named(strands, done, rounds), strands, done }
 }
 
 // Returns a short list for the same tangle. The caller's own list is usually the better one to

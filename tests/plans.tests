@@ -1,30 +1,8 @@
 // Plans of moves. They're judged by the models, which share nothing with the planner.
 
-import braids { Braid, Crossing, Move, Plan, left_over, right_over }
-import ./coordinates { coordinates }
-import ./model
+import braids { Crossing, Plan, left_over, right_over }
+import ./plan_rules { expect_plan_for, listed, planned, shown, shown_move }
 import ./words { LongSample, Sample, WideSample, all_words, undone }
-
-// Reads crossings such as "L0 R1".
-fn listed(text: Str) -> List<Crossing> {
-  text.words().map(name => {
-    position = name[1..].to_int() else panic("no position in {name}")
-    if name.starts_with("L") { left_over(position) } else { right_over(position) }
-  })
-}
-
-fn planned(strands: Size, done: Str, wanted: Str) -> Plan {
-  Plan.of(strands, listed(done), listed(wanted))
-}
-
-fn shown(rounds: [List<Move>]) -> Text {
-  rounds.map(round => round.map(shown_move).join(", ")).join(" | ")
-}
-
-fn shown_move(move: Move) -> Text {
-  side = if move.crossing.over is :left { "L" } else { "R" }
-  "{side}{move.crossing.position} ({move.over} over {move.under})"
-}
 
 test "a weave is undone from its end, and a move prints who goes over whom" {
   plan = planned(3, "L0 R1", "")
@@ -147,67 +125,6 @@ fn expect_good_plan(strands: Size, crossings: [Crossing], cut: Size) {
   wanted = crossings[done.size..]
   plan = Plan.of(strands, done, wanted)
   expect plan == Plan.of(strands, done, wanted)
-  expect plan.crossings() == plan.rounds.flat_map(round => round.map(move => move.crossing))
-  expect_tight_rounds(plan.rounds)
-  expect_to_arrive(strands, done, plan.rounds.flat_map(round => copy round), wanted)
-  expect_to_arrive(strands, done, plan.rounds.flat_map(round => round.reversed()), wanted)
   expect plan.crossings().size <= crossings.size
-
-  needed = Braid.of(strands, done).inverse().times(Braid.of(strands, wanted))
-  expect plan.crossings().size <= needed.crossings().size
-  expect_no_bystanders(strands, plan.crossings())
-  expect_no_wasted_pair(strands, plan.rounds.flat_map(round => copy round))
-}
-
-fn expect_tight_rounds(rounds: [List<Move>]) {
-  for at, round in rounds {
-    expect not round.is_empty() and round.map(move => move.crossing.position).is_sorted()
-    expect movers(round).size == 2 * round.size
-    if at > 0 {
-      expect round.all(move => movers([move]).has_any(movers(rounds[at - 1])))
-    }
-  }
-}
-
-fn movers(moves: [Move]) -> Set<Size> {
-  Set.of(moves.map(move => move.over) + moves.map(move => move.under))
-}
-
-// Checks that these moves leave the wanted tangle, and that each names the strands that meet.
-fn expect_to_arrive(strands: Size, done: [Crossing], moves: [Move], wanted: [Crossing]) {
-  whole = done + moves.map(move => move.crossing)
-  expect coordinates(strands, whole) == coordinates(strands, wanted)
-
-  meetings = model.follow(strands, whole).meetings
-  for at, move in moves {
-    (left, right, over) = meetings[done.size + at]
-    expect (move.over, move.under) == if over is :left { (left, right) } else { (right, left) }
-  }
-}
-
-// A position can be done without exactly when the tangle is its two sides, set next to each other.
-fn expect_no_bystanders(strands: Size, crossings: [Crossing]) {
-  whole = coordinates(strands, crossings)
-  all = List.filled_by(strands, strand => Int(strand))
-  for position in Set.of(crossings.map(crossing => crossing.position)) {
-    left = model.without(strands, crossings, all[position + 1..])
-    right = model.without(strands, crossings, all[..position + 1])
-    beside =
-      right.map(crossing => Crossing { ..crossing, position: crossing.position + position + 1 })
-    expect coordinates(strands, left + beside) != whole
-  }
-}
-
-// Leaving out a pair only keeps the windings if it's two opposite crossings of the same strands.
-fn expect_no_wasted_pair(strands: Size, moves: [Move]) {
-  crossings = moves.map(move => move.crossing)
-  for last, later in moves {
-    for first, earlier in moves[..last] {
-      if earlier.crossing.over == later.crossing.over { continue }
-      if min(earlier.over, earlier.under) != min(later.over, later.under) { continue }
-      if max(earlier.over, earlier.under) != max(later.over, later.under) { continue }
-      expect coordinates(strands, crossings[first..last + 1])
-        != coordinates(strands, crossings[first + 1..last])
-    }
-  }
+  expect_plan_for(strands, done, wanted, plan)
 }

@@ -1,4 +1,5 @@
-// Times plans for random tangles, and for the slowest kinds that we know of.
+// Times plans for random tangles, and for the slowest kinds that we know of. It also times removing
+// the last strand from each.
 
 import braids { Braid, Crossing, Plan, left_over, right_over }
 import random
@@ -41,6 +42,11 @@ fn time(title: Str, strands: Size, done: [Crossing]) {
   taken = Clock.monotonic() - start
   Console.print("{title}: {strands} strands, {done.size} crossings")
   Console.print("  {plan.crossings().size} moves in {plan.rounds.size} rounds, in {taken.ms()} ms")
+
+  unplugged = Clock.monotonic()
+  rest = plan.without([strands - 1])
+  removing = Clock.monotonic() - unplugged
+  Console.print("  {rest.crossings().size} moves without the last strand, in {removing.ms()} ms")
 }
 
 fn main() {

@@ -1,4 +1,5 @@
 // Checks that the largest jobs that are promised a prompt plan get one, and that it's right.
+// The same goes for removing strands from those plans.
 
 import braids { Braid, Crossing, Plan, left_over, right_over }
 import random
@@ -6,11 +7,35 @@ import random
 fn check(strands: Size, done: [Crossing], wanted: [Crossing]) {
   job = "{done.size} done and {wanted.size} wanted on {strands} strands"
   start = Clock.monotonic()
-  moves = Plan.of(strands, done, wanted).crossings()
+  plan = Plan.of(strands, done, wanted)
+  moves = plan.crossings()
   taken = Clock.monotonic() - start
   if taken > 10s { panic("{job} took {taken}") }
   if moves.size > done.size + wanted.size { panic("{job} took {moves.size} moves") }
   if Braid.of(strands, done + moves) != Braid.of(strands, wanted) { panic("{job} went astray") }
+
+  all = List.filled_by(strands, strand => Int(strand))
+  busy = plan.rounds[0][0].over
+  for removed in [all[..0], all[busy..busy + 1], all[..strands / 2], all[..]] {
+    check_removal("removing {removed.size} from {job}", strands, done, plan, removed)
+  }
+}
+
+fn check_removal(job: Str, strands: Size, done: [Crossing], plan: Plan, removed: [Int]) {
+  start = Clock.monotonic()
+  moves = plan.without(removed).crossings()
+  taken = Clock.monotonic() - start
+  if taken > 10s { panic("{job} took {taken}") }
+
+  most = plan.rounds.sum(round => {
+    round.count(move => not removed.has(move.over) and not removed.has(move.under))
+  })
+
+  if moves.size > most { panic("{job} took {moves.size} moves") }
+
+  from = Braid.of(strands, done).without(removed)
+  to = Braid.of(strands, done + plan.crossings()).without(removed)
+  if from.times(Braid.of(to.strands, moves)) != to { panic("{job} went astray") }
 }
 
 fn main() {

@@ -1,6 +1,6 @@
 // Takes out the crossings at positions that a tangle doesn't need.
 
-import ./closing_up { kept_count, rank, ranks_rise }
+import ./closing_up { are_ranks, kept_count, rank, ranks_rise }
 import ./counting { all_over, rights_come_first }
 import ./crossing { Crossing }
 import ./erasing {

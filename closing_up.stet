@@ -10,6 +10,10 @@ pub spec fn rank(is_kept: [Bool], at: Int) -> Int {
 
 pub spec fn kept_count(is_kept: [Bool]) -> Int { rank(is_kept, is_kept.size) }
 
+pub spec fn are_ranks(counts: [Size], is_kept: [Bool]) -> Bool {
+  counts.size == is_kept.size + 1 and every at in 0..counts.size { counts[at] == rank(is_kept, at) }
+}
+
 pub fn count_kept(is_kept: [Bool]) -> Size {
   claim result == kept_count(is_kept)
 

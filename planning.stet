@@ -1,17 +1,23 @@
 // Plans the moves that take the strands from one tangle to another.
 
-import ./braids { Braid, Problem, first_bad_crossing }
+import ./braids { Braid, Problem, first_bad_crossing, first_bad_strand }
 import ./bystanders {
   crosses_at, first_strands, keeping_to, keeps_to, parting_at_a_bystander, pulled_clear,
 }
+import ./closing_up { kept_count }
 import ./commuting { has_no_wasted_pair, is_wasted_pair }
 import ./counting { rights_come_first }
 import ./crossing { Crossing }
+import ./erasing {
+  all_but, erased, erasing_joins, erasing_keeps_count, erasing_nothing, kept_along,
+}
 import ./following { end_along, following_joins }
 import ./layer { Strands }
 import ./pulling_out { among_the_rest, count_the_rest }
 import ./rounds { are_tight, in_rounds, in_turn }
-import ./sliding { all_fit, back, chain, slides, then, undoing, undoing_cancels, undoing_reverses }
+import ./sliding {
+  all_fit, back, chain, slides, stays, then, undoing, undoing_cancels, undoing_reverses,
+}
 import ./wasted_pairs { without_wasted_pairs }
 
 part proofs/plan_steps
@@ -28,6 +34,8 @@ pub Move is Shown {
 // starts from, since its moves don't say how many strands there are, or where the idle ones lie.
 pub type Plan { pub readonly rounds: List<List<Move>>, strands: Strands, done: List<Crossing> }
   claim all_fit(@strands, @done) and all_fit(@strands, in_turn(unnamed(@rounds)))
+  claim is_lean(@strands, in_turn(unnamed(@rounds)))
+  claim are_tight(unnamed(@rounds)) and are_named(@done, @rounds)
 
 pub Plan is Equal {
   fn equals(self, other: Self) -> Bool { @rounds == other.rounds }
@@ -39,6 +47,7 @@ pub fn Plan.of(strands: Strands, done: [Crossing], wanted: [Crossing]) -> Plan f
   claim terminates
   claim succeeds == (all_fit(strands, done) and all_fit(strands, wanted))
   claim if first_bad_crossing(strands, done + wanted) is some(bad) { fails :no_such_crossing(bad) }
+  claim if succeeds { result.starts_from(strands, done) }
   claim if succeeds {
     are_tight(unnamed(result.rounds)) and are_named(done, result.rounds)
   }
@@ -59,12 +68,30 @@ pub fn Plan.of(strands: Strands, done: [Crossing], wanted: [Crossing]) -> Plan f
 // Returns a plan for what's left when the strands that started at these positions are pulled out.
 // The others close up, and are numbered afresh. Moves that are no longer needed are left out too.
 pub fn Plan.without(self, removed: [Int]) -> Plan fails Problem {
+  claim terminates
+  spec kept = all_but(@strands, removed)
+  claim succeeds == every strand in removed { 0 <= strand < @strands }
+  claim if first_bad_strand(@strands, removed) is some(bad) { fails :no_such_strand(bad) }
+  claim if removed.is_empty() { succeeds and result == self }
+  claim if succeeds {
+    result.makes(kept_count(kept), erased(@done, kept), erased(@tangle(), kept_along(@done, kept)))
+  }
+
   if removed.first_where(strand => not (0 <= strand < @strands)) is some(bad) {
     fail :no_such_strand(bad)
   }
 
+  if removed.is_empty() {
+    proof erasing_nothing(@done, kept)
+    proof erasing_nothing(@tangle(), kept)
+    proof stays(@strands, @tangle())
+    return self
+  }
+
   done = among_the_rest(@strands, @done, removed)
   whole = among_the_rest(@strands, @done + @crossings(), removed)
+  proof erasing_joins(@done, @tangle(), kept)
+  proof erasing_keeps_count(@done + @tangle(), kept)
 
   // Some of the moves that are left may only have been needed because of a strand that's gone.
   Plan.making(count_the_rest(@strands, removed), done, whole[done.size..])
@@ -89,6 +116,7 @@ fn check_fit(strands: Strands, crossings: [Crossing]) fails Problem {
 // Returns a plan that adds the tangle of these crossings to what's been done.
 fn Plan.making(strands: Strands, done: [Crossing], crossings: [Crossing]) -> Plan fails Problem {
   proved require all_fit(strands, done), all_fit(strands, crossings)
+  claim succeeds and result.makes(strands, done, crossings)
 
   short = shortened(strands, crossings)
   rounds = in_rounds(short)
@@ -167,6 +195,18 @@ fn move_at(order: [Size], crossing: Crossing) -> Move {
 // The claims are written in these terms, which are never compiled.
 
 pub spec fn Plan.tangle(self) -> [Crossing] { in_turn(unnamed(@rounds)) }
+
+// Whether the plan is for this many strands, after these crossings have been done.
+pub spec fn Plan.starts_from(self, strands: Int, done: [Crossing]) -> Bool {
+  @strands == strands and @done == done
+}
+
+// Whether the plan adds the same tangle as these crossings, and is no longer.
+pub spec fn Plan.makes(self, strands: Int, done: [Crossing], crossings: [Crossing]) -> Bool {
+  @starts_from(strands, done)
+    and slides(strands, crossings, @tangle())
+    and @tangle().size <= crossings.size
+}
 
 pub spec fn unnamed(rounds: [List<Move>]) -> [List<Crossing>] {
   rounds.map(round => round.map(move => move.crossing))

@@ -1,25 +1,39 @@
 // Pulls strands out of a list of crossings.
 
-import ./closing_up { kept_count, rank, ranks }
+import ./closing_up { are_ranks, kept_count, rank, ranks }
 import ./crossing { Crossing }
-import ./erasing { all_but, erased }
+import ./erasing {
+  all_but, crossing_shifts_one_rank, erased, erasing_joins, kept_after, kept_along, remnant,
+}
 import ./layer { Strands }
 import ./sliding { all_fit }
+
+part proofs/pulling_steps
 
 // Returns the crossings between strands that aren't removed, at their positions among those.
 pub fn among_the_rest(strands: Strands, crossings: [Crossing], removed: [Int]) -> List<Crossing> {
   proved require all_fit(strands, crossings), every strand in removed { 0 <= strand < strands }
+  claim result == erased(crossings, all_but(strands, removed))
 
   // With no crossings, there may be more strands than there's memory to list.
   if crossings.is_empty() { return [] }
 
   var is_kept = List.filled(strands, true)
-  for strand in removed { is_kept[strand] = false }
+  for done, strand in removed {
+    invariant is_kept == all_but(strands, removed[..done])
+
+    is_kept[strand] = false
+  }
 
   // How many of the strands that are kept are before each position.
   var before = ranks(is_kept), rest = List<Crossing>()
-  for crossing in crossings {
+  for done, crossing in crossings {
+    invariant are_ranks(before, kept_along(crossings[..done], is_kept))
+    invariant rest == erased(crossings[..done], is_kept)
+
     at = crossing.position
+    proof erasing_the_next(crossings, done, is_kept)
+    proof ranks_after(at, kept_along(crossings[..done], is_kept), before)
     if before[at + 2] - before[at] == 2 { rest.push(Crossing { ..crossing, position: before[at] }) }
     before[at + 1] = before[at] + before[at + 2] - before[at + 1]
   }
@@ -30,6 +44,9 @@ pub fn among_the_rest(strands: Strands, crossings: [Crossing], removed: [Int]) -
 // Returns how many strands aren't removed, without listing them.
 pub fn count_the_rest(strands: Strands, removed: [Int]) -> Strands {
   proved require every strand in removed { 0 <= strand < strands }
+  claim result == kept_count(all_but(strands, removed))
 
-  strands - Set.of(removed).size
+  gone = Set.of(removed)
+  proof counting_the_rest(strands, removed, gone.keys(), strands)
+  strands - gone.size
 }

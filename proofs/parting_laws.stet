@@ -38,10 +38,6 @@ spec fn lane(is_left: [Bool], at: Int) -> Int {
   if is_left[at] { rank(is_left, at) } else { kept_count(is_left) + at - rank(is_left, at) }
 }
 
-spec fn are_ranks(ranks: [Size], is_left: [Bool]) -> Bool {
-  ranks.size == is_left.size + 1 and every at in 0..ranks.size { ranks[at] == rank(is_left, at) }
-}
-
 proof fn others_rise(is_left: [Bool], a: Int, b: Int) {
   require 0 <= a <= b <= is_left.size
   decreases b

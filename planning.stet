@@ -47,7 +47,7 @@ pub fn Plan.of(strands: Strands, done: [Crossing], wanted: [Crossing]) -> Plan f
   claim terminates
   claim succeeds == (all_fit(strands, done) and all_fit(strands, wanted))
   claim if first_bad_crossing(strands, done + wanted) is some(bad) { fails :no_such_crossing(bad) }
-  claim if succeeds { result.starts_from(strands, done) }
+  claim if succeeds { result.is_for(strands, done, wanted) }
   claim if succeeds {
     are_tight(unnamed(result.rounds)) and are_named(done, result.rounds)
   }
@@ -199,6 +199,13 @@ pub spec fn Plan.tangle(self) -> [Crossing] { in_turn(unnamed(@rounds)) }
 // Whether the plan is for this many strands, after these crossings have been done.
 pub spec fn Plan.starts_from(self, strands: Int, done: [Crossing]) -> Bool {
   @strands == strands and @done == done
+}
+
+// Whether the plan takes these strands from what's been done to what's wanted.
+pub spec fn Plan.is_for(self, strands: Int, done: [Crossing], wanted: [Crossing]) -> Bool {
+  @starts_from(strands, done)
+    and all_fit(strands, wanted)
+    and does_job(strands, done, @tangle(), wanted)
 }
 
 // Whether the plan adds the same tangle as these crossings, and is no longer.

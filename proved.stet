@@ -4,19 +4,22 @@ import ./braids {
   Braid, Crossing, Layer, Plan, Side, Strands, joining, left_over, only_one_stands_for, right_over,
 }
 import ./bystanders { keeps_to }
+import ./closing_up { kept_count }
 import ./commuting { all_apart, any_order_slides, are_apart, are_side_by_side }
 import ./counting { all_over, rights_come_first, sliding_keeps_balance }
-import ./erasing { all_but, erased, slid_erases_alike }
+import ./erasing {
+  all_but, erased, erasing_joins, erasing_keeps_count, kept_after, kept_along, slid_erases_alike,
+}
 import ./following {
   end_along, following_joins, following_layer, half_turns_along, slid_looks_alike,
 }
 import ./layer { across }
-import ./planning { Move, does_job, holds_up, listing_is_lean, unnamed }
-import ./rounds { in_turn, is_tight_at }
+import ./planning { Move, are_named, does_job, holds_up, listing_is_lean, unnamed }
+import ./rounds { are_tight, in_turn, is_tight_at }
 import ./sliding { all_fit, back, chain, inside, slides, stays, then }
 import ./wasted_pairs { drop_first }
 
-part proved_plans, proofs/any_order
+part proved_plans, proved_removal, proofs/any_order, proofs/spared_moves
 
 // Two lists of crossings have the same normal form exactly when one can be slid into the other.
 pub proof fn same_exactly_when_they_slide(strands: Strands, a: [Crossing], b: [Crossing]) {

@@ -1,4 +1,5 @@
-// The laws about plans, in a caller's terms.
+// The laws about plans, in a caller's terms. They hold for any plan that's for the job, which
+// `Plan.of` claims of its result, and `removal_keeps_the_job` of a plan that has lost strands.
 
 part of proved
 
@@ -12,17 +13,15 @@ pub spec fn is_a_way_to_make(plan: Plan, made: [List<Crossing>]) -> Bool {
 // What's been done, followed by the plan, is the wanted tangle, however each round's moves are
 // made.
 pub proof fn plan_arrives(
+  plan: Plan,
   strands: Strands,
   done: [Crossing],
   wanted: [Crossing],
   made: [List<Crossing>],
 ) {
-  require all_fit(strands, done), all_fit(strands, wanted)
-  claim if is_a_way_to_make(Plan.of(strands, done, wanted), made) {
-    slides(strands, done + in_turn(made), wanted)
-  }
+  require plan.is_for(strands, done, wanted)
+  claim if is_a_way_to_make(plan, made) { slides(strands, done + in_turn(made), wanted) }
 
-  plan = Plan.of(strands, done, wanted)
   if is_a_way_to_make(plan, made) {
     rounds = unnamed(plan.rounds)
     rounds_slide(strands, done, rounds, made, made.size)
@@ -33,23 +32,25 @@ pub proof fn plan_arrives(
 // The harm would be to leave a robot in the wrong lane, or wound round another. This is stated
 // without `slides`, so a slip in that definition couldn't hide it.
 pub proof fn plan_leaves_none_astray(
+  plan: Plan,
   strands: Strands,
   done: [Crossing],
   wanted: [Crossing],
   a: Size,
   b: Size,
 ) {
-  require all_fit(strands, done), all_fit(strands, wanted)
+  require plan.is_for(strands, done, wanted)
 
-  spec whole = done + Plan.of(strands, done, wanted).crossings()
+  spec whole = done + plan.crossings()
   claim end_along(whole, a) == end_along(wanted, a)
   claim half_turns_along(whole, a, b) == half_turns_along(wanted, a, b)
 
-  slid_looks_alike(strands, done + Plan.of(strands, done, wanted).crossings(), wanted, a, b)
+  slid_looks_alike(strands, done + plan.crossings(), wanted, a, b)
 }
 
 // When a move's turn comes, its strands are at its crossing, however each round's moves are made.
 pub proof fn moves_name_their_strands(
+  plan: Plan,
   strands: Strands,
   done: [Crossing],
   wanted: [Crossing],
@@ -58,15 +59,13 @@ pub proof fn moves_name_their_strands(
   turn: Size,
   move: Move,
 ) {
-  require all_fit(strands, done), all_fit(strands, wanted)
+  require plan.is_for(strands, done, wanted)
   require round < made.size, turn < made[round].size, made[round][turn] == move.crossing
 
-  spec planned = Plan.of(strands, done, wanted)
-  claim if is_a_way_to_make(planned, made) and planned.rounds[round].has(move) {
+  claim if is_a_way_to_make(plan, made) and plan.rounds[round].has(move) {
     move.can_follow(done + in_turn(made[..round]) + made[round][..turn])
   }
 
-  plan = Plan.of(strands, done, wanted)
   if is_a_way_to_make(plan, made) and plan.rounds[round].has(move) {
     rounds = unnamed(plan.rounds)
     so_far = done + in_turn(made[..round])
@@ -83,14 +82,15 @@ pub spec fn share_a_strand(a: Move, b: Move) -> Bool {
 
 // No round is empty, its moves are by rising position, and no strand is in two of them.
 pub proof fn round_moves_at_once(
+  plan: Plan,
   strands: Strands,
   done: [Crossing],
   wanted: [Crossing],
   round: Size,
 ) {
-  require all_fit(strands, done), all_fit(strands, wanted)
+  require plan.is_for(strands, done, wanted)
 
-  claim if Plan.of(strands, done, wanted).rounds.get(round) is some(moves) {
+  claim if plan.rounds.get(round) is some(moves) {
     moves.size > 0 and every later in 0..moves.size {
       every earlier in 0..later {
         moves[earlier].crossing.position < moves[later].crossing.position
@@ -99,26 +99,25 @@ pub proof fn round_moves_at_once(
     }
   }
 
-  plan = Plan.of(strands, done, wanted)
   if round < plan.rounds.size { prove is_tight_at(unnamed(plan.rounds), round) }
 }
 
 // After the first round, each move shares a strand with one in the round just before.
 pub proof fn no_move_waits_without_need(
+  plan: Plan,
   strands: Strands,
   done: [Crossing],
   wanted: [Crossing],
   round: Size,
   move: Move,
 ) {
-  require all_fit(strands, done), all_fit(strands, wanted)
+  require plan.is_for(strands, done, wanted)
 
-  spec planned = Plan.of(strands, done, wanted).rounds
+  spec planned = plan.rounds
   claim if round + 1 < planned.size and planned[round + 1].has(move) {
     any earlier in planned[round] { share_a_strand(earlier, move) }
   }
 
-  plan = Plan.of(strands, done, wanted)
   if round + 1 < plan.rounds.size and plan.rounds[round + 1].has(move) {
     rounds = unnamed(plan.rounds)
     prove is_tight_at(rounds, round) and is_tight_at(rounds, round + 1)
@@ -132,12 +131,13 @@ pub proof fn no_move_waits_without_need(
 
 // A plan is no longer than the list of the braid that's needed.
 pub proof fn plan_is_within_the_braids_list(
+  plan: Plan,
   strands: Strands,
   done: [Crossing],
   wanted: [Crossing],
 ) {
-  require all_fit(strands, done), all_fit(strands, wanted)
-  claim Plan.of(strands, done, wanted).crossings().size
+  require plan.is_for(strands, done, wanted)
+  claim plan.crossings().size
     <= Braid.of(strands, done).inverse().times(Braid.of(strands, wanted)).crossings().size
 
   (from, to) = (Braid.of(strands, done), Braid.of(strands, wanted))
@@ -150,41 +150,43 @@ pub proof fn plan_is_within_the_braids_list(
   then(strands, start, [], done, from.tangle(), undo.tangle() + to.tangle())
   then(strands, start, [], from.tangle() + undo.tangle(), [], to.tangle())
   then(strands, start, [], to.tangle(), wanted, [])
-  plan_holds_up(strands, done, wanted, listed)
+  plan_holds_up(plan, strands, done, wanted, listed)
 }
 
 // A plan has no crossing at a position that any other list for the job does without. Nor is it
 // longer than one that has its right_overs first.
 pub proof fn plan_holds_up(
+  plan: Plan,
   strands: Strands,
   done: [Crossing],
   wanted: [Crossing],
   other: List<Crossing>,
 ) {
-  require all_fit(strands, done), all_fit(strands, wanted), does_job(strands, done, other, wanted)
-  claim holds_up(Plan.of(strands, done, wanted).tangle(), other)
+  require plan.is_for(strands, done, wanted), does_job(strands, done, other, wanted)
+  claim holds_up(plan.tangle(), other)
 
-  moves = Plan.of(strands, done, wanted).tangle()
+  moves = plan.tangle()
   then(strands, done + moves, [], wanted, done + other, [])
   drop_first(strands, done, moves, other)
 }
 
 // If any two moves are left out, the rest don't do the job.
 pub proof fn plan_wastes_no_pair(
+  plan: Plan,
   strands: Strands,
   done: [Crossing],
   wanted: [Crossing],
   first: Size,
   last: Size,
 ) {
-  require all_fit(strands, done), all_fit(strands, wanted)
+  require plan.is_for(strands, done, wanted)
 
-  spec listed = Plan.of(strands, done, wanted).crossings()
+  spec listed = plan.crossings()
   claim if last < listed.size and first < last {
     not slides(strands, done + listed.without(last).without(first), wanted)
   }
 
-  moves = Plan.of(strands, done, wanted).crossings()
+  moves = plan.crossings()
   if first < last < moves.size {
     rest = moves.without(last).without(first)
     if slides(strands, done + rest, wanted) {
@@ -196,18 +198,17 @@ pub proof fn plan_wastes_no_pair(
 
 // Robots that are already as they're wanted are never told to move, and the others always are.
 pub proof fn only_a_finished_job_has_no_rounds(
+  plan: Plan,
   strands: Strands,
   done: [Crossing],
   wanted: [Crossing],
 ) {
-  require all_fit(strands, done), all_fit(strands, wanted)
-  claim Plan.of(strands, done, wanted).rounds.is_empty()
-    == (Braid.of(strands, done) == Braid.of(strands, wanted))
+  require plan.is_for(strands, done, wanted)
+  claim plan.rounds.is_empty() == (Braid.of(strands, done) == Braid.of(strands, wanted))
 
-  plan = Plan.of(strands, done, wanted)
   same_exactly_when_they_slide(strands, done, wanted)
 
   prove if slides(strands, done, wanted) { plan.rounds.size == 0 } by {
-    plan_holds_up(strands, done, wanted, [])
+    plan_holds_up(plan, strands, done, wanted, [])
   }
 }

@@ -43,6 +43,7 @@ A strand is named by the position where it starts.
 | `without(strands)` | Pulls some strands out, and closes up the rest. |
 | `crossings()` | Returns a list that leaves the same tangle, which is a way to save a braid. |
 | `Plan.of(strands, done, wanted)` | Plans the moves from one list's tangle to another's. The plan has its `rounds` and its `crossings()`. |
+| `plan.without(strands)` | Returns a plan for the strands that remain when some are pulled out. |
 
 A call fails with a `Problem` if it names a crossing or a strand that isn't there, if it joins braids with different numbers of strands, or if the half twists might outgrow an Int.
 
@@ -77,6 +78,31 @@ A plan needn't be the shortest possible, but:
 - If the job can be done with no crossing at some position, it has none there.
 
 **Plan from your own list if you still have it.** That usually gives far fewer moves than planning from a list that a braid gave back. Undoing 200 random crossings on 24 strands took 136 moves from the list itself, and 728 from its braid's `crossings()`.
+
+Two plans are equal exactly when their rounds are. A `Plan` can't be the key of a Map or a Set, so use its `rounds` for that.
+
+### Taking strands out of a plan
+
+If you unplug a robot before the plan's first move, `without` gives a plan for the others, and leaves the old one as it was. Name strands by where they started, before anything was done. The rest close up and are numbered afresh, as in a braid.
+
+```stet
+import local/braids { Plan, left_over, right_over }
+
+fn main() {
+  weave = [left_over(0), right_over(1)].list()
+  plan = Plan.of(3, weave, [])
+  Console.print("{plan.rounds}")  // [[2 over 0 at position 1], [0 over 1 at position 0]]
+
+  // Strand 1's move is dropped, and strand 2 becomes strand 1.
+  Console.print("{plan.without([1]).rounds}")  // [[1 over 0 at position 0]]
+
+  // A plait falls apart without one of its strands, so the other two needn't move at all.
+  plait = Plan.of(3, weave + weave + weave, [])
+  Console.print("{plait.rounds.size} {plait.without([1]).rounds.size}")  // 6 0
+}
+```
+
+The new plan has the old one's moves among the remaining strands, each in the earliest round that it can reach. But if two of those could now be left out, or they use a position that isn't needed, or outnumber the needed braid's `crossings()`, it's shortened as any plan is. Its moves may then be different ones, but there are never more.
 
 ## The list from `crossings()`
 
@@ -139,7 +165,7 @@ fn main() {
 
 ## What's proved
 
-These hold for any number of strands and crossings, as long as memory lasts. "Slid" means Artin's three moves, which sliding.stet defines. proved.stet and proved_plans.stet state the laws that compare calls.
+These hold for any number of strands and crossings, as long as memory lasts. "Slid" means Artin's three moves, which sliding.stet defines. proved.stet, proved_plans.stet and proved_removal.stet state the laws that compare calls.
 
 - Two lists of crossings give equal braids exactly when one can be slid into the other.
 - A braid is called untangled exactly when its crossings can be slid away. So it never is if a strand ends out of place, or a pair winds.
@@ -153,12 +179,13 @@ These hold for any number of strands and crossings, as long as memory lasts. "Sl
 - In any such order, each move names the two strands that are at its crossing when its turn comes, with the correct one on top.
 - No round is empty, its moves are by rising position, and no strand is in two of them. After the first round, each move shares a strand with one in the round just before.
 - A plan is within both limits on its length, has no wasted pair, and has no crossing at a position that any list for the job does without.
-- `Braid.of` and `Plan.of` refuse a list only if a crossing in it isn't there. A crossing or a strand that isn't there is always refused, and a refused `cross` or `append` changes nothing.
+- When strands are removed from a plan, what's been done without them, followed by the new plan, is the wanted tangle without them. It has no more moves than the old one had among the remaining strands, and removing none gives an equal plan. The four points above hold for it too, however many removals there have been, with your two lists counted as you gave them.
+- `Braid.of` and `Plan.of` refuse a list only if a crossing in it isn't there, and a removal is refused only if a strand isn't. A crossing or a strand that isn't there is always refused, and a refused `cross` or `append` changes nothing.
 - A refusal gives the right `Problem`: the first crossing or strand that isn't there, with a plan's `done` before its `wanted`, or the two counts of strands in order, and only otherwise `too_twisted`.
 - `too_twisted` is given exactly when a change could take the half twists below -(2^63 - 1), or the half twists plus the layers above 2^63 - 1, before anything cancels. So `cross` only gives it for a braid that's already at the limit on that side.
 - Given a count that is a `Strands`, no call panics unless memory runs out: every index is in range, and no count overflows. Reducing, multiplying, inverting, removing strands and planning always come to an end.
 
-Only tested: the printed text of a braid, a move and a `Problem`, and `length_bound` above. As a check on the definitions, the tests also compare sameness with two methods that share nothing with them: Artin's loops, up to 20 crossings, and Dynnikov's coordinates, from 33 to 140, where a list is reduced in halves. Ends, windings and removal are compared with plain models at those lengths too, and plans are judged by the coordinates and those models. Nothing is proved about time or memory. test/growth.sh checks that the work on a short tangle grows about in step with the number of strands, and test/prompt_plans.stet that plans for 1,000 random crossings, or a plait of 600, take under 10 s.
+Only tested: the printed text of a braid, a move and a `Problem`, `length_bound` above, and that a plan keeps its very moves among the remaining strands unless they have to be shortened. As a check on the definitions, the tests also compare sameness with two methods that share nothing with them: Artin's loops, up to 20 crossings, and Dynnikov's coordinates, from 33 to 140, where a list is reduced in halves. Ends, windings and removal are compared with plain models at those lengths too, and plans are judged by the coordinates and those models. Nothing is proved about time or memory. test/growth.sh checks that the work on a short tangle grows about in step with the number of strands, and test/prompt_plans.stet that plans for 1,000 random crossings, or a plait of 600, take under 10 s, as does removing strands from them.
 
 `stet add` says that 4 loops may not terminate, because it doesn't use a package's claims. Those loops are in `push_and_settle`, `Layer.crossings`, `keeping_to` and `thinned`, and are proved to end. `stet prove deps` checks that in your project.
 
@@ -202,6 +229,8 @@ bench/plans.stet took about this long to plan how to undo each list. It runs for
 | 1,000 | 1,000 that twist one pair, and then another the other way | 998 | 9 s |
 | 24 | 1,000 built to fool the fingerprints | 700 | 18 s |
 | 1,000 | the same | 700 | 265 s |
+
+Removing the last strand from each of those plans took no longer than planning had, and about 2 s at most. A removal shortens what's left in the same way as planning does, so it can be slow for the same reasons.
 
 The search for wasted pairs takes time that grows at least with the square of the length. Planning also reduces the lists, usually twice, so the kinds that are slow to reduce are slow here too. And it spells out the needed braid's `crossings()`, which has to fit in memory. The longest that we found for 1,000 crossings had 2.8 million.
 

@@ -30,14 +30,17 @@ check_comments
 build_example 2
 check_comments
 
-# The third one survives a bad count that it reads at run time.
 build_example 3
+check_comments
+
+# The fourth one survives a bad count that it reads at run time.
+build_example 4
 printf '%s\n' 'not a count of strands' '3 strands' > promised
 ./example -1 3 > printed
 diff promised printed
 
-# The fourth one's bound is as close as README.md says, for drawn tangles too.
-build_example 4
+# The fifth one's bound is as close as README.md says, for drawn tangles too.
+build_example 5
 check_comments
 cat > main.tests << 'END'
 test "the bound is from once to twice the length" (extra: u8, picks: List<(u8, Bool)>) {

@@ -2,9 +2,7 @@
 
 import ./closing_up { are_ranks, kept_count, rank, ranks }
 import ./crossing { Crossing }
-import ./erasing {
-  all_but, crossing_shifts_one_rank, erased, erasing_joins, kept_after, kept_along, remnant,
-}
+import ./erasing { all_but, crossing_shifts_one_rank, erased, kept_after, kept_along, remnant }
 import ./layer { Strands }
 import ./sliding { all_fit }
 

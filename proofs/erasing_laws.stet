@@ -44,27 +44,13 @@ pub proof fn erasing_joins(above: [Crossing], below: [Crossing], is_kept: [Bool]
   }
 }
 
-proof fn no_gap_closes(is_kept: [Bool], at: Int) {
-  require 0 <= at <= is_kept.size, every keeps in is_kept { keeps }
-  decreases at
-  claim rank(is_kept, at) == at
-
-  if at > 0 { no_gap_closes(is_kept, at - 1) }
-}
-
 pub proof fn erasing_nothing(tangle: [Crossing], is_kept: [Bool]) {
   require all_fit(is_kept.size, tangle), every keeps in is_kept { keeps }
   decreases tangle.size
   claim kept_count(is_kept) == is_kept.size
   claim erased(tangle, is_kept) == tangle and kept_along(tangle, is_kept) == is_kept
 
-  unfold erased(tangle, is_kept)
-  no_gap_closes(is_kept, is_kept.size)
-  if tangle.size > 0 {
-    no_gap_closes(is_kept, tangle[0].position)
-    prove kept_after(tangle[0].position, is_kept) == is_kept
-    erasing_nothing(tangle[1..], is_kept)
-  }
+  if tangle.size > 0 { erasing_nothing(tangle[1..], is_kept) }
 }
 
 // Whether two tangles leave the kept strands in the same places, and tangled in the same way.

@@ -9,8 +9,6 @@ proof fn erasing_the_next(tangle: [Crossing], done: Int, start: [Bool]) {
   claim kept_along(tangle[..done + 1], start) == kept_after(tangle[done].position, is_kept)
   claim erased(tangle[..done + 1], start)
     == erased(tangle[..done], start) + remnant(tangle[done], is_kept)
-
-  erasing_joins(tangle[..done], [tangle[done]], start)
 }
 
 proof fn ranks_after(at: Int, is_kept: [Bool], before: [Size]) {
@@ -21,12 +19,9 @@ proof fn ranks_after(at: Int, is_kept: [Bool], before: [Size]) {
     rank(kept_after(at, is_kept), i)
       == if i == at + 1 { before[at] + before[at + 2] - before[at + 1] } else { before[i] }
   } by {
+    // Only the count between the two strands that cross can change.
     crossing_shifts_one_rank(at, is_kept, i)
   }
-
-  prove before[at] == rank(is_kept, at)
-    and before[at + 1] == rank(is_kept, at + 1)
-    and before[at + 2] == rank(is_kept, at + 2)
 }
 
 // `gone` has each removed strand before `end`, once.
@@ -38,7 +33,6 @@ proof fn counting_the_rest(strands: Strands, removed: [Int], gone: [Int], end: I
   claim rank(all_but(strands, removed), end) == end - gone.size
 
   if gone.find(end - 1) is some(at) {
-    distinct_without(gone, at, strand => strand)
     counting_the_rest(strands, removed, gone.without(at), end - 1)
   } else if end > 0 {
     counting_the_rest(strands, removed, gone, end - 1)

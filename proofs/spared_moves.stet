@@ -29,7 +29,6 @@ proof fn round_is_spared(moves: [Move], round: [Crossing], is_kept: [Bool], remo
   decreases round.size
   claim erased(round, is_kept).size == moves.count(move => is_spared(move, removed))
 
-  unfold erased(round, is_kept)
   if round.size > 0 {
     round_is_spared(moves[1..], round[1..], kept_after(round[0].position, is_kept), removed)
   }
@@ -65,8 +64,6 @@ proof fn rounds_are_spared(
     is_kept = all_but(strands, removed)
     earlier = in_turn(rounds[..at])
     here = kept_along(done + earlier, is_kept)
-    prove in_turn(rounds[..count]) == earlier + rounds[at]
-    prove is_tight_at(rounds, at)
     prove every i in 0..rounds[at].size {
       keeps_both(here, rounds[at][i]) == is_spared(moves[at][i], removed)
     } by {

@@ -165,27 +165,52 @@ fn main() {
 
 ## What's proved
 
-These hold for any number of strands and crossings, as long as memory lasts. "Slid" means Artin's three moves, which sliding.stet defines. proved.stet, proved_plans.stet and proved_removal.stet state the laws that compare calls.
+These hold for any number of strands and crossings, as long as memory lasts. Nothing is proved about time or memory, so a list from `crossings()`, or the one that planning spells out, may not fit.
 
-- Two lists of crossings give equal braids exactly when one can be slid into the other.
+Two lists are "the same tangle" if one can be slid into the other by Artin's three moves, which sliding.stet defines. proved.stet, proved_plans.stet and proved_removal.stet state the laws that compare calls.
+
+**Braids**
+
+- Two lists of crossings give equal braids exactly when they're the same tangle.
 - A braid is called untangled exactly when its crossings can be slid away. So it never is if a strand ends out of place, or a pair winds.
 - The half twists followed by the layers are the same tangle as your crossings. No layer is straight or a half twist, and none could give a crossing to the one before it. A layer's `crossings()` take each strand to its place in `ends`.
 - A product is one tangle followed by the other. Every braid has an inverse, and their product is untangled in either order.
 - `left_over` and `right_over` cross the strands that you name, and wind them by +1 and -1.
-- Ends and windings are what following the strands through your crossings finds (following.stet). `windings()` lists each pair that winds once, in order of the first strand and then the second.
+- Ends and windings are what following the strands through your crossings finds (following.stet). `windings()` has one entry for each pair whose count isn't 0, in order of the first strand and then the second.
 - Removing strands leaves the tangle that you'd get by leaving out their crossings (erasing.stet).
-- `Braid.of` gives a braid back from its `crossings()`. That list has its `right_over`s first, and no list of that shape for the same tangle is shorter. A list with one kind of crossing comes back at its own length, no crossing comes back at a position that your list didn't use, and a braid's list is empty exactly when it's untangled. All of that is for a call that returns: nothing proves that the list fits in memory.
+- `Braid.of` gives a braid back from its `crossings()`. That list has its `right_over`s first, and no list of that shape for the same tangle is shorter.
+- A list with one kind of crossing comes back at its own length, and no crossing comes back at a position that your list didn't use. A braid's list is empty exactly when it's untangled.
+
+**Plans**
+
 - What's been done, followed by a plan, is the wanted tangle, in whatever order each round's moves are made. A plan has no rounds exactly when the two are the same tangle already.
 - In any such order, each move names the two strands that are at its crossing when its turn comes, with the correct one on top.
 - No round is empty, its moves are by rising position, and no strand is in two of them. After the first round, each move shares a strand with one in the round just before.
-- A plan is within both limits on its length, has no wasted pair, and has no crossing at a position that any list for the job does without.
-- When strands are removed from a plan, what's been done without them, followed by the new plan, is the wanted tangle without them. It has no more moves than the old one had among the remaining strands, and removing none gives an equal plan. The four points above hold for it too, however many removals there have been, with your two lists counted as you gave them.
-- `Braid.of` and `Plan.of` refuse a list only if a crossing in it isn't there, and a removal is refused only if a strand isn't. A crossing or a strand that isn't there is always refused, and a refused `cross` or `append` changes nothing.
-- A refusal gives the right `Problem`: the first crossing or strand that isn't there, with a plan's `done` before its `wanted`, or the two counts of strands in order, and only otherwise `too_twisted`.
-- `too_twisted` is given exactly when a change could take the half twists below -(2^63 - 1), or the half twists plus the layers above 2^63 - 1, before anything cancels. So `cross` only gives it for a braid that's already at the limit on that side.
-- Given a count that is a `Strands`, no call panics unless memory runs out: every index is in range, and no count overflows. Reducing, multiplying, inverting, removing strands and planning always come to an end.
+- A plan has no more moves than your two lists together, or than the needed braid's `crossings()`.
+- No two of its moves can both be left out. If the job can be done with no crossing at some position, the plan has none there.
 
-Only tested: the printed text of a braid, a move and a `Problem`, `length_bound` above, and that a plan keeps its very moves among the remaining strands unless they have to be shortened. As a check on the definitions, the tests also compare sameness with two methods that share nothing with them: Artin's loops, up to 20 crossings, and Dynnikov's coordinates, from 33 to 140, where a list is reduced in halves. Ends, windings and removal are compared with plain models at those lengths too, and plans are judged by the coordinates and those models. Nothing is proved about time or memory. test/growth.sh checks that the work on a short tangle grows about in step with the number of strands, and test/prompt_plans.stet that plans for 1,000 random crossings, or a plait of 600, take under 10 s, as does removing strands from them.
+**Taking strands out of a plan**
+
+- What's been done without those strands, followed by the new plan, is the wanted tangle without them.
+- The new plan has no more moves than the old one had among the remaining strands. That limits moves and not rounds: rarely, it has more rounds than the old one.
+- The rules for plans hold for the remaining strands, after any number of removals. But "your two lists together" still counts the removed strands' crossings.
+- Removing no strands gives an equal plan.
+
+**Refusals and panics**
+
+- A crossing or a strand that isn't there is always refused. `Braid.of`, `Plan.of` and `without` refuse nothing else. A refused `cross` or `append` changes nothing.
+- The `Problem` names the first crossing or strand that isn't there, looking at a plan's `done` before its `wanted`. If two braids have different counts of strands, it gives both, in order.
+- If nothing else is wrong, `too_twisted` is given exactly when a change could pass a limit before anything cancels. The half twists can't go below -(2^63 - 1), and the half twists plus the layers can't go above 2^63 - 1. So `cross` only gives it for a braid that's already at the limit on that side.
+- Given a count that is a `Strands`, no call panics unless memory runs out. Reducing, multiplying, inverting, removing strands and planning always come to an end.
+
+**Only tested**
+
+- That a removal keeps the old plan's own moves among the remaining strands, unless they break a rule for plans. The proof would allow other moves that do the same job.
+- That two plans are equal exactly when their rounds are.
+- The printed text of a braid, a move and a `Problem`, and `length_bound` above.
+- Speed. test/growth.sh checks that the work on a short tangle grows about in step with the number of strands. test/prompt_plans.stet checks that plans for 1,000 random crossings, or a plait of 600, take under 10 s, as does removing strands from them.
+
+As a check on the definitions, the tests also compare sameness with two methods that share nothing with them: Artin's loops, up to 20 crossings, and Dynnikov's coordinates, from 33 to 140, where a list is reduced in halves. Ends, windings and removal are compared with plain models at those lengths too, and plans are judged by the coordinates and those models.
 
 `stet add` says that 4 loops may not terminate, because it doesn't use a package's claims. Those loops are in `push_and_settle`, `Layer.crossings`, `keeping_to` and `thinned`, and are proved to end. `stet prove deps` checks that in your project.
 

@@ -1,9 +1,7 @@
 # Notes
 
 ## Open questions
-- **Should removing strands from a plan leave the moves that it makes needless?** The ticket only drops the removed strands' moves, but that can break rule 12. To undo L0 R1 L0 R1 L0 R1 without strand 1, it would leave two moves that undo each other. Rule 12 outranks the ticket, so just where it would be broken, the plan is shortened as any plan is. That one has no rounds.
-- **After a removal, which are "my two lists" in rule 12?** I took them to be the lists as they were given. Rarely, the new plan is longer than those would be without the removed strands. If L1 L0 L2 R1 L0 L0 R2 R1 R0 is wanted, its plan keeps 6 moves without strand 1, where that list would keep 4.
-- **Does a `Plan` have to be the key of a Map or a Set?** It could be one before, though nothing promised that. To remove strands it has to remember more than its rounds, yet be compared by them alone, and Stet lets no such type be a key. `plan.rounds` is one, and tells the same plans apart.
+None.
 
 ## Rules that must always hold
 1. Two tangles that can be slid into each other, with the ends held, have the same normal form.
@@ -17,7 +15,7 @@
 9. That list's `right_over`s come first, and no list of that shape for that tangle is shorter.
 10. What's been done, followed by a plan, is the wanted tangle, in whatever order each round's moves are made.
 11. Each move names the two strands that are really at its crossing by then, with the correct one on top, and no strand is in two moves of a round.
-12. A plan has no more moves than my two lists together, or than the needed braid's `crossings()`. No two of its moves can both be left out with the same tangle left. If the job can be done with no crossing at some position, it has none there.
+12. A plan has no more moves than my two lists together, as I gave them, or than the needed braid's `crossings()`. No two of its moves can both be left out with the same tangle left. If the job can be done with no crossing at some position, it has none there.
 13. When strands are removed from a plan, what's been done without them, followed by the new plan, is the wanted tangle without them.
 14. That new plan never has more moves than the old one had among the remaining strands.
 
@@ -38,8 +36,8 @@
 - A round lists its moves by rising position, and is never empty. After the first round, each move shares a strand with one in the round just before.
 - The same input always gives the same plan, but two lists for one tangle may give different plans.
 - A plan is refused for a crossing that isn't there, even if it would cancel. The failure names the first in `done`, or else the first in `wanted`.
-- Two plans are equal exactly when their rounds are, even if they're for different strands or follow different lists. So removing a strand from equal plans may give different answers.
+- Two plans are equal exactly when their rounds are, even if they're for different strands or follow different lists. So removing a strand from equal plans may give different answers. A plan needn't be a key.
 - Strands are removed from a plan as from a braid. They're named by where they started, the rest close up and are numbered afresh, and one that isn't there is refused even if the plan has no rounds. The old plan stays as it was.
-- The new plan is the old one's moves among the remaining strands, each in the earliest round that it can reach, unless those break rule 12. So removing no strands gives an equal plan.
+- The new plan is the old one's moves among the remaining strands, each in the earliest round that it can reach, unless those break rule 12. It's then shortened, even if that takes more rounds. Removing no strands gives an equal plan.
 - Removing strands one at a time does the same job as removing them together, but may give other moves if the plan is shortened on the way.
 - A plan takes under 10 seconds for 1,000 crossings in all, drawn at random on 3, 10, 24 or 1,000 strands, or to undo a plait of 600 on three of 24 strands. So does removing strands from such a plan. Longer lists may be slow.

@@ -1,0 +1,29 @@
+#!/bin/sh
+# Checks what plans cost, on the drawn jobs in tests/plan_costs.tests. `stet eval --cost` counts
+# work and memory, so the machine doesn't matter.
+set -eu
+
+# Prints what a call cost, so long as it returned.
+cost() {
+  stet eval tests/plan_costs.tests --cost "$1" | grep -A 1 -E '=> -?[0-9]+$'
+}
+
+# Prints the most bytes that a call holds at once.
+memory() {
+  cost "$1" | sed -n 's/^ *cost: .* \([0-9]*\) bytes of heap.*/\1/p' | grep .
+}
+
+# `at_most MEASURE CALL FACTOR OTHER` checks that one call takes at most so many times another.
+at_most() {
+  taken=$("$1" "$2")
+  base=$("$1" "$4")
+  if [ "$taken" -gt $(($3 * base)) ]; then
+    echo "$2 took $((taken / base)) times the $1 of $4, and not at most $3"
+    exit 1
+  fi
+}
+
+# Planning and removal hold a few braids at once, and nothing much larger.
+for seed in $(seq 24); do
+  at_most memory "plan_drifting($seed, 600)" 4 "reduce_drifting($seed, 600)"
+done

@@ -1,0 +1,30 @@
+// Drawn jobs, for test/plan_costs.sh to count their work and memory. Each function's result only
+// keeps its work from being dropped.
+
+import braids { Braid, Crossing, Plan }
+import random
+import ./words { random_word }
+
+// A drawn pattern that's made at each position in turn, right across the strands. Its braid's list
+// is often far longer than it is.
+fn drifting(seed: u64, strands: Size) -> List<Crossing> {
+  var rng = random.new(seed), crossings = List<Crossing>()
+  pattern = random_word(edit rng, 3, 2 + rng.below(4))
+  for offset in 0..strands - 2 by 2 {
+    for crossing in pattern {
+      crossings.push(Crossing { ..crossing, position: crossing.position + offset })
+    }
+  }
+
+  crossings
+}
+
+fn reduce_drifting(seed: u64, strands: Size) -> Int {
+  Braid.of(strands, drifting(seed, strands)).half_twists
+}
+
+fn plan_drifting(seed: u64, strands: Size) -> Int {
+  crossings = drifting(seed, strands)
+  freeing = Plan.of(strands, crossings, []).without([0]).rounds.size
+  freeing + Plan.of(strands, [], crossings).without([0]).rounds.size
+}

@@ -18,6 +18,7 @@ None.
 12. A plan has no more moves than my two lists together, as I gave them, or than the needed braid's `crossings()`. No two of its moves can both be left out with the same tangle left. If the job can be done with no crossing at some position, it has none there.
 13. When strands are removed from a plan, what's been done without them, followed by the new plan, is the wanted tangle without them.
 14. That new plan never has more moves than the old one had among the remaining strands.
+15. Planning, or removing strands from a plan, takes no memory for crossings that are in neither my lists nor the plan, beyond what goes with the size of the braids.
 
 ## Other rules that a user would notice
 - The left strand going over is positive, so half twists and layers are made of those crossings.

@@ -165,7 +165,7 @@ fn main() {
 
 ## What's proved
 
-These hold for any number of strands and crossings, as long as memory lasts. Nothing is proved about time or memory, so a list from `crossings()`, or the one that planning spells out, may not fit.
+These hold for any number of strands and crossings, as long as memory lasts. Nothing is proved about time or memory, so a list from `crossings()` may not fit.
 
 Two lists are "the same tangle" if one can be slid into the other by Artin's three moves, which sliding.stet defines. proved.stet, proved_plans.stet and proved_removal.stet state the laws that compare calls.
 
@@ -257,6 +257,8 @@ bench/plans.stet took about this long to plan how to undo each list. It runs for
 
 Removing the last strand from each of those plans took no longer than planning had, and about 2 s at most. A removal shortens what's left in the same way as planning does, so it can be slow for the same reasons.
 
-The search for wasted pairs takes time that grows at least with the square of the length. Planning also reduces the lists, usually twice, so the kinds that are slow to reduce are slow here too. And it spells out the needed braid's `crossings()`, which has to fit in memory. The longest that we found for 1,000 crossings had 2.8 million.
+The search for wasted pairs takes time that grows at least with the square of the length. Planning also reduces the lists, usually twice, so the kinds that are slow to reduce are slow here too.
+
+Planning and removal take memory for your lists, and for reducing them as `Braid.of` does. The needed braid's `crossings()` is only spelled out if it's the plan.
 
 The last two rows are the slowest kind that we found. Wasted pairs are spotted by a cheap fingerprint, and the outcome is checked once against the normal form. If a tangle fools the fingerprint, each pair is checked by itself, so the plan is still right. Those rows have a known tangle of 44 crossings that does, beside 150 wasted pairs around a long plait. No drawn list in the tests has fooled it, but limit the time if your lists come from someone you don't trust.

@@ -5,6 +5,7 @@ pub module
 
 must not panic
 
+import ./bystanders { crosses_at }
 import ./closing_up { count_kept, kept_count }
 import ./counting { all_over, left_overs, rights_come_first, sliding_keeps_balance }
 import ./crossing
@@ -28,7 +29,7 @@ import ./spelling {
 }
 import ./stack { all_have, amounts_to, flip_all, flipping_keeps_normal, is_normal, push_and_settle }
 
-part proofs/braid_steps
+part listing, proofs/braid_steps
 
 // A count from 0 to 2^48. Passing any other Int for one panics, so check a count that comes from
 // outside with `Strands.of`.

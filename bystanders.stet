@@ -1,5 +1,6 @@
 // Takes out the crossings at positions that a tangle doesn't need.
 
+import ./braids { Braid }
 import ./closing_up { are_ranks, kept_count, rank, ranks_rise }
 import ./counting { all_over, rights_come_first }
 import ./crossing { Crossing }
@@ -15,16 +16,15 @@ import ./sliding {
 
 part proofs/parting_laws
 
-// Returns a list for the same tangle as `crossings`, which keeps to the positions that `lean` uses.
-// `lean` has to be that tangle too.
-pub fn keeping_to(strands: Strands, lean: [Crossing], crossings: [Crossing]) -> List<Crossing> {
-  proved require all_fit(strands, lean),
-    all_fit(strands, crossings),
-    slides(strands, crossings, lean)
-  claim all_fit(strands, result) and slides(strands, crossings, result)
-  claim result.size <= crossings.size and keeps_to(lean, result)
+// Returns a list for the same braid, which keeps to the positions that the braid's own list uses.
+pub fn keeping_to(braid: Braid, crossings: [Crossing]) -> List<Crossing> {
+  proved require all_fit(braid.strands, crossings), braid.stands_for(crossings)
+  claim all_fit(braid.strands, result) and slides(braid.strands, crossings, result)
+  claim result.size <= crossings.size and keeps_to(braid.listing(), result)
 
-  needed = Set.of(lean.map(crossing => crossing.position))
+  strands = braid.strands
+  needed = braid.positions()
+  spec lean = braid.listing()
   var kept = copy crossings
   while kept.find_where(crossing => not needed.has(crossing.position)) is some(at) {
     // Each parting keeps the tangle, and drops at least one crossing.

@@ -1,5 +1,6 @@
 // Simple layers, which are what a normal form is made of.
 
+import ./bystanders { crosses_at }
 import ./closing_up { closed_up, fits_in, kept_count, nth_kept, rank, rank_is_undone }
 import ./crossing { Crossing }
 import ./reordering { reordered }
@@ -278,6 +279,43 @@ pub fn Layer.crossings(self) -> List<Crossing> {
   }
 
   crossings
+}
+
+// Returns the size of `crossings()`, or `limit` if that's less.
+internal fn Layer.count_crossings(take self, limit: Size) -> Size {
+  claim result == min(spelled(self).size, limit)
+
+  spec whole = spelled(self).size
+  var count: Size = 0, position: Size = 0
+  while position + 1 < @strands() and count < limit {
+    invariant count + spelled(self).size == whole
+    invariant every earlier in 0..position { not @begins_at(earlier) }
+    decreases (limit - count, @ends.size - position)
+
+    if @can_begin_at(position) {
+      @swap_starts(position)
+      count += 1
+      if position > 0 { position -= 1 }
+    } else {
+      position += 1
+    }
+  }
+
+  count
+}
+
+// Adds the positions that `crossings()` uses, which are those that some strand has to get past.
+internal fn Layer.add_positions(self, edit positions: Set<Int>) {
+  claim every position in 0..@ends.size {
+    positions.has(position)
+      == ((old positions).has(position) or crosses_at(spelled(self), position))
+  }
+
+  var farthest: Size = 0
+  for start, end in @ends {
+    farthest = max(farthest, end)
+    if farthest > start { positions.add(start) }
+  }
 }
 
 // The claims are written in these terms, which are never compiled.

@@ -135,17 +135,18 @@ fn shortened(strands: Strands, crossings: [Crossing]) -> List<Crossing> fails Pr
   claim succeeds and result.size <= crossings.size and is_lean(strands, result)
 
   braid = Braid.of(strands, crossings)
-  listed = braid.crossings()
+  spec listed = braid.listing()
   proof listing_is_lean(braid, listed)
-  narrowed = keeping_to(strands, listed, crossings)
+  narrowed = keeping_to(braid, crossings)
   proof back(strands, crossings, narrowed)
   proof chain(strands, narrowed, crossings, braid.tangle())
   own = without_wasted_pairs(braid, narrowed)
   proof back(strands, crossings, listed)
   proof if own.size <= listed.size { as_lean_as(strands, listed, own) }
 
-  // The braid's list has no wasted pair, or there'd be a shorter one of its shape.
-  if own.size <= listed.size { own } else { listed }
+  // The braid's list may not even fit in memory, so it's only spelled if it's the answer. It has no
+  // wasted pair, or there'd be a shorter one of its shape.
+  if braid.count_crossings(own.size) < own.size { braid.crossings() } else { own }
 }
 
 // Follows the strands through what's been done, and then through the rounds.

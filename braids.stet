@@ -29,7 +29,7 @@ import ./spelling {
 }
 import ./stack { all_have, amounts_to, flip_all, flipping_keeps_normal, is_normal, push_and_settle }
 
-part listing, proofs/braid_steps
+part listing, proofs/braid_steps, proofs/listing_steps
 
 // A count from 0 to 2^48. Passing any other Int for one panics, so check a count that comes from
 // outside with `Strands.of`.
@@ -182,6 +182,7 @@ pub fn Braid.layers(self) -> List<Layer> {
 // long for memory, and then this panics. README.md says how to check first.
 pub fn Braid.crossings(self) -> List<Crossing> {
   claim terminates
+  claim result == @listing()
   claim all_fit(@strands, result) and @stands_for(result)
   claim rights_come_first(result)
   claim every other: List<Crossing> {
@@ -189,9 +190,8 @@ pub fn Braid.crossings(self) -> List<Crossing> {
   }
 
   backward = @backward_layers()
-  var crossings = spell_backward(@strands, @stack[..backward])
-  spec so_far = crossings
-  spell_twists(edit crossings, @strands, @half_twists + backward)
+  var crossings = spell_backward(@stack[..backward])
+  spell_twists(edit crossings, @strands, @whole_twists())
   spec twisted = crossings
   layers = @layers()
   forward = layers[backward..]
@@ -201,11 +201,12 @@ pub fn Braid.crossings(self) -> List<Crossing> {
     crossings.append(layer.crossings())
   }
 
-  proof spelling_the_rest(self, so_far)
+  prove crossings == @listing() by { unfold @listing() }
+  proof listing_is_the_braid(self)
   prove every other: List<Crossing> {
     if @is_listed_by(other) { crossings.size <= other.size }
   } by {
-    none_is_shorter(self, crossings, other)
+    none_is_shorter(self, other)
   }
 
   crossings
@@ -213,21 +214,16 @@ pub fn Braid.crossings(self) -> List<Crossing> {
 
 // Spells these layers, followed by a negative half twist for each. A layer cancels most of its half
 // twist, which is left to undo just the crossings that the layer lacks.
-fn spell_backward(strands: Strands, layers: [Layer]) -> List<Crossing> {
-  proved require all_have(strands, layers)
-  claim all_fit(strands, result) and all_over(:right, result)
-  claim slides(strands, all_spelled(layers), result + twists(strands, layers.size))
+fn spell_backward(layers: [Layer]) -> List<Crossing> {
+  claim result == all_undone_singly(lacking(layers))
 
   var crossings = List<Crossing>()
-  proof stays(strands, [])
   for done, layer in layers {
-    // Putting their half twists back would give the layers so far.
-    invariant slides(strands, all_spelled(layers[..done]), crossings + twists(strands, done))
+    invariant crossings == all_undone_singly(lacking(layers[..done]))
 
     // The earlier layers' half twists are slid past this one.
     var passed = copy layer
     if done % 2 != 0 { passed.flip() }
-    proof spelling_one_backward(strands, layers, done, passed, crossings)
     crossings.append(spell_inverse(passed.complement()))
   }
 
@@ -390,7 +386,7 @@ pub fn Braid.windings(self) -> List<Winding> {
   // others all wind alike, and usually not at all.
   strays: List<Size> = List.filled_by(@strands, strand => @stray(strand))
   farthest = strays.max() else 0
-  when_apart = @half_twists + @backward_layers()
+  when_apart = @whole_twists()
 
   var windings = List<Winding>()
   for first in 0..@strands {

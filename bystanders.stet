@@ -1,6 +1,6 @@
 // Takes out the crossings at positions that a tangle doesn't need.
 
-import ./braids { Braid }
+import ./braids { Braid, listing_is_the_braid }
 import ./closing_up { are_ranks, kept_count, rank, ranks_rise }
 import ./counting { all_over, rights_come_first }
 import ./crossing { Crossing }
@@ -25,6 +25,8 @@ pub fn keeping_to(braid: Braid, crossings: [Crossing]) -> List<Crossing> {
   strands = braid.strands
   needed = braid.positions()
   spec lean = braid.listing()
+  proof listing_is_the_braid(braid)
+  proof then(strands, crossings, [], braid.tangle(), lean, [])
   var kept = copy crossings
   while kept.find_where(crossing => not needed.has(crossing.position)) is some(at) {
     // Each parting keeps the tangle, and drops at least one crossing.

@@ -6,7 +6,8 @@ import ./crossing { Crossing }
 import ./reordering { reordered }
 import ./sliding { chain, slides, stays }
 import ./spelling {
-  disorder, disorder_falls, first_crossing, handing_over_slides, pulling_slides, spelled,
+  any_first_crossing, crossed_where_passed, disorder, disorder_falls, first_crossing,
+  handing_over_slides, pulling_slides, spelled,
 }
 
 // A layer has an item for each strand, and this is as many as a List can hold.
@@ -293,6 +294,7 @@ internal fn Layer.count_crossings(take self, limit: Size) -> Size {
     decreases (limit - count, @ends.size - position)
 
     if @can_begin_at(position) {
+      proof any_first_crossing(self, position)
       @swap_starts(position)
       count += 1
       if position > 0 { position -= 1 }
@@ -313,7 +315,16 @@ internal fn Layer.add_positions(self, edit positions: Set<Int>) {
 
   var farthest: Size = 0
   for start, end in @ends {
+    invariant every earlier in 0..start { @ends[earlier] <= farthest }
+    invariant farthest == 0 or any earlier in 0..start { @ends[earlier] == farthest }
+    invariant every position in 0..@ends.size {
+      positions.has(position)
+        == ((old positions).has(position)
+          or (position < start and crosses_at(spelled(self), position)))
+    }
+
     farthest = max(farthest, end)
+    proof crossed_where_passed(self, start)
     if farthest > start { positions.add(start) }
   }
 }

@@ -7,6 +7,9 @@ part of braids
 internal fn Braid.count_crossings(self, limit: Size) -> Size {
   claim result == min(@listing().size, limit)
 
+  spec in_twists = @whole_twists().abs() * spelled(half_twist(@strands)).size
+  spec layers = @listed_layers()
+  proof listing_has_its_parts(self, 0)
   var count: Size = 0
   if @whole_twists() != 0 {
     in_each = Layer.half_twist(@strands).count_crossings(limit)
@@ -14,6 +17,9 @@ internal fn Braid.count_crossings(self, limit: Size) -> Size {
   }
 
   for at in 0..@stack.size {
+    invariant count == min(in_twists + all_spelled(layers[..at]).size, limit)
+
+    prove all_spelled(layers) == all_spelled(layers[..at]) + all_spelled(layers[at..])
     if count == limit { break }
     count += @listed_layer(at).count_crossings(limit - count)
   }
@@ -27,7 +33,22 @@ internal fn Braid.positions(self) -> Set<Int> {
 
   var positions = Set<Int>()
   if @whole_twists() != 0 { Layer.half_twist(@strands).add_positions(edit positions) }
-  for at in 0..@stack.size { @listed_layer(at).add_positions(edit positions) }
+  spec twisted = positions
+  for at in 0..@stack.size {
+    invariant every position in 0..@strands {
+      positions.has(position)
+        == (twisted.has(position) or crosses_at(all_spelled(@listed_layers()[..at]), position))
+    }
+
+    @listed_layer(at).add_positions(edit positions)
+  }
+
+  prove every position in 0..@strands {
+    positions.has(position) == crosses_at(@listing(), position)
+  } by {
+    listing_has_its_parts(self, position)
+  }
+
   positions
 }
 
@@ -37,6 +58,7 @@ fn Braid.whole_twists(self) -> Int { @half_twists + @backward_layers() }
 // Returns the layer whose crossings the list makes, or undoes, for this one of the stack.
 fn Braid.listed_layer(self, at: Size) -> Layer {
   require at < @stack.size
+  claim result == @listed_layers()[at] and result.ends.size == @strands
 
   is_backward = at < @backward_layers()
   passing = if is_backward { at } else { @half_twists }
@@ -50,13 +72,26 @@ pub spec fn Braid.listing(self) -> [Crossing] {
   opaque
 
   backward = @backward_layers()
-  spelled_backward(@stack[..backward])
+  all_undone_singly(lacking(@stack[..backward]))
     + twists(@strands, @whole_twists())
     + all_spelled(turned(@stack, @half_twists)[backward..])
 }
 
-spec fn spelled_backward(layers: [Layer]) -> [Crossing] {
-  last = layers.last() else return []
-  passed = turned([last], layers.size - 1)[0]
-  spelled_backward(layers[..layers.size - 1]) + undoing(spelled(passed.rest_of_twist()))
+spec fn Braid.listed_layers(self) -> [Layer] {
+  backward = @backward_layers()
+  lacking(@stack[..backward]) + turned(@stack, @half_twists)[backward..]
+}
+
+// What each layer lacks of a half twist, once the earlier layers' half twists are slid past it.
+spec fn lacking(layers: [Layer]) -> [Layer] {
+  claim result.size == layers.size
+  claim every at in 0..layers.size { result[at] == turned([layers[at]], at)[0].rest_of_twist() }
+
+  last = layers.size - 1
+  if last < 0 { return [] }
+  lacking(layers[..last]) + [turned([layers[last]], last)[0].rest_of_twist()]
+}
+
+spec fn all_undone_singly(layers: [Layer]) -> [Crossing] {
+  layers.flat_map(layer => undoing(spelled(layer)))
 }

@@ -1,6 +1,8 @@
 // Plans the moves that take the strands from one tangle to another.
 
-import ./braids { Braid, Problem, first_bad_crossing, first_bad_strand }
+import ./braids {
+  Braid, Problem, first_bad_crossing, first_bad_strand, listing_is_the_braid, none_is_shorter,
+}
 import ./bystanders {
   crosses_at, first_strands, keeping_to, keeps_to, parting_at_a_bystander, pulled_clear,
 }
@@ -136,7 +138,7 @@ fn shortened(strands: Strands, crossings: [Crossing]) -> List<Crossing> fails Pr
 
   braid = Braid.of(strands, crossings)
   spec listed = braid.listing()
-  proof listing_is_lean(braid, listed)
+  proof listing_is_lean(braid)
   narrowed = keeping_to(braid, crossings)
   proof back(strands, crossings, narrowed)
   proof chain(strands, narrowed, crossings, braid.tangle())

@@ -130,7 +130,7 @@ pub proof fn crossings_keep_to_their_positions(strands: Strands, crossings: List
   claim keeps_to(crossings, Braid.of(strands, crossings).crossings())
 
   braid = Braid.of(strands, crossings)
-  listing_is_lean(braid, braid.crossings())
+  listing_is_lean(braid)
 }
 
 // Strands that are free are never told to move, and those that aren't always are.

@@ -1,5 +1,6 @@
 // The crossings that layers and half twists stand for. None of this is compiled.
 
+import ./bystanders { crosses_at }
 import ./counting { all_over }
 import ./crossing { Crossing }
 import ./layer { Layer, Strands, across, can_pull, half_twist, straight }

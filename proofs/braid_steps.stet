@@ -150,16 +150,16 @@ proof fn spelling_one_backward(
   next = spelled(layers[done])
   passing = twists(strands, done)
   twist = spelled(half_twist(strands))
-  lacking = spelled(passed.rest_of_twist())
+  missing = spelled(passed.rest_of_twist())
   inside(strands, [], all_spelled(layers[..done]), so_far + passing, next)
   twists_pass(strands, done, [layers[done]])
   then(strands, start, so_far, passing + next, spelled(passed) + passing, [])
-  undoing_cancels(strands, lacking)
-  then(strands, start, so_far, [], undoing(lacking) + lacking, spelled(passed) + passing)
+  undoing_cancels(strands, missing)
+  then(strands, start, so_far, [], undoing(missing) + missing, spelled(passed) + passing)
   completes_a_twist(passed)
-  then(strands, start, so_far + undoing(lacking), lacking + spelled(passed), twist, passing)
+  then(strands, start, so_far + undoing(missing), missing + spelled(passed), twist, passing)
   twists_add(strands, 1, done)
-  then(strands, start, so_far + undoing(lacking), twist + passing, twists(strands, done + 1), [])
+  then(strands, start, so_far + undoing(missing), twist + passing, twists(strands, done + 1), [])
 }
 
 // After the backward layers come the half twists that are left, and then the other layers.
@@ -334,16 +334,13 @@ proof fn only_one_is_untangled(braid: Braid) {
 
 // Lists for one tangle all have the same balance, so the one with the fewest left_overs is
 // shortest.
-proof fn none_is_shorter(braid: Braid, crossings: [Crossing], other: [Crossing]) {
-  spec forward = turned(braid.stack, braid.half_twists)[braid.backward_layers()..]
-
-  require braid.is_listed_by(crossings), braid.is_listed_by(other)
-  require all_over(:left, crossings) or left_overs(crossings) == all_spelled(forward).size
-
-  claim crossings.size <= other.size
+internal proof fn none_is_shorter(braid: Braid, other: [Crossing]) {
+  require braid.is_listed_by(other)
+  claim braid.listing().size <= other.size
 
   strands = braid.strands
-  sliding_keeps_balance(strands, crossings, braid.tangle())
+  listing_is_the_braid(braid)
+  sliding_keeps_balance(strands, braid.listing(), braid.tangle())
   sliding_keeps_balance(strands, other, braid.tangle())
   if strands >= 2 {
     layers = turned(braid.stack, braid.half_twists)

@@ -276,3 +276,26 @@ pub proof fn handing_over_slides(
     stays(moving.ends.size, spelled(layer) + spelled(next))
   }
 }
+
+// A layer has a crossing at a position exactly when some strand gets past it from the left.
+pub proof fn crossed_where_passed(layer: Layer, position: Int) {
+  require 0 <= position < layer.ends.size
+  decreases disorder(layer)
+  claim crosses_at(spelled(layer), position)
+    == any start in 0..=position { layer.ends[start] > position }
+
+  if first_crossing(layer) is some(first) {
+    rest = layer.starts_swapped(first)
+    disorder_falls(layer, first)
+    crossed_where_passed(rest, position)
+    prove spelled(layer) == left(first) + spelled(rest)
+    prove every start in 0..=position { layer.ends[start] == rest.ends[across(first, start)] }
+
+    // If none got past, the one that comes from the right would have nowhere to end.
+    if first == position and every start in 0..=position { layer.ends[start] <= position } {
+      pigeonhole_in_range(layer.ends[..position + 2], end => end, 0, position + 1)
+    }
+  } else {
+    no_crossing_is_straight(layer)
+  }
+}

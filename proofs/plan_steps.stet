@@ -17,46 +17,42 @@ proof fn retracing_does_job(
   then(strands, start, [], done + undoing(done), [], wanted)
 }
 
-// Whether this is a list that `Braid.crossings` could return.
-spec fn is_listing(braid: Braid, listed: [Crossing]) -> Bool {
-  listed.size <= 1 << 48 and braid.is_listed_by(listed) and every other: List<Crossing> {
-    if braid.is_listed_by(other) { listed.size <= other.size }
-  }
-}
-
-proof fn listing_is_shortest(braid: Braid, listed: [Crossing], other: [Crossing]) {
-  require is_listing(braid, listed), slides(braid.strands, listed, other)
+proof fn listing_is_shortest(braid: Braid, other: [Crossing]) {
+  require slides(braid.strands, braid.listing(), other)
   require all_fit(braid.strands, other), rights_come_first(other)
-  claim listed.size <= other.size
+  claim braid.listing().size <= other.size
 
-  back(braid.strands, listed, other)
-  chain(braid.strands, other, listed, braid.tangle())
+  listing_is_the_braid(braid)
+  back(braid.strands, braid.listing(), other)
+  chain(braid.strands, other, braid.listing(), braid.tangle())
+  none_is_shorter(braid, other)
 }
 
 // Leaving out a wasted pair, or parting the list at a bystander, would give a shorter list of the
 // same shape.
-pub proof fn listing_is_lean(braid: Braid, listed: [Crossing]) {
-  require is_listing(braid, listed)
-  claim is_lean(braid.strands, listed)
+pub proof fn listing_is_lean(braid: Braid) {
+  claim braid.is_listed_by(braid.listing()) and is_lean(braid.strands, braid.listing())
 
   strands = braid.strands
+  listed = braid.listing()
+  listing_is_the_braid(braid)
   prove every last in 0..listed.size {
     every first in 0..last { not is_wasted_pair(strands, listed, first, last) }
   } by {
     if is_wasted_pair(strands, listed, first, last) {
-      listing_is_shortest(braid, listed, listed.without(last).without(first))
+      listing_is_shortest(braid, listed.without(last).without(first))
     }
   }
 
   prove every other: List<Crossing> {
     if all_fit(strands, other) and slides(strands, listed, other) { holds_up(listed, other) }
   } by {
-    if rights_come_first(other) { listing_is_shortest(braid, listed, other) }
+    if rights_come_first(other) { listing_is_shortest(braid, other) }
     prove every crossing in listed { crosses_at(other, crossing.position) } by {
       if not crosses_at(other, crossing.position) {
         parting_at_a_bystander(strands, listed, other, crossing.position)
         is_left = first_strands(strands, crossing.position + 1)
-        listing_is_shortest(braid, listed, pulled_clear(listed, is_left))
+        listing_is_shortest(braid, pulled_clear(listed, is_left))
       }
     }
   }

@@ -33,14 +33,31 @@ check_comments
 build_example 3
 check_comments
 
-# The fourth one survives a bad count that it reads at run time.
+# The fourth one's key tells apart equal plans whose removals differ.
 build_example 4
+cat > main.tests << 'END'
+test "equal plans that follow different lists have different keys" {
+  (long, short) = ([0, 1, 2].map(left_over), [1, 2].map(left_over))
+  twist = [1, 1].map(left_over)
+  (one, other) = (Plan.of(4, long, long + twist), Plan.of(4, short, short + twist))
+  expect one == other and "{one.rounds}" == "[[2 over 3 at position 1], [3 over 2 at position 1]]"
+  expect "{one.without([0]).rounds}" == "[[1 over 2 at position 1], [2 over 1 at position 1]]"
+  expect "{other.without([0]).rounds}" == "[[1 over 2 at position 0], [2 over 1 at position 0]]"
+  expect Set.of([removal_key(4, long, one, [0]), removal_key(4, short, other, [0])]).size == 2
+}
+END
+stet test main.stet
+rm main.tests
+check_comments
+
+# The fifth one survives a bad count that it reads at run time.
+build_example 5
 printf '%s\n' 'not a count of strands' '3 strands' > promised
 ./example -1 3 > printed
 diff promised printed
 
-# The fifth one's bound is as close as README.md says, for drawn tangles too.
-build_example 5
+# The sixth one's bound is as close as README.md says, for drawn tangles too.
+build_example 6
 check_comments
 cat > main.tests << 'END'
 test "the bound is from once to twice the length" (extra: u8, picks: List<(u8, Bool)>) {

@@ -46,3 +46,18 @@ pub proof fn removal_adds_no_moves(plan: Plan, strands: Strands, done: [Crossing
 
   rounds_are_spared(strands, done, plan.rounds, removed, plan.rounds.size)
 }
+
+// README.md's key for a removal is enough: plans with the same key give the same answer.
+pub proof fn one_key_has_one_removal(
+  one: Plan,
+  other: Plan,
+  strands: Strands,
+  done: [Crossing],
+  removed: [Int],
+) {
+  require one.starts_from(strands, done), other.starts_from(strands, done)
+  require one.rounds == other.rounds, every strand in removed { 0 <= strand < strands }
+  claim identical(one.without(removed), other.without(removed))
+
+  prove identical(one, other)
+}

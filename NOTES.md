@@ -37,7 +37,7 @@ None.
 - A round lists its moves by rising position, and is never empty. After the first round, each move shares a strand with one in the round just before.
 - The same input always gives the same plan, but two lists for one tangle may give different plans.
 - A plan is refused for a crossing that isn't there, even if it would cancel. The failure names the first in `done`, or else the first in `wanted`.
-- Two plans are equal exactly when their rounds are, even if they're for different strands or follow different lists. So removing a strand from equal plans may give different answers. A plan needn't be a key.
+- Two plans are equal exactly when their rounds are, even if they're for different strands or follow different lists. So removing a strand from equal plans may give different answers. A plan needn't be a key, and README.md has to say what a key for removals needs besides the rounds.
 - Strands are removed from a plan as from a braid. They're named by where they started, the rest close up and are numbered afresh, and one that isn't there is refused even if the plan has no rounds. The old plan stays as it was.
 - The new plan is the old one's moves among the remaining strands, each in the earliest round that it can reach, unless those break rule 12. It's then shortened, even if that takes more rounds. Removing no strands gives an equal plan.
 - Removing strands one at a time does the same job as removing them together, but may give other moves if the plan is shortened on the way.

@@ -79,7 +79,7 @@ A plan needn't be the shortest possible, but:
 
 **Plan from your own list if you still have it.** That usually gives far fewer moves than planning from a list that a braid gave back. Undoing 200 random crossings on 24 strands took 136 moves from the list itself, and 728 from its braid's `crossings()`.
 
-Two plans are equal exactly when their rounds are. A `Plan` can't be the key of a Map or a Set, so use its `rounds` for that.
+Two plans are equal exactly when their rounds are. A `Plan` can't be the key of a Map or a Set, so use its `rounds` for that. **But don't store removals under the rounds alone.** Equal plans can give different answers when a strand is removed, so you could get another plan's moves. Such a key also needs the count of strands and the `done` list, as well as the strands that are removed. `removal_key` below has them all.
 
 ### Taking strands out of a plan
 
@@ -103,6 +103,32 @@ fn main() {
 ```
 
 The new plan has the old one's moves among the remaining strands, each in the earliest round that it can reach. But if two of those could now be left out, or they use a position that isn't needed, or outnumber the needed braid's `crossings()`, it's shortened as any plan is. Its moves may then be different ones, but there are never more.
+
+Where the others close up depends on where the removed strands lie, which the rounds don't say. So to store removals, use a key like this one:
+
+```stet
+import local/braids { Crossing, Move, Plan, left_over }
+
+data RemovalKey { strands: Int, done: List<Crossing>, rounds: List<List<Move>>, removed: List<Int> }
+
+// `strands` and `done` are what you gave to `Plan.of`.
+fn removal_key(strands: Int, done: [Crossing], plan: Plan, removed: [Int]) -> RemovalKey {
+  RemovalKey { strands, done, rounds: plan.rounds, removed }
+}
+
+fn main() {
+  (long, short) = ([0, 1, 2].map(left_over), [1, 2].map(left_over))
+  twist = [1, 1].map(left_over)
+  (one, other) = (Plan.of(4, long, long + twist), Plan.of(4, short, short + twist))
+  Console.print("{one == other} {one.without([0]) == other.without([0])}")  // true false
+
+  var removals = Map<RemovalKey, Plan>()
+  removals[removal_key(4, long, one, [0])] = one.without([0])
+  Console.print("{removals.has(removal_key(4, short, other, [0]))}")  // false
+}
+```
+
+For a second removal, pair the first one's key with the strands that you remove next.
 
 ## The list from `crossings()`
 
@@ -195,6 +221,7 @@ Two lists are "the same tangle" if one can be slid into the other by Artin's thr
 - The new plan has no more moves than the old one had among the remaining strands. That limits moves and not rounds: rarely, it has more rounds than the old one.
 - The rules for plans hold for the remaining strands, after any number of removals. But "your two lists together" still counts the removed strands' crossings.
 - Removing no strands gives an equal plan.
+- Equal plans with the same count of strands and the same `done` list give the same answer when the same strands are removed.
 
 **Refusals and panics**
 

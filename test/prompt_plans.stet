@@ -6,11 +6,8 @@ import random
 
 fn check(strands: Size, done: [Crossing], wanted: [Crossing]) {
   job = "{done.size} done and {wanted.size} wanted on {strands} strands"
-  start = Clock.monotonic()
-  plan = Plan.of(strands, done, wanted)
+  plan = plan_within(10s, strands, done, wanted)
   moves = plan.crossings()
-  taken = Clock.monotonic() - start
-  if taken > 10s { panic("{job} took {taken}") }
   if moves.size > done.size + wanted.size { panic("{job} took {moves.size} moves") }
   if Braid.of(strands, done + moves) != Braid.of(strands, wanted) { panic("{job} went astray") }
 
@@ -38,14 +35,51 @@ fn check_removal(job: Str, strands: Size, done: [Crossing], plan: Plan, removed:
   if from.times(Braid.of(to.strands, moves)) != to { panic("{job} went astray") }
 }
 
+fn plan_within(limit: Duration, strands: Size, done: [Crossing], wanted: [Crossing]) -> Plan {
+  start = Clock.monotonic()
+  plan = Plan.of(strands, done, wanted)
+  taken = Clock.monotonic() - start
+  if taken > limit {
+    panic("{done.size} done and {wanted.size} wanted on {strands} strands took {taken}")
+  }
+
+  plan
+}
+
+fn check_small_changes(edit rng: random.Rng) {
+  change = [left_over(0), left_over(1)].list()
+  plait = repeated([left_over(0), right_over(1)], 96_000)
+  forward = "{plan_within(2s, 3, plait, plait + change).rounds}"
+  if forward != "[[0 over 1 at position 0], [0 over 2 at position 1]]" {
+    panic("the change took {forward}")
+  }
+
+  back = "{plan_within(2s, 3, plait + change, plait).rounds}"
+  if back != "[[0 over 2 at position 1], [0 over 1 at position 0]]" {
+    panic("undoing it took {back}")
+  }
+
+  history = random_crossings(edit rng, 3, 200_000)
+  if plan_within(2s, 3, history, history + change).crossings() != change {
+    panic("the change after a random history went astray")
+  }
+}
+
+fn repeated(pattern: [Crossing], times: Size) -> List<Crossing> {
+  List.filled_by(pattern.size * times, i => pattern[i % pattern.size])
+}
+
+fn random_crossings(edit rng: random.Rng, strands: Size, length: Size) -> List<Crossing> {
+  List.filled_by(length, _ => {
+    position = rng.below(strands - 1)
+    if rng.below(2) == 0 { left_over(position) } else { right_over(position) }
+  })
+}
+
 fn main() {
   var rng = random.new(1)
   for strands in [3, 10, 24, 1_000] {
-    drawn = List.filled_by(1_000, _ => {
-      position = rng.below(strands - 1)
-      if rng.below(2) == 0 { left_over(position) } else { right_over(position) }
-    })
-
+    drawn = random_crossings(edit rng, strands, 1_000)
     for cut in [0, 500, 1_000] { check(strands, drawn[..cut], drawn[cut..]) }
   }
 
@@ -56,4 +90,6 @@ fn main() {
       [],
     )
   }
+
+  check_small_changes(edit rng)
 }

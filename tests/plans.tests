@@ -1,8 +1,9 @@
 // Plans of moves. They're judged by the models, which share nothing with the planner.
 
 import braids { Crossing, Plan, left_over, right_over }
+import random
 import ./plan_rules { expect_plan_for, listed, planned, shown, shown_move }
-import ./words { LongSample, Sample, WideSample, all_words, undone }
+import ./words { LongSample, Sample, WideSample, all_words, random_word, undone }
 
 test "a weave is undone from its end, and a move prints who goes over whom" {
   plan = planned(3, "L0 R1", "")
@@ -83,6 +84,33 @@ test "a refusal names the first bad crossing that was done, or else the first th
     position: 0,
     over: :left,
   })
+}
+
+test "a shared start still names the strands, and is still checked" {
+  expect shown(planned(3, "L0", "L0 L1").rounds) == "L1 (0 over 2)"
+  expect shown(planned(3, "L0 L1 L1", "L0 L1 L1 L0").rounds) == "L0 (1 over 0)"
+
+  start = each("L0 R5", "R5 L0 L0")
+  expect planned(3, start, "{start} L1") fails :no_such_crossing(Crossing {
+    position: 5,
+    over: :right,
+  })
+}
+
+test "a long shared start adds no moves" {
+  var rng = random.new(1)
+  wanted = random_word(edit rng, 24, 10_200)
+  expect Plan.of(24, wanted[..10_000], wanted).crossings().size <= 200
+}
+
+test "a job with a shared start gets a good plan" (sample: LongSample, start: u8, cut: u8) {
+  crossings = sample.crossings()
+  done = crossings[..Int(cut) % (crossings.size + 1)]
+  shared = Int(start) % (done.size + 1)
+  wanted = done[..shared] + crossings[done.size..]
+  plan = Plan.of(sample.strands, done, wanted)
+  expect plan.crossings().size <= crossings.size - shared
+  expect_plan_for(sample.strands, done, wanted, plan)
 }
 
 test "every short job gets a good plan" {

@@ -8,6 +8,10 @@ cost() {
   stet eval tests/plan_costs.tests --cost "$1" | grep -A 1 -E '=> -?[0-9]+$'
 }
 
+work() {
+  cost "$1" | sed -n 's/^ *cost: \([0-9]*\) units.*/\1/p' | grep .
+}
+
 # Prints the most bytes that a call holds at once.
 memory() {
   cost "$1" | sed -n 's/^ *cost: .* \([0-9]*\) bytes of heap.*/\1/p' | grep .
@@ -26,4 +30,9 @@ at_most() {
 # Planning and removal hold a few braids at once, and nothing much larger.
 for seed in $(seq 24); do
   at_most memory "plan_drifting($seed, 600)" 4 "reduce_drifting($seed, 600)"
+done
+
+# A shared start only adds work in step with its length.
+for seed in $(seq 12); do
+  at_most work "plan_after_history($seed, 8000)" 10 "plan_after_history($seed, 1000)"
 done

@@ -28,3 +28,19 @@ fn plan_drifting(seed: u64, strands: Size) -> Int {
   freeing = Plan.of(strands, crossings, []).without([0]).rounds.size
   freeing + Plan.of(strands, [], crossings).without([0]).rounds.size
 }
+
+// Repeats a drawn pattern of `period` crossings.
+fn repeating(edit rng: random.Rng, strands: Size, period: Size, length: Size) -> List<Crossing> {
+  pattern = random_word(edit rng, strands, period)
+  List.filled_by(length, i => pattern[i % period])
+}
+
+// Plans a small change after a history of this length, and removes a strand.
+fn plan_after_history(seed: u64, length: Size) -> Int {
+  var rng = random.new(seed)
+  strands = 3 + rng.below(22)
+  history = repeating(edit rng, strands, 2 << rng.below(12), length)
+  done = history + random_word(edit rng, strands, rng.below(5))
+  wanted = history + random_word(edit rng, strands, rng.below(5))
+  Plan.of(strands, done, wanted).without([0]).rounds.size
+}

@@ -284,6 +284,8 @@ bench/plans.stet took about this long to plan how to undo each list. It runs for
 
 Removing the last strand from each of those plans took no longer than planning had, and about 2 s at most. A removal shortens what's left in the same way as planning does, so it can be slow for the same reasons.
 
+When your two lists begin alike, that shared start only adds time in step with its length. It's just checked and followed, so what's said below is about the rest of them.
+
 The search for wasted pairs takes time that grows at least with the square of the length. Planning also reduces the lists, usually twice, so the kinds that are slow to reduce are slow here too.
 
 Planning and removal take memory for your lists, and for reducing them as `Braid.of` does. The needed braid's `crossings()` is only spelled out if it's the plan.

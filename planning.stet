@@ -18,7 +18,7 @@ import ./layer { Strands }
 import ./pulling_out { among_the_rest, count_the_rest }
 import ./rounds { are_tight, in_rounds, in_turn }
 import ./sliding {
-  all_fit, back, chain, slides, stays, then, undoing, undoing_cancels, undoing_reverses,
+  all_fit, back, chain, inside, slides, stays, then, undoing, undoing_cancels, undoing_reverses,
 }
 import ./wasted_pairs { without_wasted_pairs }
 
@@ -60,10 +60,14 @@ pub fn Plan.of(strands: Strands, done: [Crossing], wanted: [Crossing]) -> Plan f
 
   check_fit(strands, done)
   check_fit(strands, wanted)
-  retraced = done.reversed().map(crossing => crossing.inverse()) + wanted
-  proof undoing_reverses(done)
+
+  // A shared start would only be undone and then made again.
+  shared = count_shared(done, wanted)
+  retraced = done[shared..].reversed().map(crossing => crossing.inverse()) + wanted[shared..]
+  proof undoing_reverses(done[shared..])
   plan = Plan.making(strands, done, retraced)
-  proof retracing_does_job(strands, done, plan.tangle(), wanted)
+  proof retracing_does_job(strands, done[shared..], plan.tangle(), wanted[shared..])
+  proof inside(strands, done[..shared], done[shared..] + plan.tangle(), wanted[shared..], [])
   plan
 }
 
@@ -113,6 +117,15 @@ fn check_fit(strands: Strands, crossings: [Crossing]) fails Problem {
   if crossings.first_where(crossing => not crossing.fits(strands)) is some(bad) {
     fail :no_such_crossing(bad)
   }
+}
+
+// Returns how many crossings the two lists begin with alike.
+fn count_shared(done: [Crossing], wanted: [Crossing]) -> Size {
+  claim result <= min(done.size, wanted.size) and done[..result] == wanted[..result]
+
+  var shared: Size = 0
+  while shared < min(done.size, wanted.size) and done[shared] == wanted[shared] { shared += 1 }
+  shared
 }
 
 // Returns a plan that adds the tangle of these crossings to what's been done.

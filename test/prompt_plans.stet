@@ -65,6 +65,14 @@ fn check_small_changes(edit rng: random.Rng) {
   }
 }
 
+fn check_change_of_pattern() {
+  done = repeated([left_over(2), left_over(0), left_over(1)], 1_666)
+  wanted = repeated([left_over(1), right_over(0), right_over(1), right_over(2)], 1_250)
+  moves = plan_within(10s, 4, done, wanted).crossings()
+  if moves.size != 7_498 { panic("the change of pattern took {moves.size} moves") }
+  if Braid.of(4, done + moves) != Braid.of(4, wanted) { panic("the change of pattern went astray") }
+}
+
 fn repeated(pattern: [Crossing], times: Size) -> List<Crossing> {
   List.filled_by(pattern.size * times, i => pattern[i % pattern.size])
 }
@@ -92,4 +100,5 @@ fn main() {
   }
 
   check_small_changes(edit rng)
+  check_change_of_pattern()
 }

@@ -3,18 +3,18 @@
 # work and memory, so the machine doesn't matter.
 set -eu
 
-# Prints what a call cost, so long as it returned.
+# Prints what a call cost, so long as it returned. If it has an `each`, this is the costliest case.
 cost() {
-  stet eval tests/plan_costs.tests --cost "$1" | grep -A 1 -E '=> -?[0-9]+$'
+  stet eval tests/plan_costs.tests --cost "$1 * 0" | grep -A 1 -F '* 0 => 0'
 }
 
 work() {
-  cost "$1" | sed -n 's/^ *cost: \([0-9]*\) units.*/\1/p' | grep .
+  cost "$1" | sed -n 's/^ *cost.*: \([0-9]*\) units.*/\1/p' | grep .
 }
 
 # Prints the most bytes that a call holds at once.
 memory() {
-  cost "$1" | sed -n 's/^ *cost: .* \([0-9]*\) bytes of heap.*/\1/p' | grep .
+  cost "$1" | sed -n 's/^ *cost.*: .* \([0-9]*\) bytes of heap.*/\1/p' | grep .
 }
 
 # `at_most MEASURE CALL FACTOR OTHER` checks that one call takes at most so many times another.
@@ -36,3 +36,8 @@ done
 for seed in $(seq 12); do
   at_most work "plan_after_history($seed, 8000)" 10 "plan_after_history($seed, 1000)"
 done
+
+# Four times the length takes 16 times the work if it grows with the square, and 64 with the cube.
+# In a few of these jobs, each wasted pair only shows once the one before it has gone.
+seeds='u64(each(0..1000))'
+at_most work "plan_between_patterns($seeds, 480)" 24 "plan_between_patterns($seeds, 120)"

@@ -44,3 +44,12 @@ fn plan_after_history(seed: u64, length: Size) -> Int {
   wanted = history + random_word(edit rng, strands, rng.below(5))
   Plan.of(strands, done, wanted).without([0]).rounds.size
 }
+
+// Plans how to get from one short pattern, repeated, to another.
+fn plan_between_patterns(seed: u64, length: Size) -> Int {
+  var rng = random.new(seed)
+  strands = 4 + rng.below(2)
+  done = repeating(edit rng, strands, 3 + rng.below(3), length)
+  wanted = repeating(edit rng, strands, 3 + rng.below(3), length)
+  Plan.of(strands, done, wanted).rounds.size
+}

@@ -43,3 +43,4 @@ None.
 - Removing strands one at a time does the same job as removing them together, but may give other moves if the plan is shortened on the way.
 - A plan takes under 10 seconds for 1,000 crossings in all, drawn at random on 3, 10, 24 or 1,000 strands, or to undo a plait of 600 on three of 24 strands. So does removing strands from such a plan. Longer lists may be slow.
 - When my two lists begin alike, that shared start only adds time in step with its length. Two moves after 200,000 crossings on 3 strands take under 2 seconds to plan.
+- On 4 strands, planning from L2 L0 L1 repeated to L1 R0 R1 R2 repeated takes under 10 seconds for 10,000 crossings in all. README.md has to give the slowest kinds of list that remain.

@@ -27,6 +27,10 @@ pub spec fn is_wasted_pair(strands: Int, tangle: [Crossing], first: Int, last: I
   0 <= first < last < tangle.size and slides(strands, tangle, tangle.without(last).without(first))
 }
 
+pub spec fn has_no_partner(strands: Int, crossings: [Crossing], first: Int) -> Bool {
+  every last in first + 1..crossings.size { not is_wasted_pair(strands, crossings, first, last) }
+}
+
 pub spec fn has_no_wasted_pair(strands: Int, tangle: [Crossing]) -> Bool {
   opaque
 

@@ -4,11 +4,12 @@
 // Each strand carries a number, and when it passes under another, some of that one's is mixed in.
 // This is Burau's representation, modulo a prime.
 
-import ./crossing { Crossing }
+import ./commuting { has_no_partner }
+import ./crossing { Crossing, Side }
 import ./layer { Strands }
-import ./sliding { Route, Slide, Step, leads, left, opposite, slides }
+import ./sliding { Route, Slide, Step, all_fit, leads, left, opposite, slides }
 
-part proofs/fingerprint_laws
+part tags, proofs/fingerprint_laws
 
 const prime = 2_147_483_647
 
@@ -30,8 +31,11 @@ pub fn cross_marks(edit marks: [Mark], crossing: Crossing) {
   claim marks == marks_after(crossing, old marks)
 
   at = crossing.position
-  (on_left, on_right) = (marks[at], marks[at + 1])
-  (marks[at], marks[at + 1]) = match crossing.over {
+  (marks[at], marks[at + 1]) = crossed(marks[at], marks[at + 1], crossing.over)
+}
+
+fn crossed(on_left: Mark, on_right: Mark, over: Side) -> (Mark, Mark) {
+  match over {
     :left => (mixed(on_right, on_left, left_weight), on_left)
     :right => (on_right, mixed(on_left, on_right, right_weight))
   }

@@ -1,9 +1,11 @@
 // Takes out the pairs of crossings that undo each other, however far apart they are.
 
 import ./braids { Braid, Problem, only_one_stands_for }
-import ./commuting { has_no_wasted_pair, is_wasted_pair }
+import ./commuting { has_no_partner, has_no_wasted_pair, is_wasted_pair }
 import ./crossing { Crossing }
-import ./fingerprint { cross_marks, marks_along, sliding_keeps_marks, straight_marks }
+import ./fingerprint {
+  count_in_doubt, cross_marks, marks_along, sliding_keeps_marks, straight_marks,
+}
 import ./layer { Strands }
 import ./sliding { all_fit, chain, inside, slides, stays, then, undoing, undoing_cancels }
 import ./spelling { drop_last }
@@ -12,6 +14,10 @@ part proofs/pair_steps
 
 // What it takes for a pair to count as wasted.
 type Evidence = fingerprints | normal_forms
+
+// A sweep skips ahead once this many searches in a row have found no partner. Skipping costs as
+// much as several searches, so it isn't worth it where pairs are close together.
+const misses_before_skipping = 32
 
 // Returns a list for the same braid, from which no two crossings can be left out.
 pub fn without_wasted_pairs(braid: Braid, crossings: [Crossing]) -> List<Crossing> fails Problem {
@@ -59,16 +65,31 @@ fn sweep(strands: Strands, edit crossings: List<Crossing>, evidence: Evidence) f
   claim if crossings.size == old crossings.size { has_no_wasted_pair(strands, crossings) }
 
   proof stays(strands, crossings)
-  for first in reverse 0..crossings.size {
+  var first: Size = crossings.size, misses: Size = 0
+  while first > 0 {
+    invariant first <= crossings.size and misses < misses_before_skipping
     invariant if crossings.size == old crossings.size {
       every tried in first..crossings.size { has_no_partner(strands, crossings, tried) }
     }
 
+    decreases first
+
+    first -= 1
     if partner(strands, crossings, first, evidence) is some(last) {
       spec before = crossings
       _ = crossings.remove(last)
       _ = crossings.remove(first)
       proof thinning_further(strands, old crossings, before, crossings, evidence)
+      misses = 0
+    } else {
+      misses += 1
+    }
+
+    // A list may need a sweep for each pair. Searching from every crossing in every sweep would
+    // then take time that grows with the cube of its length.
+    if misses == misses_before_skipping {
+      first = count_in_doubt(strands, crossings, first)
+      misses = 0
     }
   }
 }

@@ -27,3 +27,14 @@ test "fingerprints are right about a drawn list" (sample: LongSample) {
   expect thinned(sample.strands, sample.crossings(), :fingerprints)
     == thinned(sample.strands, sample.crossings(), :normal_forms)
 }
+
+test "tags skip to just the crossing that has a partner" (sample: LongSample, cut: u8) {
+  crossings = sample.crossings()
+  end = Int(cut) % (crossings.size + 1)
+  var in_doubt = end
+  while in_doubt > 0 and partner(sample.strands, crossings, in_doubt - 1, :normal_forms) is none {
+    in_doubt -= 1
+  }
+
+  expect count_in_doubt(sample.strands, crossings, end) == in_doubt
+}

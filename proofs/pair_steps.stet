@@ -2,10 +2,6 @@
 
 part of wasted_pairs
 
-spec fn has_no_partner(strands: Int, crossings: [Crossing], first: Int) -> Bool {
-  every last in first + 1..crossings.size { not is_wasted_pair(strands, crossings, first, last) }
-}
-
 // Whether `after` is `before` less some crossings. Only normal forms are sure to keep the tangle.
 spec fn is_thinned(
   strands: Int,

@@ -4,12 +4,13 @@
 // Each strand carries a number, and when it passes under another, some of that one's is mixed in.
 // This is Burau's representation, modulo a prime.
 
-import ./commuting { has_no_partner }
+import ./commuting { has_no_partner, is_wasted_pair }
 import ./crossing { Crossing, Side }
 import ./layer { Strands }
 import ./sliding { Route, Slide, Step, all_fit, leads, left, opposite, slides }
+import ./wasted_pairs { only_the_stretch_matters }
 
-part tags, proofs/fingerprint_laws
+part tags, proofs/fingerprint_laws, proofs/tag_laws
 
 const prime = 2_147_483_647
 

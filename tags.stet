@@ -13,9 +13,26 @@ pub fn count_in_doubt(strands: Strands, crossings: [Crossing], end: Size) -> Siz
   claim result <= end
   claim every first in result..end { has_no_partner(strands, crossings, first) }
 
-  var marks = straight_marks(strands), factors = straight_marks(strands), later_tags = Set<Mark>()
+  var marks = straight_marks(strands), factors = copy marks, later_tags = Set<Mark>()
+  spec straight = marks
   for at, crossing in reverse crossings {
+    invariant marks == marks_at(crossings, at, straight)
+    invariant factors == factors_at(crossings, at, straight)
+    invariant every last in at..crossings.size {
+      later_tags.has(tag_at(crossings, last, crossings[last], straight))
+    }
+
+    invariant every first in at..end { has_no_partner(strands, crossings, first) }
+
     if at < end and later_tags.has(tag(crossing.inverse(), marks, factors)) { return at + 1 }
+    prove every last in at + 1..crossings.size {
+      at >= end or not is_wasted_pair(strands, crossings, at, last)
+    } by {
+      if is_wasted_pair(strands, crossings, at, last) {
+        wasted_pair_has_one_tag(crossings, at, last, straight)
+      }
+    }
+
     cross_marks(edit marks, crossing.inverse())
     uncross_factors(edit factors, crossing)
     later_tags.add(tag(crossing, marks, factors))
@@ -37,6 +54,7 @@ fn tag(crossing: Crossing, marks: [Mark], factors: [Mark]) -> Mark {
 // Turns the factors after a crossing into those before it.
 fn uncross_factors(edit factors: [Mark], crossing: Crossing) {
   require 0 <= crossing.position < factors.size - 1
+  claim factors == factors_before(crossing, old factors)
 
   at = crossing.position
   (factors[at], factors[at + 1]) = uncrossed(factors[at], factors[at + 1], crossing.over)
@@ -46,4 +64,41 @@ fn uncrossed(on_left: Mark, on_right: Mark, over: Side) -> (Mark, Mark) {
   under = if over is :left { on_left * left_weight } else { on_right * right_weight }
   (below, above) = (under.floor_mod(prime), (on_left + on_right - under).floor_mod(prime))
   if over is :left { (above, below) } else { (below, above) }
+}
+
+// The claims are written in these terms, which are never compiled.
+
+spec fn factors_before(crossing: Crossing, factors: [Mark]) -> [Mark] {
+  claim result.size == factors.size
+
+  at = crossing.position
+  if not (0 <= at < factors.size - 1) { return factors }
+  (on_left, on_right) = uncrossed(factors[at], factors[at + 1], crossing.over)
+  factors.with_item_at(at, on_left).with_item_at(at + 1, on_right)
+}
+
+// The marks before the crossing at `at`, if the list ends with the `straight` ones.
+spec fn marks_at(crossings: [Crossing], at: Int, straight: [Mark]) -> [Mark] {
+  require 0 <= at <= crossings.size
+  decreases crossings.size - at
+  claim result.size == straight.size
+
+  if at == crossings.size { return straight }
+  marks_after(opposite(crossings[at]), marks_at(crossings, at + 1, straight))
+}
+
+spec fn factors_at(crossings: [Crossing], at: Int, straight: [Mark]) -> [Mark] {
+  require 0 <= at <= crossings.size
+  decreases crossings.size - at
+  claim result.size == straight.size
+
+  if at == crossings.size { return straight }
+  factors_before(crossings[at], factors_at(crossings, at + 1, straight))
+}
+
+// The tag that a crossing would have at this place in the list.
+spec fn tag_at(crossings: [Crossing], at: Int, crossing: Crossing, straight: [Mark]) -> Mark {
+  require 0 <= at <= crossings.size, 0 <= crossing.position < straight.size - 1 < 1 << 48
+
+  tag(crossing, marks_at(crossings, at, straight), factors_at(crossings, at, straight))
 }

@@ -7,6 +7,15 @@ proof fn mixing_is_undone(under: Mark, over: Mark) {
   claim mixed(mixed(under, over, right_weight), over, left_weight) == under
 }
 
+proof fn marking_is_undone(crossing: Crossing, marks: [Mark]) {
+  require 0 <= crossing.position < marks.size - 1
+  claim marks_after(opposite(crossing), marks_after(crossing, marks)) == marks
+
+  at = crossing.position
+  mixing_is_undone(marks[at], marks[at + 1])
+  mixing_is_undone(marks[at + 1], marks[at])
+}
+
 // The bottom strand gets the same mark on either side of the other two's crossing.
 proof fn mixing_distributes(bottom: Mark, middle: Mark, top: Mark) {
   claim mixed(mixed(bottom, middle, left_weight), top, left_weight)
@@ -27,10 +36,7 @@ proof fn basic_keeps_marks(slide: Slide, marks: [Mark]) {
   unfold marks_along(slide.from(), marks) 4
   unfold marks_along(slide.to(), marks) 4
   if slide is :cancel(crossing) {
-    at = crossing.position
-    mixing_is_undone(marks[at], marks[at + 1])
-    mixing_is_undone(marks[at + 1], marks[at])
-    prove marks_after(opposite(crossing), marks_after(crossing, marks)) == marks
+    marking_is_undone(crossing, marks)
   } else if slide is :reorder(a, b) {
     (one, other) = (left(a)[0], left(b)[0])
     prove marks_after(other, marks_after(one, marks)) == marks_after(one, marks_after(other, marks))

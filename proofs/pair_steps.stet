@@ -50,7 +50,12 @@ pub proof fn drop_first(strands: Strands, first: [Crossing], a: [Crossing], b: [
   then(strands, a, [], undoing(first) + first, [], b)
 }
 
-proof fn only_the_stretch_matters(strands: Strands, crossings: [Crossing], first: Int, last: Int) {
+pub proof fn only_the_stretch_matters(
+  strands: Strands,
+  crossings: [Crossing],
+  first: Int,
+  last: Int,
+) {
   require all_fit(strands, crossings), 0 <= first < last < crossings.size
   claim is_wasted_pair(strands, crossings, first, last)
     == slides(strands, crossings[first..last + 1], crossings[first + 1..last])

@@ -1,5 +1,6 @@
 // The laws that compare several calls. This file is only here for its proofs.
 
+import json
 import ./braids {
   Braid, Crossing, Layer, Plan, Side, Strands, joining, left_over, only_one_stands_for, right_over,
 }
@@ -100,6 +101,12 @@ pub proof fn crossings_read_back(braid: Braid) {
   claim Braid.of(braid.strands, braid.crossings()) == braid
 
   only_one_stands_for(Braid.of(braid.strands, braid.crossings()), braid, braid.crossings())
+}
+
+// Any list of crossings, and any plan's rounds, read back from JSON as they were written.
+pub proof fn json_reads_back(crossings: List<Crossing>, rounds: List<List<Move>>) {
+  claim json.try_decode<List<Crossing>>(json.encode(crossings)) == crossings
+  claim json.try_decode<List<List<Move>>>(json.encode(rounds)) == rounds
 }
 
 // Of all the lists for a tangle that have their right_overs first, none is shorter than the one

@@ -19,6 +19,7 @@ None.
 13. When strands are removed from a plan, what's been done without them, followed by the new plan, is the wanted tangle without them.
 14. That new plan never has more moves than the old one had among the remaining strands.
 15. Planning, or removing strands from a plan, takes no memory for crossings that are in neither my lists nor the plan, beyond what goes with the size of the braids.
+16. A list of crossings, or a plan's rounds, reads back from JSON equal to what was written.
 
 ## Other rules that a user would notice
 - The left strand going over is positive, so half twists and layers are made of those crossings.

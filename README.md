@@ -189,6 +189,27 @@ fn main() {
 }
 ```
 
+## Saving as JSON
+
+Crossings and moves can be written as JSON and read back. A `Braid` or a `Plan` can't, so save a braid's count of strands and its `crossings()`, or a plan's `rounds`.
+
+```stet
+import json
+import local/braids { Braid, Crossing, Plan, left_over }
+
+fn main() {
+  braid = Braid.of(3, [left_over(1)])
+  saved = json.encode(braid.crossings())
+  Console.print(saved)  // [{"position":1,"over":"left"}]
+  Console.print("{Braid.of(3, json.decode<List<Crossing>>(saved)) == braid}")  // true
+
+  rounds = json.encode(Plan.of(3, [left_over(1)], []).rounds)
+  Console.print(rounds)  // [[{"crossing":{"position":1,"over":"right"},"over":1,"under":2}]]
+}
+```
+
+Reading refuses a missing field, or a side that isn't "left" or "right". It doesn't know how many strands you have, so a crossing that isn't there is only refused when you use it.
+
 ## What's proved
 
 These hold for any number of strands and crossings, as long as memory lasts. Nothing is proved about time or memory, so a list from `crossings()` may not fit.
@@ -223,6 +244,10 @@ Two lists are "the same tangle" if one can be slid into the other by Artin's thr
 - Removing no strands gives an equal plan.
 - Equal plans with the same count of strands and the same `done` list give the same answer when the same strands are removed.
 
+**JSON**
+
+- A list of crossings, or a plan's rounds, reads back equal to what was written.
+
 **Refusals and panics**
 
 - A crossing or a strand that isn't there is always refused. `Braid.of`, `Plan.of` and `without` refuse nothing else. A refused `cross` or `append` changes nothing.
@@ -234,6 +259,7 @@ Two lists are "the same tangle" if one can be slid into the other by Artin's thr
 
 - That a removal keeps the old plan's own moves among the remaining strands, unless they break a rule for plans. The proof would allow other moves that do the same job.
 - That two plans are equal exactly when their rounds are.
+- The names in the JSON, and what reading it refuses.
 - The printed text of a braid, a move and a `Problem`, and `length_bound` above.
 - Speed. test/growth.sh checks that the work on a short tangle grows about in step with the number of strands. test/prompt_plans.stet checks that plans for 1,000 random crossings, or a plait of 600, take under 10 s, as does removing strands from them.
 

@@ -1,5 +1,6 @@
 // Plans the moves that take the strands from one tangle to another.
 
+import json { Json }
 import ./braids {
   Braid, Problem, first_bad_crossing, first_bad_strand, listing_is_the_braid, none_is_shorter,
 }
@@ -26,7 +27,7 @@ part proofs/plan_steps
 
 // A crossing, with the strands that make it. They're named by where they started, before anything
 // was done.
-pub data Move { crossing: Crossing, over: Size, under: Size }
+pub data Move is Json { crossing: Crossing, over: Size, under: Size }
 
 pub Move is Shown {
   fn text(self) -> Text { "{@over} over {@under} at position {@crossing.position}" }

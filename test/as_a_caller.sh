@@ -72,3 +72,7 @@ test "the bound is from once to twice the length" (extra: u8, picks: List<(u8, B
 }
 END
 stet test main.stet
+rm main.tests
+
+build_example 7
+check_comments

@@ -261,7 +261,7 @@ Two lists are "the same tangle" if one can be slid into the other by Artin's thr
 - That two plans are equal exactly when their rounds are.
 - The names in the JSON, and what reading it refuses.
 - The printed text of a braid, a move and a `Problem`, and `length_bound` above.
-- Speed. test/growth.sh checks that the work on a short tangle grows about in step with the number of strands. test/prompt_plans.stet checks that plans for 1,000 random crossings, or a plait of 600, take under 10 s, as does removing strands from them.
+- Speed and memory. test/growth.sh checks that the work on a short tangle grows about in step with the number of strands. test/prompt_plans.stet checks that plans for 1,000 random crossings, or a plait of 600, take under 10 s, as does removing strands from them. It also times a small change after a long history, and a change of pattern. test/plan_memory.stet holds two wide plans to 200 MB. On drawn jobs, test/plan_costs.sh checks that a plan's memory goes with its braid's, and that its work grows in step with a shared start, and about with the square of a repeating list at worst.
 
 As a check on the definitions, the tests also compare sameness with two methods that share nothing with them: Artin's loops, up to 20 crossings, and Dynnikov's coordinates, from 33 to 140, where a list is reduced in halves. Ends, windings and removal are compared with plain models at those lengths too, and plans are judged by the coordinates and those models.
 
@@ -292,28 +292,32 @@ A braid takes 16 bytes for each strand in each layer, and a little more for the 
 
 ### Plans
 
-bench/plans.stet took about this long to plan how to undo each list. It runs for five minutes, nearly all of them on the last row.
+bench/plans.stet took about this long to plan each job. Where a row gives one list, the job is to undo it. It runs for five minutes, nearly all of them on the last row.
 
 | Strands | Crossings | Moves | Time |
 |-:|-|-:|-:|
-| 3 | 1,000 at random | 362 | 0.002 s |
-| 10 | 1,000 at random | 588 | 0.005 s |
-| 24 | 1,000 at random | 642 | 0.01 s |
-| 1,000 | 1,000 at random | 792 | 0.04 s |
-| 24 | 10,000 at random | 6,124 | 0.5 s |
-| 1,000 | 10,000 at random | 6,440 | 0.9 s |
+| 3 | 1,000 at random | 362 | 0.001 s |
+| 10 | 1,000 at random | 588 | 0.002 s |
+| 24 | 1,000 at random | 642 | 0.005 s |
+| 1,000 | 1,000 at random | 792 | 0.03 s |
+| 24 | 10,000 at random | 6,124 | 0.2 s |
+| 1,000 | 10,000 at random | 6,440 | 0.4 s |
+| 24 | 100,000 at random | 61,756 | 19 s |
+| 3 | from 200,000 at random, to the same and two more | 2 | 0.001 s |
+| 4 | from 4,998 in one repeating pattern, to 5,000 in another | 7,498 | 0.9 s |
 | 24 | 600 that plait three of the strands | 600 | 0.04 s |
 | 1,000 | 1,000 that plait three of the strands | 1,000 | 2 s |
-| 1,000 | 1,000 that twist one pair, and then another the other way | 998 | 9 s |
-| 24 | 1,000 built to fool the fingerprints | 700 | 18 s |
-| 1,000 | the same | 700 | 265 s |
+| 1,000 | 1,998 that link each strand to the next | 1,998 | 3 s |
+| 1,000 | 1,000 that twist one pair, and then another the other way | 998 | 8 s |
+| 24 | 1,000 built to fool the fingerprints | 700 | 14 s |
+| 1,000 | the same | 700 | 230 s |
 
-Removing the last strand from each of those plans took no longer than planning had, and about 2 s at most. A removal shortens what's left in the same way as planning does, so it can be slow for the same reasons.
-
-When your two lists begin alike, that shared start only adds time in step with its length. It's just checked and followed, so what's said below is about the rest of them.
-
-The search for wasted pairs takes time that grows at least with the square of the length. Planning also reduces the lists, usually twice, so the kinds that are slow to reduce are slow here too.
+Removing the last strand from each of those plans took 3 s at most. A removal shortens what's left in the same way as planning does, so it can be slow for the same reasons.
 
 Planning and removal take memory for your lists, and for reducing them as `Braid.of` does. The needed braid's `crossings()` is only spelled out if it's the plan.
 
-The last two rows are the slowest kind that we found. Wasted pairs are spotted by a cheap fingerprint, and the outcome is checked once against the normal form. If a tangle fools the fingerprint, each pair is checked by itself, so the plan is still right. Those rows have a known tangle of 44 crossings that does, beside 150 wasted pairs around a long plait. No drawn list in the tests has fooled it, but limit the time if your lists come from someone you don't trust.
+When your two lists begin alike, that shared start only adds time in step with its length. For the rest of them, these are the slowest kinds that we know of:
+
+- **Long lists with many wasted pairs,** such as random ones. The search for those pairs takes time that grows with the square of the length.
+- **Lists that are slow to reduce,** such as a plait or two twisted pairs among many strands, or a long chain of links. Planning reduces the lists, usually twice.
+- **Lists that fool the fingerprints,** as in the last two rows. These are the slowest of all. Wasted pairs are spotted by a cheap fingerprint, and the outcome is checked once against the normal form. If a tangle fools the fingerprint, each pair is checked by itself, so the plan is still right. Those rows have a known tangle of 44 crossings that does, beside 150 wasted pairs around a long plait. No drawn list in the tests has fooled it, but limit the time if your lists come from someone you don't trust.

@@ -16,6 +16,19 @@ fn plait(length: Size) -> List<Crossing> {
   List.filled_by(length, i => if i % 2 == 0 { left_over(0) } else { right_over(1) })
 }
 
+fn repeated(pattern: [Crossing], times: Size) -> List<Crossing> {
+  List.filled_by(pattern.size * times, i => pattern[i % pattern.size])
+}
+
+// Links each strand to the next, in alternate directions.
+fn chain(strands: Size) -> List<Crossing> {
+  List.filled_by(2 * (strands - 1), i => if i % 4 < 2 {
+    left_over(i / 2)
+  } else {
+    right_over(i / 2)
+  })
+}
+
 fn undone(crossings: [Crossing]) -> List<Crossing> {
   crossings.reversed().map(crossing => crossing.inverse())
 }
@@ -36,11 +49,11 @@ fn hidden_tangle() -> List<Crossing> {
   undone(one) + undone(other) + one + other
 }
 
-fn time(title: Str, strands: Size, done: [Crossing]) {
+fn time(title: Str, strands: Size, done: [Crossing], wanted: [Crossing] = []) {
   start = Clock.monotonic()
-  plan = Plan.of(strands, done, [])
+  plan = Plan.of(strands, done, wanted)
   taken = Clock.monotonic() - start
-  Console.print("{title}: {strands} strands, {done.size} crossings")
+  Console.print("{title}: {strands} strands, {done.size + wanted.size} crossings")
   Console.print("  {plan.crossings().size} moves in {plan.rounds.size} rounds, in {taken.ms()} ms")
 
   unplugged = Clock.monotonic()
@@ -53,6 +66,16 @@ fn main() {
   for length in [1_000, 10_000] {
     for strands in [3, 10, 24, 1_000] { time("random", strands, random_crossings(strands, length)) }
   }
+
+  time("random", 24, random_crossings(24, 100_000))
+  time("a chain", 1_000, chain(1_000))
+
+  history = random_crossings(3, 200_000)
+  time("a small change", 3, history, history + [left_over(0), left_over(1)])
+
+  rope = repeated([left_over(2), left_over(0), left_over(1)], 1_666)
+  weave = repeated([left_over(1), right_over(0), right_over(1), right_over(2)], 1_250)
+  time("a change of pattern", 4, rope, weave)
 
   time("my own list", 24, random_crossings(24, 200))
   time("its braid's list", 24, Braid.of(24, random_crossings(24, 200)).crossings())

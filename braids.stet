@@ -201,7 +201,6 @@ pub fn Braid.crossings(self) -> List<Crossing> {
     crossings.append(layer.crossings())
   }
 
-  prove crossings == @listing() by { unfold @listing() }
   proof listing_is_the_braid(self)
   prove every other: List<Crossing> {
     if @is_listed_by(other) { crossings.size <= other.size }

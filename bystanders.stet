@@ -26,7 +26,6 @@ pub fn keeping_to(braid: Braid, crossings: [Crossing]) -> List<Crossing> {
   needed = braid.positions()
   spec lean = braid.listing()
   proof listing_is_the_braid(braid)
-  proof then(strands, crossings, [], braid.tangle(), lean, [])
   var kept = copy crossings
   while kept.find_where(crossing => not needed.has(crossing.position)) is some(at) {
     // Each parting keeps the tangle, and drops at least one crossing.

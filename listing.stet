@@ -19,7 +19,6 @@ internal fn Braid.count_crossings(self, limit: Size) -> Size {
   for at in 0..@stack.size {
     invariant count == min(in_twists + all_spelled(layers[..at]).size, limit)
 
-    prove all_spelled(layers) == all_spelled(layers[..at]) + all_spelled(layers[at..])
     if count == limit { break }
     count += @listed_layer(at).count_crossings(limit - count)
   }

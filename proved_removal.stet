@@ -58,6 +58,4 @@ pub proof fn one_key_has_one_removal(
   require one.starts_from(strands, done), other.starts_from(strands, done)
   require one.rounds == other.rounds, every strand in removed { 0 <= strand < strands }
   claim identical(one.without(removed), other.without(removed))
-
-  prove identical(one, other)
 }

@@ -67,7 +67,6 @@ fn sweep(strands: Strands, edit crossings: List<Crossing>, evidence: Evidence) f
   proof stays(strands, crossings)
   var first: Size = crossings.size, misses: Size = 0
   while first > 0 {
-    invariant first <= crossings.size and misses < misses_before_skipping
     invariant if crossings.size == old crossings.size {
       every tried in first..crossings.size { has_no_partner(strands, crossings, tried) }
     }

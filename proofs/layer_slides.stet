@@ -288,8 +288,6 @@ pub proof fn crossed_where_passed(layer: Layer, position: Int) {
     rest = layer.starts_swapped(first)
     disorder_falls(layer, first)
     crossed_where_passed(rest, position)
-    prove spelled(layer) == left(first) + spelled(rest)
-    prove every start in 0..=position { layer.ends[start] == rest.ends[across(first, start)] }
 
     // If none got past, the one that comes from the right would have nowhere to end.
     if first == position and every start in 0..=position { layer.ends[start] <= position } {

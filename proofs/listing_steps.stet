@@ -27,7 +27,6 @@ internal proof fn listing_is_the_braid(braid: Braid) {
   claim all_over(:left, braid.listing()) or left_overs(braid.listing()) == all_spelled(forward).size
 
   backward = braid.stack[..braid.backward_layers()]
-  unfold braid.listing()
   spelling_backward(braid.strands, backward)
   spelling_the_rest(braid, all_undone_singly(lacking(backward)))
 }
@@ -58,7 +57,6 @@ proof fn twists_repeat(strands: Strands, count: Int, position: Int) {
   claim twists(strands, count).size == count.abs() * twist.size
   claim crosses_at(twists(strands, count), position) == (count != 0 and crosses_at(twist, position))
 
-  unfold twists(strands, count)
   undoing_keeps_positions(spelled(half_twist(strands)), position)
   if count != 0 { twists_repeat(strands, count - count.sign(), position) }
 }
@@ -72,7 +70,6 @@ proof fn listing_has_its_parts(braid: Braid, position: Int) {
   claim crosses_at(braid.listing(), position)
     == ((braid.whole_twists() != 0 and crosses_at(twist, position)) or crosses_at(layers, position))
 
-  unfold braid.listing()
   twists_repeat(braid.strands, braid.whole_twists(), position)
   undoing_layers_keeps_positions(lacking(braid.stack[..braid.backward_layers()]), position)
 }

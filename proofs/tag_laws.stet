@@ -61,8 +61,6 @@ proof fn tag_is_the_change(crossing: Crossing, marks: [Mark], factors: [Mark]) {
   claim tag(crossing, marks, factors)
     == (weighed(factors, marks_after(crossing, marks)) - weighed(factors, marks)).floor_mod(prime)
 
-  unfold weighed(factors, marks)
-  unfold weighed(factors, marks_after(crossing, marks))
   total_changes(
     factors,
     marks,
@@ -76,9 +74,7 @@ proof fn tag_is_the_change(crossing: Crossing, marks: [Mark], factors: [Mark]) {
 proof fn pair_keeps_total(x: Mark, y: Mark, a: Mark, b: Mark, over: Side) {
   spec factors = uncrossed(x, y, over)
   spec marks = crossed(a, b, over)
-  claim (x * marks.0 + y * marks.1 - factors.0 * a - factors.1 * b).floor_mod(prime) == 0 by {
-    cases over
-  }
+  claim (x * marks.0 + y * marks.1 - factors.0 * a - factors.1 * b).floor_mod(prime) == 0
 }
 
 proof fn crossing_keeps_sum(crossing: Crossing, marks: [Mark], factors: [Mark]) {
@@ -88,8 +84,6 @@ proof fn crossing_keeps_sum(crossing: Crossing, marks: [Mark], factors: [Mark]) 
 
   at = crossing.position
   (earlier, later) = (factors_before(crossing, factors), marks_after(crossing, marks))
-  unfold weighed(earlier, marks)
-  unfold weighed(factors, later)
   pair_keeps_total(factors[at], factors[at + 1], marks[at], marks[at + 1], crossing.over)
   total_changes(earlier, marks, factors, later, at, marks.size)
 }
@@ -116,7 +110,6 @@ proof fn stretch_keeps_sum(
   if from < to {
     last = crossings[to - 1]
     stretch_keeps_sum(crossings, from, to - 1, straight, marks)
-    prove crossings[from..to][..to - from - 1] == crossings[from..to - 1]
     marking_is_undone(opposite(last), marks_at(crossings, to, straight))
     crossing_keeps_sum(
       last,

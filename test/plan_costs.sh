@@ -4,8 +4,9 @@
 set -eu
 
 # Prints what a call cost, so long as it returned. If it has an `each`, this is the costliest case.
+# Its result is multiplied by 0 so that all the cases that return are printed as one.
 cost() {
-  stet eval tests/plan_costs.tests --cost "$1 * 0" | grep -A 1 -F '* 0 => 0'
+  stet eval tests/plan_costs.tests --cost --for 5m "$1 * 0" | grep -A 1 -F '* 0 => 0'
 }
 
 work() {

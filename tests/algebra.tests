@@ -32,6 +32,15 @@ test "order matters" {
   expect braid(3, [1]).times(braid(3, [2])) != braid(3, [2]).times(braid(3, [1]))
 }
 
+test "appending a braid's copy to it leaves the copy as it was" {
+  var made = braid(3, [1, -2])
+  kept = copy made
+  made.append(kept)
+  made.append(kept)
+  expect made == braid(3, [1, -2, 1, -2, 1, -2])
+  expect "{kept}" == "-1 half twists, then [0, 2, 1], then [1, 2, 0]"
+}
+
 test "braids too thin to cross still multiply and invert" {
   thin = Braid.untangled(each(0, 1))
   expect thin.times(thin.inverse()) == thin

@@ -1,5 +1,5 @@
 import braids { Braid, Problem, left_over, right_over }
-import ./words { braid }
+import ./words { braid, word }
 
 // The count of half twists, and where each layer's strands end.
 fn form(strands: Size, letters: [Int]) -> Text {
@@ -22,6 +22,15 @@ test form {
   2, [-1, -1]           => "-2 []"
   1, []                 => "0 []"
   0, []                 => "0 []"
+}
+
+test "a layer gives its ends, its starts, its count of strands and its crossings" {
+  made = braid(4, [3, 1, 2])
+  expect made.half_twists == 0 and made.layers().size == 1
+
+  layer = made.layers()[0]
+  expect layer.ends == [2, 0, 3, 1] and layer.starts == [1, 3, 0, 2] and layer.strands() == 4
+  expect layer.crossings() == word([1, 3, 2])
 }
 
 test "each way of sliding keeps the braid" {

@@ -82,6 +82,34 @@ test "moves that break no rule are kept, even if planning afresh would take fewe
   expect Plan.of(4, [], wanted).without([1]).crossings() == listed("R1 R0 L1 L0 L0 L0")
 }
 
+test "a removal may leave fewer moves in more rounds" {
+  plan = planned(6, "", "L1 L4 L2 L4 R1 R0 L4 L4 L4 R2 L2 R2 R3 R4 L3")
+  expect plan.crossings().size == 13 and plan.rounds.size == 8
+
+  rest = plan.without([0])
+  expect rest.crossings().size == 10 and rest.rounds.size == 9
+  expect shown(rest.rounds)
+    == "R1 (2 over 1) | L0 (0 over 2), R2 (3 over 1) | R3 (4 over 1) | L2 (3 over 4) | "
+      + "L2 (4 over 3) | L2 (3 over 4) | L2 (4 over 3) | L2 (3 over 4) | L2 (4 over 3)"
+}
+
+test "removing strands in turn may give other moves than removing them together" {
+  plan = planned(5, "", "L2 R1 L0 R3 L1 R0 R1 R2 R3")
+  (in_turn, together) = (plan.without([4]).without([0]), plan.without([4, 0]))
+  expect shown(in_turn.rounds) == "R0 (1 over 0) | R1 (2 over 0) | R1 (0 over 2) | L0 (1 over 0)"
+  expect shown(together.rounds) == "L1 (1 over 2) | R0 (2 over 0) | R0 (0 over 2) | R1 (1 over 2)"
+  expect in_turn != together
+  expect Braid.of(3, in_turn.crossings()) == Braid.of(3, together.crossings())
+}
+
+test "strands can be removed from a small change after a long history" {
+  history = "L0 R1 ".repeat(96_000)
+  plan = planned(3, history, "{history} L0 L1")
+  expect plan.without([0]).rounds.is_empty()
+  expect shown(plan.without([1]).rounds) == "L0 (0 over 1)"
+  expect shown(plan.without([2]).rounds) == "L0 (0 over 1)"
+}
+
 test "any strands can be removed from the plan for a short job" {
   (strands, length) = each((2, 4), (3, 5), (4, 3))
   for crossings in all_words(strands, length) {

@@ -1,6 +1,6 @@
 // Plans of moves. They're judged by the models, which share nothing with the planner.
 
-import braids { Crossing, Plan, left_over, right_over }
+import braids { Braid, Crossing, Plan, left_over, right_over }
 import random
 import ./plan_rules { expect_plan_for, listed, planned, shown, shown_move }
 import ./words { LongSample, Sample, WideSample, all_words, random_word, undone }
@@ -52,6 +52,14 @@ test "a strand that only passed by is left alone" {
 
 test "there are no rounds between two lists for the same tangle" {
   expect planned(3, "L0 L1 L0", "L1 L0 L1").rounds.is_empty()
+}
+
+test "two tangles that share a fingerprint still get a plan from one to the other" {
+  (done, wanted) = (listed("R0 L3 R2 R2 R1 R1 R2"), listed("R0 L1 L1 L3 L2 R1 R1"))
+  expect Braid.of(5, done) != Braid.of(5, wanted)
+  expect shown(Plan.of(5, done, wanted).rounds)
+    == "L2 (4 over 2) | L1 (0 over 2) | L1 (2 over 0) | L2 (2 over 4) | L2 (4 over 2) | "
+      + "L1 (0 over 2) | L1 (2 over 0) | L2 (2 over 4) | R1 (4 over 0) | R1 (0 over 4)"
 }
 
 test "two empty lists need no rounds, on any count of strands" {

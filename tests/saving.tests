@@ -18,6 +18,25 @@ test "a plan's rounds are written as lists of moves" {
   expect json.decode<List<List<Move>>>(text) == rounds
 }
 
+test "a plan with no moves is written as an empty list" {
+  expect json.encode(planned(3, "", "").rounds) == "[]"
+}
+
+test "a crossing's fields are read in any order, and others are ignored" {
+  text = `[{"over":"right","position":1,"robot":"Ada"}]`
+  expect json.decode<List<Crossing>>(text) == listed("R1")
+}
+
+test "a position that isn't an Int is refused" {
+  text = `[{"over":"right","position":` + each(`1.5`, `"1"`, `9223372036854775808`) + `}]`
+  expect json.decode<List<Crossing>>(text) fails json.Error { .. }
+}
+
+test "a move that names a negative strand is refused" {
+  text = `[[{"crossing":{"position":0,"over":"left"},"over":-1,"under":1}]]`
+  expect json.decode<List<List<Move>>>(text) fails json.Error { .. }
+}
+
 test "a side that isn't left or right is refused" {
   side = each(`"up"`, `"Left"`, `""`, `0`, `null`, `["left"]`, `{"left":[]}`, `{"left":null}`)
   expect json.decode<List<Crossing>>(`[{"position":0,"over":` + side + `}]`) fails json.Error { .. }

@@ -1,7 +1,83 @@
-// What a braid's list is like, found without spelling it. The list can be far larger than the
-// braid, and than the list that the braid was made from.
+// A braid's list of crossings. It can be far larger than the braid, and than the list that the
+// braid was made from, so its size and its positions can also be found without spelling it.
 
 part of braids
+
+// Returns a list from which `Braid.of` gives this braid back. Its `right_over`s come before its
+// `left_over`s, and no such list is shorter. Repeated products can make a braid whose list is too
+// long for memory, and then this panics. README.md says how to check first.
+pub fn Braid.crossings(self) -> List<Crossing> {
+  claim terminates
+  claim result == @listing()
+  claim all_fit(@strands, result) and @stands_for(result)
+  claim rights_come_first(result)
+  claim every other: List<Crossing> {
+    if @is_listed_by(other) { result.size <= other.size }
+  }
+
+  backward = @backward_layers()
+  var crossings = spell_backward(@stack[..backward])
+  spell_twists(edit crossings, @strands, @whole_twists())
+  spec twisted = crossings
+  layers = @layers()
+  forward = layers[backward..]
+  for done, layer in forward {
+    invariant crossings == twisted + all_spelled(forward[..done])
+
+    crossings.append(layer.crossings())
+  }
+
+  proof listing_is_the_braid(self)
+  prove every other: List<Crossing> {
+    if @is_listed_by(other) { crossings.size <= other.size }
+  } by {
+    none_is_shorter(self, other)
+  }
+
+  crossings
+}
+
+// Spells these layers, followed by a negative half twist for each. A layer cancels most of its half
+// twist, which is left to undo just the crossings that the layer lacks.
+fn spell_backward(layers: [Layer]) -> List<Crossing> {
+  claim result == all_undone_singly(lacking(layers))
+
+  var crossings = List<Crossing>()
+  for done, layer in layers {
+    invariant crossings == all_undone_singly(lacking(layers[..done]))
+
+    // The earlier layers' half twists are slid past this one.
+    var passed = copy layer
+    if done % 2 != 0 { passed.flip() }
+    crossings.append(spell_inverse(passed.complement()))
+  }
+
+  crossings
+}
+
+fn spell_twists(edit crossings: List<Crossing>, strands: Strands, count: Int) {
+  require count >= -max_half_twists
+  claim crossings == old crossings + twists(strands, count)
+
+  // A half twist has a crossing for every pair of strands, so it's only worked out if it's needed.
+  if count == 0 { return }
+
+  layer = Layer.half_twist(strands)
+  twist = if count > 0 { layer.crossings() } else { spell_inverse(layer) }
+  for done in 0..count.abs() {
+    invariant crossings == old crossings + twists(strands, if count > 0 { done } else { -done })
+
+    crossings.extend(twist)
+  }
+}
+
+fn spell_inverse(layer: Layer) -> List<Crossing> {
+  claim result == undoing(spelled(layer))
+  claim all_fit(layer.ends.size, result) and all_over(:right, result)
+
+  proof undoing_reverses(spelled(layer))
+  layer.crossings().reversed().map(crossing => crossing.inverse())
+}
 
 // Returns the size of `crossings()`, or `limit` if that's less.
 internal fn Braid.count_crossings(self, limit: Size) -> Size {
@@ -51,6 +127,10 @@ internal fn Braid.positions(self) -> Set<Int> {
   positions
 }
 
+// How many of the first layers go with a negative half twist. Nearly every pair may cross in those,
+// only to be uncrossed by the half twist.
+fn Braid.backward_layers(self) -> Size { min(max(-@half_twists, 0), @stack.size) }
+
 // The half twists that no layer cancels.
 fn Braid.whole_twists(self) -> Int { @half_twists + @backward_layers() }
 
@@ -64,6 +144,13 @@ fn Braid.listed_layer(self, at: Size) -> Layer {
   var layer = copy @stack[at]
   if passing % 2 != 0 { layer.flip() }
   if is_backward { layer.complement() } else { layer }
+}
+
+// The claims are written in these terms, which are never compiled.
+
+// Whether these crossings leave this braid, and have their `right_over`s first.
+pub spec fn Braid.is_listed_by(self, crossings: [Crossing]) -> Bool {
+  all_fit(@strands, crossings) and @stands_for(crossings) and rights_come_first(crossings)
 }
 
 // The list that `crossings()` returns, even if it's too long for memory.

@@ -1,4 +1,5 @@
-// Why each change to a Braid adds the crossings that it's meant to.
+// Why each change to a Braid adds the crossings that it's meant to, and why a tangle has only one
+// Braid.
 
 part of braids
 
@@ -130,173 +131,6 @@ proof fn all_undone(braid: Braid, inverse: [Crossing]) {
   cancels_either_way(strands, inverse, braid.tangle())
 }
 
-proof fn spelling_one_backward(
-  strands: Strands,
-  layers: [Layer],
-  done: Int,
-  passed: Layer,
-  so_far: [Crossing],
-) {
-  require all_have(strands, layers), 0 <= done < layers.size
-  require passed == turned([layers[done]], done)[0]
-  require slides(strands, all_spelled(layers[..done]), so_far + twists(strands, done))
-  claim slides(
-    strands,
-    all_spelled(layers[..done + 1]),
-    so_far + undoing(spelled(passed.rest_of_twist())) + twists(strands, done + 1),
-  )
-
-  start = all_spelled(layers[..done + 1])
-  next = spelled(layers[done])
-  passing = twists(strands, done)
-  twist = spelled(half_twist(strands))
-  missing = spelled(passed.rest_of_twist())
-  inside(strands, [], all_spelled(layers[..done]), so_far + passing, next)
-  twists_pass(strands, done, [layers[done]])
-  then(strands, start, so_far, passing + next, spelled(passed) + passing, [])
-  undoing_cancels(strands, missing)
-  then(strands, start, so_far, [], undoing(missing) + missing, spelled(passed) + passing)
-  completes_a_twist(passed)
-  then(strands, start, so_far + undoing(missing), missing + spelled(passed), twist, passing)
-  twists_add(strands, 1, done)
-  then(strands, start, so_far + undoing(missing), twist + passing, twists(strands, done + 1), [])
-}
-
-// After the backward layers come the half twists that are left, and then the other layers.
-proof fn spelling_the_rest(braid: Braid, so_far: [Crossing]) {
-  spec backward = braid.backward_layers()
-  spec forward = all_spelled(turned(braid.stack, braid.half_twists)[backward..])
-  spec whole = so_far + twists(braid.strands, braid.half_twists + backward) + forward
-
-  require all_fit(braid.strands, so_far), all_over(:right, so_far), backward > 0 or so_far == []
-  require slides(
-    braid.strands,
-    all_spelled(braid.stack[..backward]),
-    so_far + twists(braid.strands, backward),
-  )
-
-  claim braid.is_listed_by(whole)
-  claim all_over(:left, whole) or left_overs(whole) == forward.size
-
-  strands = braid.strands
-  cut = braid.backward_layers()
-  rest = braid.stack[cut..]
-  passed = turned(rest, braid.half_twists)
-  borrowed = twists(strands, cut)
-  passing = twists(strands, braid.half_twists)
-  remaining = twists(strands, braid.half_twists + cut)
-  start = braid.tangle()
-  prove passed == turned(braid.stack, braid.half_twists)[cut..]
-  prove all_spelled(braid.stack) == all_spelled(braid.stack[..cut]) + all_spelled(rest)
-  inside(
-    strands,
-    [],
-    all_spelled(braid.stack[..cut]),
-    so_far + borrowed,
-    all_spelled(rest) + passing,
-  )
-  twists_pass(strands, braid.half_twists, passed)
-  flipping_twice(rest)
-  then(
-    strands,
-    start,
-    so_far + borrowed,
-    all_spelled(rest) + passing,
-    passing + all_spelled(passed),
-    [],
-  )
-  twists_add(strands, cut, braid.half_twists)
-  then(strands, start, so_far, borrowed + passing, remaining, all_spelled(passed))
-  back(strands, start, so_far + remaining + all_spelled(passed))
-  spelling_fits(strands, passed)
-  twists_are_one_kind(strands, braid.half_twists + cut)
-  prove left_overs(so_far) == 0 and left_overs(all_spelled(passed)) == all_spelled(passed).size
-}
-
-// Two strands that never meet cross once in each backward layer, and in no other.
-proof fn staying_apart(braid: Braid, a: Int, a_stray: Int, b: Int, b_stray: Int) {
-  require 0 <= a < b < braid.strands, a + a_stray < b - b_stray
-  require braid.stays_within(a, a_stray), braid.stays_within(b, b_stray)
-  claim half_turns_along(braid.tangle(), a, b) == braid.half_twists + braid.backward_layers()
-
-  layers = all_spelled(braid.stack)
-  apart_so_far(braid, a, b, braid.stack.size)
-  following_joins(layers, twists(braid.strands, braid.half_twists), a, b)
-  following_twists(braid.strands, braid.half_twists, end_along(layers, a), end_along(layers, b))
-}
-
-proof fn apart_so_far(braid: Braid, a: Int, b: Int, done: Int) {
-  require 0 <= a < b < braid.strands, 0 <= done <= braid.stack.size
-  require every depth in 0..=done { braid.lane(a, depth) < braid.lane(b, depth) }
-  decreases done
-
-  spec so_far = all_spelled(braid.stack[..done])
-  claim 0 <= end_along(so_far, a) < braid.strands and 0 <= end_along(so_far, b) < braid.strands
-  claim half_turns_along(so_far, a, b) == min(done, braid.backward_layers())
-
-  if done > 0 {
-    apart_so_far(braid, a, b, done - 1)
-    following_one_more(braid.stack, done - 1, a, b)
-    prove braid.lane(a, done - 1) < braid.lane(b, done - 1)
-      and braid.lane(a, done) < braid.lane(b, done)
-  }
-}
-
-proof fn erasing_starts(braid: Braid, is_kept: [Bool]) {
-  require is_kept.size == braid.strands
-  claim slides(kept_count(is_kept), erased([], is_kept), [])
-  claim if kept_count(is_kept) < 2 {
-    slides(kept_count(is_kept), erased(braid.tangle(), is_kept), [])
-  }
-
-  stays(kept_count(is_kept), [])
-  erasing_keeps_count(braid.tangle(), is_kept)
-}
-
-proof fn erasing_one_more(
-  before: Braid,
-  layers: [Layer],
-  done: Int,
-  is_kept: [Bool],
-  kept: Layer,
-  after: Braid,
-) {
-  spec so_far = all_spelled(layers[..done])
-  spec further = all_spelled(layers[..done + 1])
-
-  require 0 <= done < layers.size, layers[done].ends.size == is_kept.size
-  require is_kept_part(kept, layers[done], kept_along(so_far, is_kept)),
-    kept.ends.size == before.strands
-  require before.stands_for(erased(so_far, is_kept)), after.follows(before, spelled(kept))
-
-  claim after.stands_for(erased(further, is_kept))
-  claim kept_along(further, is_kept) == layers[done].carried(kept_along(so_far, is_kept))
-
-  above = all_spelled(layers[..done])
-  here = kept_along(above, is_kept)
-  erasing_joins(above, spelled(layers[done]), is_kept)
-  layer_erases(kept, layers[done], here)
-  extending(before, erased(above, is_kept), spelled(kept), after)
-  replacing_end(after, erased(above, is_kept), spelled(kept), erased(spelled(layers[done]), here))
-}
-
-proof fn erasing_ends(braid: Braid, is_kept: [Bool], before: Braid, after: Braid) {
-  require is_kept.size == braid.strands, before.strands == kept_count(is_kept)
-  require before.stands_for(erased(all_spelled(braid.stack), is_kept))
-  require after.follows(before, twists(before.strands, braid.half_twists))
-  claim after.stands_for(erased(braid.tangle(), is_kept))
-
-  above = all_spelled(braid.stack)
-  here = kept_along(above, is_kept)
-  all_twists = twists(braid.strands, braid.half_twists)
-  kept_twists = twists(before.strands, braid.half_twists)
-  erasing_joins(above, all_twists, is_kept)
-  erasing_keeps_count(above, is_kept)
-  twists_erase(braid.strands, braid.half_twists, here)
-  extending(before, erased(above, is_kept), kept_twists, after)
-  replacing_end(after, erased(above, is_kept), kept_twists, erased(all_twists, here))
-}
-
 // A tangle has only one braid that stands for it.
 internal proof fn only_one_stands_for(a: Braid, b: Braid, crossings: [Crossing]) {
   require a.strands == b.strands, a.stands_for(crossings), b.stands_for(crossings)
@@ -329,31 +163,5 @@ proof fn only_one_is_untangled(braid: Braid) {
 
   if braid.stands_for([]) {
     only_one_stands_for(braid, Braid { strands: braid.strands, stack: [], half_twists: 0 }, [])
-  }
-}
-
-// Lists for one tangle all have the same balance, so the one with the fewest left_overs is
-// shortest.
-internal proof fn none_is_shorter(braid: Braid, other: [Crossing]) {
-  require braid.is_listed_by(other)
-  claim braid.listing().size <= other.size
-
-  strands = braid.strands
-  listing_is_the_braid(braid)
-  sliding_keeps_balance(strands, braid.listing(), braid.tangle())
-  sliding_keeps_balance(strands, other, braid.tangle())
-  if strands >= 2 {
-    layers = turned(braid.stack, braid.half_twists)
-    twists_go_first(braid)
-    then(
-      strands,
-      twists(strands, braid.half_twists) + all_spelled(layers),
-      [],
-      braid.tangle(),
-      other,
-      [],
-    )
-    flipping_keeps_normal(strands, braid.stack)
-    form_has_fewest_left_overs(strands, braid.half_twists, layers, other)
   }
 }

@@ -2,6 +2,38 @@
 
 part of braids
 
+proof fn spelling_one_backward(
+  strands: Strands,
+  layers: [Layer],
+  done: Int,
+  passed: Layer,
+  so_far: [Crossing],
+) {
+  require all_have(strands, layers), 0 <= done < layers.size
+  require passed == turned([layers[done]], done)[0]
+  require slides(strands, all_spelled(layers[..done]), so_far + twists(strands, done))
+  claim slides(
+    strands,
+    all_spelled(layers[..done + 1]),
+    so_far + undoing(spelled(passed.rest_of_twist())) + twists(strands, done + 1),
+  )
+
+  start = all_spelled(layers[..done + 1])
+  next = spelled(layers[done])
+  passing = twists(strands, done)
+  twist = spelled(half_twist(strands))
+  missing = spelled(passed.rest_of_twist())
+  inside(strands, [], all_spelled(layers[..done]), so_far + passing, next)
+  twists_pass(strands, done, [layers[done]])
+  then(strands, start, so_far, passing + next, spelled(passed) + passing, [])
+  undoing_cancels(strands, missing)
+  then(strands, start, so_far, [], undoing(missing) + missing, spelled(passed) + passing)
+  completes_a_twist(passed)
+  then(strands, start, so_far + undoing(missing), missing + spelled(passed), twist, passing)
+  twists_add(strands, 1, done)
+  then(strands, start, so_far + undoing(missing), twist + passing, twists(strands, done + 1), [])
+}
+
 proof fn spelling_backward(strands: Strands, layers: [Layer]) {
   require all_have(strands, layers)
   decreases layers.size
@@ -20,6 +52,57 @@ proof fn spelling_backward(strands: Strands, layers: [Layer]) {
   }
 }
 
+// After the backward layers come the half twists that are left, and then the other layers.
+proof fn spelling_the_rest(braid: Braid, so_far: [Crossing]) {
+  spec backward = braid.backward_layers()
+  spec forward = all_spelled(turned(braid.stack, braid.half_twists)[backward..])
+  spec whole = so_far + twists(braid.strands, braid.half_twists + backward) + forward
+
+  require all_fit(braid.strands, so_far), all_over(:right, so_far), backward > 0 or so_far == []
+  require slides(
+    braid.strands,
+    all_spelled(braid.stack[..backward]),
+    so_far + twists(braid.strands, backward),
+  )
+
+  claim braid.is_listed_by(whole)
+  claim all_over(:left, whole) or left_overs(whole) == forward.size
+
+  strands = braid.strands
+  cut = braid.backward_layers()
+  rest = braid.stack[cut..]
+  passed = turned(rest, braid.half_twists)
+  borrowed = twists(strands, cut)
+  passing = twists(strands, braid.half_twists)
+  remaining = twists(strands, braid.half_twists + cut)
+  start = braid.tangle()
+  prove passed == turned(braid.stack, braid.half_twists)[cut..]
+  prove all_spelled(braid.stack) == all_spelled(braid.stack[..cut]) + all_spelled(rest)
+  inside(
+    strands,
+    [],
+    all_spelled(braid.stack[..cut]),
+    so_far + borrowed,
+    all_spelled(rest) + passing,
+  )
+  twists_pass(strands, braid.half_twists, passed)
+  flipping_twice(rest)
+  then(
+    strands,
+    start,
+    so_far + borrowed,
+    all_spelled(rest) + passing,
+    passing + all_spelled(passed),
+    [],
+  )
+  twists_add(strands, cut, braid.half_twists)
+  then(strands, start, so_far, borrowed + passing, remaining, all_spelled(passed))
+  back(strands, start, so_far + remaining + all_spelled(passed))
+  spelling_fits(strands, passed)
+  twists_are_one_kind(strands, braid.half_twists + cut)
+  prove left_overs(so_far) == 0 and left_overs(all_spelled(passed)) == all_spelled(passed).size
+}
+
 internal proof fn listing_is_the_braid(braid: Braid) {
   spec forward = turned(braid.stack, braid.half_twists)[braid.backward_layers()..]
 
@@ -29,6 +112,32 @@ internal proof fn listing_is_the_braid(braid: Braid) {
   backward = braid.stack[..braid.backward_layers()]
   spelling_backward(braid.strands, backward)
   spelling_the_rest(braid, all_undone_singly(lacking(backward)))
+}
+
+// Lists for one tangle all have the same balance, so the one with the fewest left_overs is
+// shortest.
+internal proof fn none_is_shorter(braid: Braid, other: [Crossing]) {
+  require braid.is_listed_by(other)
+  claim braid.listing().size <= other.size
+
+  strands = braid.strands
+  listing_is_the_braid(braid)
+  sliding_keeps_balance(strands, braid.listing(), braid.tangle())
+  sliding_keeps_balance(strands, other, braid.tangle())
+  if strands >= 2 {
+    layers = turned(braid.stack, braid.half_twists)
+    twists_go_first(braid)
+    then(
+      strands,
+      twists(strands, braid.half_twists) + all_spelled(layers),
+      [],
+      braid.tangle(),
+      other,
+      [],
+    )
+    flipping_keeps_normal(strands, braid.stack)
+    form_has_fewest_left_overs(strands, braid.half_twists, layers, other)
+  }
 }
 
 proof fn undoing_keeps_positions(tangle: [Crossing], position: Int) {

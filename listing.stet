@@ -16,15 +16,20 @@ pub fn Braid.crossings(self) -> List<Crossing> {
   }
 
   backward = @backward_layers()
-  var crossings = spell_backward(@stack[..backward])
+  spec layers = @listed_layers()
+  var crossings = List<Crossing>()
+  for at in 0..backward {
+    invariant crossings == all_undone_singly(layers[..at])
+
+    crossings.append(spell_inverse(@listed_layer(at)))
+  }
+
   spell_twists(edit crossings, @strands, @whole_twists())
   spec twisted = crossings
-  layers = @layers()
-  forward = layers[backward..]
-  for done, layer in forward {
-    invariant crossings == twisted + all_spelled(forward[..done])
+  for at in backward..@stack.size {
+    invariant crossings == twisted + all_spelled(layers[backward..at])
 
-    crossings.append(layer.crossings())
+    crossings.append(@listed_layer(at).crossings())
   }
 
   proof listing_is_the_braid(self)
@@ -32,24 +37,6 @@ pub fn Braid.crossings(self) -> List<Crossing> {
     if @is_listed_by(other) { crossings.size <= other.size }
   } by {
     none_is_shorter(self, other)
-  }
-
-  crossings
-}
-
-// Spells these layers, followed by a negative half twist for each. A layer cancels most of its half
-// twist, which is left to undo just the crossings that the layer lacks.
-fn spell_backward(layers: [Layer]) -> List<Crossing> {
-  claim result == all_undone_singly(lacking(layers))
-
-  var crossings = List<Crossing>()
-  for done, layer in layers {
-    invariant crossings == all_undone_singly(lacking(layers[..done]))
-
-    // The earlier layers' half twists are slid past this one.
-    var passed = copy layer
-    if done % 2 != 0 { passed.flip() }
-    crossings.append(spell_inverse(passed.complement()))
   }
 
   crossings
@@ -134,12 +121,16 @@ fn Braid.backward_layers(self) -> Size { min(max(-@half_twists, 0), @stack.size)
 // The half twists that no layer cancels.
 fn Braid.whole_twists(self) -> Int { @half_twists + @backward_layers() }
 
-// Returns the layer whose crossings the list makes, or undoes, for this one of the stack.
+// Returns the layer whose crossings the list makes, or undoes, for this one of the stack. A
+// backward layer cancels most of its half twist, which is left to undo just the crossings that the
+// layer lacks.
 fn Braid.listed_layer(self, at: Size) -> Layer {
   require at < @stack.size
   claim result == @listed_layers()[at] and result.ends.size == @strands
 
   is_backward = at < @backward_layers()
+
+  // A backward layer is only passed by the earlier layers' half twists, and the rest by them all.
   passing = if is_backward { at } else { @half_twists }
   var layer = copy @stack[at]
   if passing % 2 != 0 { layer.flip() }

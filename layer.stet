@@ -260,23 +260,13 @@ fn Layer.followed_by(self, next: Layer) -> Layer {
 pub fn Layer.crossings(self) -> List<Crossing> {
   claim result == spelled(self)
 
-  var rest = copy self, crossings = List<Crossing>(), position: Size = 0
-  while position + 1 < @strands() {
+  var walk = Walk { rest: self }, crossings = List<Crossing>()
+  while walk.next() is some(crossing) {
     // What's been listed, and what's left, make up the whole layer.
-    invariant crossings + spelled(rest) == spelled(self)
-    invariant every earlier in 0..position { not rest.begins_at(earlier) }
-    decreases (disorder(rest), @ends.size - position)
+    invariant crossings + spelled(walk.rest) == spelled(self)
+    decreases spelled(walk.rest).size
 
-    if rest.can_begin_at(position) {
-      prove first_crossing(rest) == position
-      proof { disorder_falls(rest, position) }
-
-      rest.swap_starts(position)
-      crossings.push(Crossing { position, over: :left })
-      if position > 0 { position -= 1 }
-    } else {
-      position += 1
-    }
+    crossings.push(crossing)
   }
 
   crossings
@@ -287,23 +277,42 @@ internal fn Layer.count_crossings(take self, limit: Size) -> Size {
   claim result == min(spelled(self).size, limit)
 
   spec whole = spelled(self).size
-  var count: Size = 0, position: Size = 0
-  while position + 1 < @strands() and count < limit {
-    invariant count + spelled(self).size == whole
-    invariant every earlier in 0..position { not @begins_at(earlier) }
-    decreases (limit - count, @ends.size - position)
+  var walk = Walk { rest: self }, count: Size = 0
+  while count < limit and walk.next() is not none {
+    invariant count + spelled(walk.rest).size == whole
 
-    if @can_begin_at(position) {
-      proof any_first_crossing(self, position)
-      @swap_starts(position)
-      count += 1
-      if position > 0 { position -= 1 }
-    } else {
-      position += 1
-    }
+    count += 1
   }
 
   count
+}
+
+// Takes a layer apart, one crossing at a time. What's left can't begin to the left of `position`.
+type Walk { rest: Layer, position: Size = 0 }
+  claim every earlier in 0..@position { not @rest.begins_at(earlier) }
+
+// Takes off the leftmost crossing that can come next, if any are left.
+fn Walk.next(edit self) -> Crossing? {
+  claim match result {
+    some(crossing) => spelled(old @rest) == [crossing] + spelled(@rest)
+    none => spelled(old @rest) == []
+  }
+
+  while @position + 1 < @rest.strands() {
+    position = @position
+    if @rest.can_begin_at(position) {
+      prove first_crossing(@rest) == position
+      @rest.swap_starts(position)
+
+      // That may have freed the crossing on its left.
+      if position > 0 { @position -= 1 }
+      return Crossing { position, over: :left }
+    }
+
+    @position += 1
+  }
+
+  none
 }
 
 // Adds the positions that `crossings()` uses, which are those that some strand has to get past.

@@ -1,7 +1,7 @@
 // Takes out the crossings at positions that a tangle doesn't need.
 
 import ./braids { Braid, listing_is_the_braid }
-import ./closing_up { are_ranks, kept_count, rank, ranks_rise }
+import ./closing_up { kept_count, rank, ranks_rise }
 import ./counting { all_over, rights_come_first }
 import ./crossing { Crossing }
 import ./erasing {
@@ -13,6 +13,7 @@ import ./sliding {
   Route, Slide, Step, all_fit, back, basic, chain, inside, leads, left, opposite, slides, stays,
   then,
 }
+import ./tally { Tally, first_strands }
 
 part proofs/parting_laws
 
@@ -51,33 +52,17 @@ fn parted(strands: Strands, crossings: [Crossing], lefts: Size) -> List<Crossing
   proved require all_fit(strands, crossings), lefts <= strands
   claim result == pulled_clear(crossings, first_strands(strands, lefts))
 
-  // How many strands of the left group are before each position, as the two groups mingle.
-  var before: List<Size> = List.filled_by(strands + 1, at => min(at, lefts))
-  var kept = List<Crossing>()
+  var left_group = Tally.of_first(strands, lefts), kept = List<Crossing>()
   spec start = first_strands(strands, lefts)
-  prove every at in 0..=strands { rank(start, at) == min(at, lefts) }
+  for at, crossing in crossings {
+    invariant left_group.is_member == kept_along(crossings[..at], start)
+    invariant kept == pulled_clear(crossings[..at], start)
 
-  for done, crossing in crossings {
-    invariant are_ranks(before, kept_along(crossings[..done], start))
-    invariant kept == pulled_clear(crossings[..done], start)
-
-    at = crossing.position
-    spec is_left = kept_along(crossings[..done], start)
-    proof parting_one_more(crossings, done, start)
-    prove before[at] == rank(is_left, at)
-      and before[at + 1] == rank(is_left, at + 1)
-      and before[at + 2] == rank(is_left, at + 2)
-    prove every i in 0..=strands {
-      rank(kept_after(at, is_left), i)
-        == if i == at + 1 { before[at] + before[at + 2] - before[at + 1] } else { before[i] }
-    } by {
-      crossing_shifts_one_rank(at, is_left, i)
-    }
-
-    match before[at + 2] - before[at] {
-      2 => kept.push(Crossing { ..crossing, position: before[at] })
-      0 => kept.push(Crossing { ..crossing, position: lefts + at - before[at] })
-      else => before[at + 1] = before[at] + before[at + 2] - before[at + 1]
+    proof parting_one_more(crossings, at, start)
+    match left_group.cross(crossing.position) {
+      :members(position) => kept.push(Crossing { ..crossing, position })
+      :outsiders(position) => kept.push(Crossing { ..crossing, position: lefts + position })
+      :one_of_each => {}
     }
   }
 

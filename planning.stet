@@ -4,9 +4,7 @@ import json { Json }
 import ./braids {
   Braid, Problem, first_bad_crossing, first_bad_strand, listing_is_the_braid, none_is_shorter,
 }
-import ./bystanders {
-  crosses_at, first_strands, keeping_to, keeps_to, parting_at_a_bystander, pulled_clear,
-}
+import ./bystanders { crosses_at, keeping_to, keeps_to, parting_at_a_bystander, pulled_clear }
 import ./closing_up { kept_count }
 import ./commuting { has_no_wasted_pair, is_wasted_pair }
 import ./counting { rights_come_first }
@@ -21,6 +19,7 @@ import ./rounds { are_tight, in_rounds, in_turn }
 import ./sliding {
   all_fit, back, chain, inside, slides, stays, then, undoing, undoing_cancels, undoing_reverses,
 }
+import ./tally { first_strands }
 import ./wasted_pairs { without_wasted_pairs }
 
 part proofs/plan_steps

@@ -5,6 +5,7 @@ import ./crossing { Crossing }
 import ./erasing { all_but, crossing_shifts_one_rank, erased, kept_after, kept_along, remnant }
 import ./layer { Strands }
 import ./sliding { all_fit }
+import ./tally { Tally }
 
 part proofs/pulling_steps
 
@@ -23,17 +24,15 @@ pub fn among_the_rest(strands: Strands, crossings: [Crossing], removed: [Int]) -
     is_kept[strand] = false
   }
 
-  // How many of the strands that are kept are before each position.
-  var before = ranks(is_kept), rest = List<Crossing>()
-  for done, crossing in crossings {
-    invariant are_ranks(before, kept_along(crossings[..done], is_kept))
-    invariant rest == erased(crossings[..done], is_kept)
+  var kept = Tally.of(is_kept), rest = List<Crossing>()
+  for at, crossing in crossings {
+    invariant kept.is_member == kept_along(crossings[..at], is_kept)
+    invariant rest == erased(crossings[..at], is_kept)
 
-    at = crossing.position
-    proof erasing_the_next(crossings, done, is_kept)
-    proof ranks_after(at, kept_along(crossings[..done], is_kept), before)
-    if before[at + 2] - before[at] == 2 { rest.push(Crossing { ..crossing, position: before[at] }) }
-    before[at + 1] = before[at] + before[at + 2] - before[at + 1]
+    proof erasing_the_next(crossings, at, is_kept)
+    if kept.cross(crossing.position) is :members(position) {
+      rest.push(Crossing { ..crossing, position })
+    }
   }
 
   rest

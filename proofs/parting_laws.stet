@@ -3,15 +3,6 @@
 
 part of bystanders
 
-// Says of each strand whether it's one of the first `lefts`.
-pub spec fn first_strands(strands: Strands, lefts: Int) -> [Bool] {
-  opaque
-
-  claim result.size == strands and every at in 0..strands { result[at] == (at < lefts) }
-
-  range_list(0, strands).map(at => at < lefts)
-}
-
 // The crossings within each of two groups of strands, with one group set to the left of the other.
 pub spec fn pulled_clear(tangle: [Crossing], is_left: [Bool]) -> [Crossing] {
   opaque

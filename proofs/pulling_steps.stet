@@ -1,4 +1,4 @@
-// Why a count of the kept strands before each position is enough to pull the others out.
+// Why strands can be pulled out one crossing at a time, and how many are left.
 
 part of pulling_out
 
@@ -9,19 +9,6 @@ proof fn erasing_the_next(tangle: [Crossing], done: Int, start: [Bool]) {
   claim kept_along(tangle[..done + 1], start) == kept_after(tangle[done].position, is_kept)
   claim erased(tangle[..done + 1], start)
     == erased(tangle[..done], start) + remnant(tangle[done], is_kept)
-}
-
-proof fn ranks_after(at: Int, is_kept: [Bool], before: [Size]) {
-  require 0 <= at < is_kept.size - 1, are_ranks(before, is_kept)
-  claim (before[at + 2] - before[at] == 2) == (is_kept[at] and is_kept[at + 1])
-  claim before[at] <= before[at + 1] <= before[at + 2]
-  claim every i in 0..before.size {
-    rank(kept_after(at, is_kept), i)
-      == if i == at + 1 { before[at] + before[at + 2] - before[at + 1] } else { before[i] }
-  } by {
-    // Only the count between the two strands that cross can change.
-    crossing_shifts_one_rank(at, is_kept, i)
-  }
 }
 
 // `gone` has each removed strand before `end`, once.

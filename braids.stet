@@ -19,6 +19,7 @@ import ./following {
 import ./layer { half_twist, is_kept_part }
 import ./planning
 import ./proofs/uniqueness { form_has_fewest_left_overs, forms_are_unique }
+import ./pulling_out { which_are_kept }
 import ./sliding {
   all_fit, back, cancels_either_way, chain, inside, move_across, slides, stays, then, undoing,
   undoing_cancels, undoing_reverses,
@@ -165,8 +166,14 @@ pub fn Braid.layers(self) -> List<Layer> {
   layers
 }
 
-fn Braid.checked_strand(self, strand: Int) -> Size fails Problem {
-  if 0 <= strand < @strands { strand } else { fail :no_such_strand(strand) }
+// Refuses the first of the named strands that isn't there.
+internal fn check_strands(strands: Strands, named: [Int]) fails Problem {
+  claim succeeds == every strand in named { 0 <= strand < strands }
+  claim if first_bad_strand(strands, named) is some(bad) { fails :no_such_strand(bad) }
+
+  if named.first_where(strand => not (0 <= strand < strands)) is some(bad) {
+    fail :no_such_strand(bad)
+  }
 }
 
 // The claims are written in these terms, which are never compiled.

@@ -2,7 +2,8 @@
 
 import json { Json }
 import ./braids {
-  Braid, Problem, first_bad_crossing, first_bad_strand, listing_is_the_braid, none_is_shorter,
+  Braid, Problem, check_strands, first_bad_crossing, first_bad_strand, listing_is_the_braid,
+  none_is_shorter,
 }
 import ./bystanders { crosses_at, keeping_to, keeps_to, parting_at_a_bystander, pulled_clear }
 import ./closing_up { kept_count }
@@ -83,10 +84,10 @@ pub fn Plan.without(self, removed: [Int]) -> Plan fails Problem {
     result.makes(kept_count(kept), erased(@done, kept), erased(@tangle(), kept_along(@done, kept)))
   }
 
-  if removed.first_where(strand => not (0 <= strand < @strands)) is some(bad) {
-    fail :no_such_strand(bad)
-  }
+  check_strands(@strands, removed)
 
+  // Removing no strands has to give an equal plan, but shortening it again is only proved to give
+  // one for the same tangle. This also saves listing the strands, which may not fit in memory.
   if removed.is_empty() {
     proof erasing_nothing(@done, kept)
     proof erasing_nothing(@tangle(), kept)
@@ -94,13 +95,12 @@ pub fn Plan.without(self, removed: [Int]) -> Plan fails Problem {
     return self
   }
 
-  done = among_the_rest(@strands, @done, removed)
-  whole = among_the_rest(@strands, @done + @crossings(), removed)
+  (done, moves) = among_the_rest(@strands, @done, @crossings(), removed)
   proof erasing_joins(@done, @tangle(), kept)
   proof erasing_keeps_count(@done + @tangle(), kept)
 
   // Some of the moves that are left may only have been needed because of a strand that's gone.
-  Plan.making(count_the_rest(@strands, removed), done, whole[done.size..])
+  Plan.making(count_the_rest(@strands, removed), done, moves)
 }
 
 // Returns the moves' crossings, round by round.

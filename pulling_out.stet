@@ -9,28 +9,58 @@ import ./tally { Tally }
 
 part proofs/pulling_steps
 
-// Returns the crossings between strands that aren't removed, at their positions among those.
-pub fn among_the_rest(strands: Strands, crossings: [Crossing], removed: [Int]) -> List<Crossing> {
-  proved require all_fit(strands, crossings), every strand in removed { 0 <= strand < strands }
-  claim result == erased(crossings, all_but(strands, removed))
-
-  // With no crossings, there may be more strands than there's memory to list.
-  if crossings.is_empty() { return [] }
+// Says of each strand whether it's kept.
+pub fn which_are_kept(strands: Strands, removed: [Int]) -> List<Bool> {
+  proved require every strand in removed { 0 <= strand < strands }
+  claim result == all_but(strands, removed)
 
   var is_kept = List.filled(strands, true)
-  for done, strand in removed {
-    invariant is_kept == all_but(strands, removed[..done])
+  for at, strand in removed {
+    invariant is_kept == all_but(strands, removed[..at])
 
     is_kept[strand] = false
   }
 
-  var kept = Tally.of(is_kept), rest = List<Crossing>()
-  for at, crossing in crossings {
-    invariant kept.is_member == kept_along(crossings[..at], is_kept)
-    invariant rest == erased(crossings[..at], is_kept)
+  is_kept
+}
 
-    proof erasing_the_next(crossings, at, is_kept)
-    if kept.cross(crossing.position) is :members(position) {
+// Follows the strands through one list and then another. Returns each list's crossings between
+// strands that aren't removed, at their positions among those.
+pub fn among_the_rest(
+  strands: Strands,
+  first: [Crossing],
+  second: [Crossing],
+  removed: [Int],
+) -> (List<Crossing>, List<Crossing>) {
+  proved require all_fit(strands, first), all_fit(strands, second)
+  proved require every strand in removed { 0 <= strand < strands }
+
+  spec is_kept = all_but(strands, removed)
+  claim result.0 == erased(first, is_kept)
+  claim result.1 == erased(second, kept_along(first, is_kept))
+
+  // With no crossings, there may be more strands than there's memory to list.
+  if first.is_empty() and second.is_empty() { return ([], []) }
+
+  var kept = Tally.of(which_are_kept(strands, removed))
+  from_first = among_members(edit kept, first)
+  (from_first, among_members(edit kept, second))
+}
+
+// Follows a group through these crossings, and returns the ones between two of its strands.
+fn among_members(edit group: Tally, crossings: [Crossing]) -> List<Crossing> {
+  proved require all_fit(group.is_member.size, crossings), group.is_member.size <= 1 << 48
+
+  spec start = old group.is_member
+  claim result == erased(crossings, start) and group.is_member == kept_along(crossings, start)
+
+  var rest = List<Crossing>()
+  for at, crossing in crossings {
+    invariant group.is_member == kept_along(crossings[..at], start)
+    invariant rest == erased(crossings[..at], start)
+
+    proof erasing_the_next(crossings, at, start)
+    if group.cross(crossing.position) is :members(position) {
       rest.push(Crossing { ..crossing, position })
     }
   }

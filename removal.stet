@@ -13,14 +13,8 @@ pub fn Braid.without(self, removed: [Int]) -> Braid fails Problem {
     result.strands == kept_count(kept) and result.stands_for(erased(@tangle(), kept))
   }
 
-  var is_kept = List.filled(@strands, true)
-  for done, strand in removed {
-    invariant is_kept == all_but(@strands, removed[..done])
-
-    is_kept[@checked_strand(strand)] = false
-  }
-
-  @keeping(is_kept)
+  check_strands(@strands, removed)
+  @keeping(which_are_kept(@strands, removed))
 }
 
 fn Braid.keeping(self, is_kept: [Bool]) -> Braid {

@@ -11,7 +11,8 @@ pub fn Braid.end_of(self, strand: Int) -> Size fails Problem {
   claim if fails { fails :no_such_strand(strand) }
   claim if succeeds { result == end_along(@tangle(), strand) }
 
-  @follow(@checked_strand(strand))
+  check_strands(@strands, [strand])
+  @follow(strand)
 }
 
 // Returns where each strand ends. Strands can end where they started and still be tangled.
@@ -29,7 +30,8 @@ pub fn Braid.half_turns(self, first: Int, second: Int) -> Int fails Problem {
   claim if first_bad_strand(@strands, [first, second]) is some(bad) { fails :no_such_strand(bad) }
   claim if succeeds { result == half_turns_along(@tangle(), first, second) }
 
-  @count_half_turns(@checked_strand(first), @checked_strand(second))
+  check_strands(@strands, [first, second])
+  @count_half_turns(first, second)
 }
 
 // Returns the pairs whose half turns don't come to 0, in order. There may be none in a braid that's

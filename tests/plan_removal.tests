@@ -44,6 +44,11 @@ test "no strands may be removed, or all of them" {
   expect plan.without([0, 1, 2]).rounds.is_empty()
 }
 
+test "removing no strands needs no memory for them" {
+  plan = planned(1 << 48, "L0", "L0")
+  expect plan.without([]) == plan
+}
+
 test "a refusal names the first strand that isn't there, even if there are no rounds" {
   plan = planned(3, each("L0 R1", "L0 R0", ""), "")
   expect plan.without([1, 3, -1]) fails :no_such_strand(3)

@@ -47,3 +47,7 @@ test "a strand that isn't there can't be removed" {
   bad = each(-1, 3, Int.min_value())
   expect braid(3, [1]).without([0, bad]) fails :no_such_strand(bad)
 }
+
+test "it's refused even if there are too many strands to list" {
+  expect Braid.untangled(1 << 48).without([-1]) fails :no_such_strand(-1)
+}

@@ -5,9 +5,8 @@ pub module
 
 must not panic
 
-import ./bystanders { crosses_at }
 import ./closing_up { count_kept, kept_count }
-import ./counting { all_over, left_overs, rights_come_first, sliding_keeps_balance }
+import ./counting { all_over, crosses_at, left_overs, rights_come_first, sliding_keeps_balance }
 import ./crossing
 import ./erasing {
   all_but, erased, erasing_joins, erasing_keeps_count, kept_along, layer_erases, twists_erase,

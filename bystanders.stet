@@ -2,7 +2,7 @@
 
 import ./braids { Braid, listing_is_the_braid }
 import ./closing_up { kept_count, rank, ranks_rise }
-import ./counting { all_over, rights_come_first }
+import ./counting { all_over, crosses_at, keeps_to, rights_come_first }
 import ./crossing { Crossing }
 import ./erasing {
   crossing_shifts_one_rank, erasing_joins, erasing_keeps_count, kept_after, kept_along,
@@ -67,13 +67,4 @@ fn parted(strands: Strands, crossings: [Crossing], lefts: Size) -> List<Crossing
   }
 
   kept
-}
-
-pub spec fn crosses_at(tangle: [Crossing], position: Int) -> Bool {
-  any crossing in tangle { crossing.position == position }
-}
-
-// Whether a tangle only has crossings at positions where `lean` has.
-pub spec fn keeps_to(lean: [Crossing], tangle: [Crossing]) -> Bool {
-  every crossing in tangle { crosses_at(lean, crossing.position) }
 }

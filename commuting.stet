@@ -3,6 +3,7 @@
 import ./crossing { Crossing }
 import ./layer { across }
 import ./sliding { all_fit, back, basic, chain, inside, opposite, slides, stays, then }
+import ./wasting { has_no_wasted_pair, is_wasted_pair }
 
 part proofs/commuting_laws
 
@@ -19,23 +20,6 @@ pub spec fn all_apart(tangle: [Crossing], crossing: Crossing) -> Bool {
 pub spec fn are_side_by_side(round: [Crossing]) -> Bool {
   every later in 0..round.size {
     every earlier in 0..later { round[earlier].position + 1 < round[later].position }
-  }
-}
-
-// Whether leaving out these two crossings would leave the same tangle.
-pub spec fn is_wasted_pair(strands: Int, tangle: [Crossing], first: Int, last: Int) -> Bool {
-  0 <= first < last < tangle.size and slides(strands, tangle, tangle.without(last).without(first))
-}
-
-pub spec fn has_no_partner(strands: Int, crossings: [Crossing], first: Int) -> Bool {
-  every last in first + 1..crossings.size { not is_wasted_pair(strands, crossings, first, last) }
-}
-
-pub spec fn has_no_wasted_pair(strands: Int, tangle: [Crossing]) -> Bool {
-  opaque
-
-  every last in 0..tangle.size {
-    every first in 0..last { not is_wasted_pair(strands, tangle, first, last) }
   }
 }
 

@@ -1,4 +1,4 @@
-// How many crossings of each kind a list has, and in what order. None of this is compiled.
+// How many crossings of each kind a list has, in what order, and where. None of this is compiled.
 
 import ./crossing { Crossing, Side }
 import ./sliding { Route, Step, leads, slides }
@@ -25,3 +25,12 @@ pub spec fn left_overs(tangle: [Crossing]) -> Int {
 
 // The `left_over`s, less the `right_over`s.
 pub spec fn balance(tangle: [Crossing]) -> Int { 2 * left_overs(tangle) - tangle.size }
+
+pub spec fn crosses_at(tangle: [Crossing], position: Int) -> Bool {
+  any crossing in tangle { crossing.position == position }
+}
+
+// Whether a tangle only has crossings at positions where `lean` has.
+pub spec fn keeps_to(lean: [Crossing], tangle: [Crossing]) -> Bool {
+  every crossing in tangle { crosses_at(lean, crossing.position) }
+}

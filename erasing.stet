@@ -4,11 +4,11 @@ import ./closing_up { kept_count, nth_kept, rank, rank_is_undone, ranks_rise }
 import ./crossing { Crossing }
 import ./layer { Layer, Strands, across, half_twist, is_kept_part, straight }
 import ./sliding {
-  Route, Slide, Step, all_fit, back, basic, chain, inside, leads, left, opposite, slides, stays,
-  then,
+  Route, Slide, Step, all_fit, back, basic, chain, drop_last, inside, leads, left, opposite, slides,
+  stays, then,
 }
 import ./spelling {
-  any_first_crossing, disorder, disorder_falls, drop_last, first_crossing, no_crossing_is_straight,
+  any_first_crossing, disorder, disorder_falls, first_crossing, no_crossing_is_straight,
   one_more_twist, spelled, straight_is_empty, twists,
 }
 

@@ -4,11 +4,10 @@
 // Each strand carries a number, and when it passes under another, some of that one's is mixed in.
 // This is Burau's representation, modulo a prime.
 
-import ./commuting { has_no_partner, is_wasted_pair }
 import ./crossing { Crossing, Side }
 import ./layer { Strands }
 import ./sliding { Route, Slide, Step, all_fit, leads, left, opposite, slides }
-import ./wasted_pairs { only_the_stretch_matters }
+import ./wasting { has_no_partner, is_wasted_pair, only_the_stretch_matters }
 
 part tags, proofs/fingerprint_laws, proofs/tag_laws
 

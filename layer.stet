@@ -1,13 +1,12 @@
 // Simple layers, which are what a normal form is made of.
 
-import ./bystanders { crosses_at }
 import ./closing_up { closed_up, fits_in, kept_count, nth_kept, rank, rank_is_undone }
+import ./counting { crosses_at }
 import ./crossing { Crossing }
 import ./reordering { reordered }
 import ./sliding { chain, slides, stays }
 import ./spelling {
-  any_first_crossing, crossed_where_passed, disorder, disorder_falls, first_crossing,
-  handing_over_slides, pulling_slides, spelled,
+  crossed_where_passed, first_crossing, handing_over_slides, pulling_slides, spelled,
 }
 
 // A layer has an item for each strand, and this is as many as a List can hold.

@@ -5,10 +5,9 @@ import ./braids {
   Braid, Problem, check_strands, first_bad_crossing, first_bad_strand, listing_is_the_braid,
   none_is_shorter,
 }
-import ./bystanders { crosses_at, keeping_to, keeps_to, parting_at_a_bystander, pulled_clear }
+import ./bystanders { keeping_to, parting_at_a_bystander, pulled_clear }
 import ./closing_up { kept_count }
-import ./commuting { has_no_wasted_pair, is_wasted_pair }
-import ./counting { rights_come_first }
+import ./counting { crosses_at, keeps_to, rights_come_first }
 import ./crossing { Crossing }
 import ./erasing {
   all_but, erased, erasing_joins, erasing_keeps_count, erasing_nothing, kept_along,
@@ -22,6 +21,7 @@ import ./sliding {
 }
 import ./tally { first_strands }
 import ./wasted_pairs { without_wasted_pairs }
+import ./wasting { has_no_wasted_pair, is_wasted_pair }
 
 part proofs/plan_steps
 

@@ -4,10 +4,9 @@ import json
 import ./braids {
   Braid, Crossing, Layer, Plan, Side, Strands, joining, left_over, only_one_stands_for, right_over,
 }
-import ./bystanders { keeps_to }
 import ./closing_up { kept_count }
 import ./commuting { all_apart, any_order_slides, are_apart, are_side_by_side }
-import ./counting { all_over, rights_come_first, sliding_keeps_balance }
+import ./counting { all_over, keeps_to, rights_come_first, sliding_keeps_balance }
 import ./erasing {
   all_but, erased, erasing_joins, erasing_keeps_count, kept_after, kept_along, slid_erases_alike,
 }
@@ -17,8 +16,7 @@ import ./following {
 import ./layer { across }
 import ./planning { Move, are_named, does_job, holds_up, listing_is_lean, unnamed }
 import ./rounds { are_tight, in_turn, is_tight_at }
-import ./sliding { all_fit, back, chain, inside, slides, stays, then }
-import ./wasted_pairs { drop_first }
+import ./sliding { all_fit, back, chain, drop_first, inside, slides, stays, then }
 
 part proved_plans, proved_removal, proofs/any_order, proofs/spared_moves
 

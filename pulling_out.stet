@@ -1,8 +1,8 @@
 // Pulls strands out of a list of crossings.
 
-import ./closing_up { are_ranks, kept_count, rank, ranks }
+import ./closing_up { kept_count, rank }
 import ./crossing { Crossing }
-import ./erasing { all_but, crossing_shifts_one_rank, erased, kept_after, kept_along, remnant }
+import ./erasing { all_but, erased, kept_after, kept_along, remnant }
 import ./layer { Strands }
 import ./sliding { all_fit }
 import ./tally { Tally }

@@ -1,12 +1,11 @@
 // The crossings that layers and half twists stand for. None of this is compiled.
 
-import ./bystanders { crosses_at }
-import ./counting { all_over }
+import ./counting { all_over, crosses_at }
 import ./crossing { Crossing }
 import ./layer { Layer, Strands, across, can_pull, half_twist, straight }
 import ./reordering { can_trade }
 import ./sliding {
-  all_fit, basic, chain, inside, left, move_across, slides, stays, then, undoing, undoing_cancels,
+  all_fit, basic, chain, drop_last, inside, left, slides, stays, then, undoing, undoing_cancels,
   undoing_fits, undoing_reverses,
 }
 import ./stack { all_flipped, all_have }

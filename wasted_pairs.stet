@@ -1,14 +1,13 @@
 // Takes out the pairs of crossings that undo each other, however far apart they are.
 
 import ./braids { Braid, Problem, only_one_stands_for }
-import ./commuting { has_no_partner, has_no_wasted_pair, is_wasted_pair }
 import ./crossing { Crossing }
 import ./fingerprint {
   count_in_doubt, cross_marks, marks_along, sliding_keeps_marks, straight_marks,
 }
 import ./layer { Strands }
-import ./sliding { all_fit, chain, inside, slides, stays, then, undoing, undoing_cancels }
-import ./spelling { drop_last }
+import ./sliding { all_fit, chain, slides, stays, then }
+import ./wasting { has_no_partner, has_no_wasted_pair, is_wasted_pair, only_the_stretch_matters }
 
 part proofs/pair_steps
 

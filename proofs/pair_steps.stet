@@ -38,33 +38,3 @@ proof fn comparing(one: Braid, a: [Crossing], other: Braid, b: [Crossing]) {
     then(one.strands, a, [], one.tangle(), b, [])
   }
 }
-
-// If two tangles slide into each other once `first` comes before both, they did without it.
-pub proof fn drop_first(strands: Strands, first: [Crossing], a: [Crossing], b: [Crossing]) {
-  require all_fit(strands, first), slides(strands, first + a, first + b)
-  claim slides(strands, a, b)
-
-  undoing_cancels(strands, first)
-  then(strands, a, [], [], undoing(first) + first, a)
-  then(strands, a, undoing(first), first + a, first + b, [])
-  then(strands, a, [], undoing(first) + first, [], b)
-}
-
-pub proof fn only_the_stretch_matters(
-  strands: Strands,
-  crossings: [Crossing],
-  first: Int,
-  last: Int,
-) {
-  require all_fit(strands, crossings), 0 <= first < last < crossings.size
-  claim is_wasted_pair(strands, crossings, first, last)
-    == slides(strands, crossings[first..last + 1], crossings[first + 1..last])
-
-  (above, below) = (crossings[..first], crossings[last + 1..])
-  (whole, between) = (crossings[first..last + 1], crossings[first + 1..last])
-  if slides(strands, whole, between) { inside(strands, above, whole, between, below) }
-  if is_wasted_pair(strands, crossings, first, last) {
-    drop_last(strands, above + whole, above + between, below)
-    drop_first(strands, above, whole, between)
-  }
-}

@@ -109,6 +109,27 @@ pub proof fn move_across(strands: Int, a: [Crossing], last: [Crossing], b: [Cros
   then(strands, a, [], a + last, b, undoing(last))
 }
 
+// If two tangles slide into each other once `first` comes before both, they did without it.
+pub proof fn drop_first(strands: Int, first: [Crossing], a: [Crossing], b: [Crossing]) {
+  require all_fit(strands, first), slides(strands, first + a, first + b)
+  claim slides(strands, a, b)
+
+  undoing_cancels(strands, first)
+  then(strands, a, [], [], undoing(first) + first, a)
+  then(strands, a, undoing(first), first + a, first + b, [])
+  then(strands, a, [], undoing(first) + first, [], b)
+}
+
+// If two tangles slide into each other once `last` follows both, they did without it.
+pub proof fn drop_last(strands: Int, a: [Crossing], b: [Crossing], last: [Crossing]) {
+  require all_fit(strands, last), slides(strands, a + last, b + last)
+  claim slides(strands, a, b)
+
+  move_across(strands, a, last, b + last)
+  undoing_cancels(strands, last)
+  then(strands, a, b, last + undoing(last), [], [])
+}
+
 pub proof fn undoing_cancels(strands: Int, tangle: [Crossing]) {
   require all_fit(strands, tangle)
   decreases tangle.size

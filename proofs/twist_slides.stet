@@ -123,16 +123,6 @@ pub proof fn one_more_twist(strands: Strands, count: Int) {
   }
 }
 
-// If two tangles slide into each other once `last` follows both, they did before.
-pub proof fn drop_last(strands: Strands, a: [Crossing], b: [Crossing], last: [Crossing]) {
-  require all_fit(strands, last), slides(strands, a + last, b + last)
-  claim slides(strands, a, b)
-
-  move_across(strands, a, last, b + last)
-  undoing_cancels(strands, last)
-  then(strands, a, b, last + undoing(last), [], [])
-}
-
 pub proof fn twists_add(strands: Strands, a: Int, b: Int) {
   decreases b.abs()
   claim slides(strands, twists(strands, a) + twists(strands, b), twists(strands, a + b))

@@ -22,8 +22,7 @@ pub fn count_kept(is_kept: [Bool]) -> Size {
 
 // Returns where each strand is once the gaps have closed, and last of all, how many are kept.
 pub fn ranks(is_kept: [Bool]) -> List<Size> {
-  claim result.size == is_kept.size + 1
-  claim every at in 0..result.size { result[at] == rank(is_kept, at) }
+  claim are_ranks(result, is_kept)
 
   var ranks: List<Size> = [0]
   for done, keeps in is_kept { ranks.push(ranks[done] + Int(keeps)) }

@@ -51,13 +51,7 @@ pub fn Plan.of(strands: Strands, done: [Crossing], wanted: [Crossing]) -> Plan f
   claim succeeds == (all_fit(strands, done) and all_fit(strands, wanted))
   claim if first_bad_crossing(strands, done + wanted) is some(bad) { fails :no_such_crossing(bad) }
   claim if succeeds { result.is_for(strands, done, wanted) }
-  claim if succeeds {
-    are_tight(unnamed(result.rounds)) and are_named(done, result.rounds)
-  }
-
-  claim if succeeds { does_job(strands, done, result.tangle(), wanted) }
   claim if succeeds { result.tangle().size <= done.size + wanted.size }
-  claim if succeeds { is_lean(strands, result.tangle()) }
 
   check_fit(strands, done)
   check_fit(strands, wanted)

@@ -128,16 +128,16 @@ pub fn Braid.of(strands: Strands, crossings: [Crossing]) -> Braid fails Problem 
 
   var braid = Braid.untangled(strands)
   proof stays(strands, [])
-  for done, crossing in crossings {
+  for index, crossing in crossings {
     // A list is far shorter than the limit on half twists, so it's never refused as too twisted.
-    invariant braid.strands == strands and braid.is_within(done)
+    invariant braid.strands == strands and braid.is_within(index)
 
     // The braid is the crossings so far.
-    invariant braid.stands_for(crossings[..done])
+    invariant braid.stands_for(crossings[..index])
 
     spec before = braid
     braid.cross(crossing)
-    proof extending(before, crossings[..done], [crossing], braid)
+    proof extending(before, crossings[..index], [crossing], braid)
   }
 
   braid

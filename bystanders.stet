@@ -25,7 +25,7 @@ pub fn keeping_to(braid: Braid, crossings: [Crossing]) -> List<Crossing> {
 
   strands = braid.strands
   needed = braid.positions()
-  spec lean = braid.listing()
+  spec listed = braid.listing()
   proof listing_is_the_braid(braid)
   var kept = copy crossings
   while kept.find_where(crossing => not needed.has(crossing.position)) is some(at) {
@@ -38,8 +38,8 @@ pub fn keeping_to(braid: Braid, crossings: [Crossing]) -> List<Crossing> {
     kept = parted(strands, kept, position + 1)
     proof {
       back(strands, crossings, before)
-      chain(strands, before, crossings, lean)
-      parting_at_a_bystander(strands, before, lean, position)
+      chain(strands, before, crossings, listed)
+      parting_at_a_bystander(strands, before, listed, position)
     }
   }
 

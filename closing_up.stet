@@ -25,7 +25,7 @@ pub fn ranks(is_kept: [Bool]) -> List<Size> {
   claim are_ranks(result, is_kept)
 
   var ranks: List<Size> = [0]
-  for done, keeps in is_kept { ranks.push(ranks[done] + Int(keeps)) }
+  for index, keeps in is_kept { ranks.push(ranks[index] + Int(keeps)) }
 
   ranks
 }
@@ -42,10 +42,10 @@ pub fn closed_up(targets: [Size], kept_here: [Bool], kept_there: [Bool]) -> List
 
   new_positions = ranks(kept_there)
   var closed = List<Size>()
-  for done, target in targets {
-    invariant closed.size == rank(kept_here, done)
+  for index, target in targets {
+    invariant closed.size == rank(kept_here, index)
 
-    if kept_here[done] { closed.push(new_positions[target]) }
+    if kept_here[index] { closed.push(new_positions[target]) }
   }
 
   closed

@@ -30,7 +30,7 @@ pub spec fn crosses_at(tangle: [Crossing], position: Int) -> Bool {
   any crossing in tangle { crossing.position == position }
 }
 
-// Whether a tangle only has crossings at positions where `lean` has.
-pub spec fn keeps_to(lean: [Crossing], tangle: [Crossing]) -> Bool {
-  every crossing in tangle { crosses_at(lean, crossing.position) }
+// Whether a tangle only has crossings at positions where `other` has.
+pub spec fn keeps_to(other: [Crossing], tangle: [Crossing]) -> Bool {
+  every crossing in tangle { crosses_at(other, crossing.position) }
 }

@@ -239,7 +239,7 @@ fn Layer.of_starts(take starts: List<Size>) -> Layer {
   claim result.starts == starts
 
   var ends: List<Size> = List.filled(starts.size, 0)
-  for done, start in starts { ends[start] = done }
+  for end, start in starts { ends[start] = end }
 
   proof pigeonhole_in_range(starts, start => start, 0, starts.size)
   Layer { ends, starts }

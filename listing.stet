@@ -51,8 +51,8 @@ fn spell_twists(edit crossings: List<Crossing>, strands: Strands, count: Int) {
 
   layer = Layer.half_twist(strands)
   twist = if count > 0 { layer.crossings() } else { spell_inverse(layer) }
-  for done in 0..count.abs() {
-    invariant crossings == old crossings + twists(strands, if count > 0 { done } else { -done })
+  for made in 0..count.abs() {
+    invariant crossings == old crossings + twists(strands, if count > 0 { made } else { -made })
 
     crossings.extend(twist)
   }

@@ -37,14 +37,14 @@ pub fn Braid.append(edit self, other: Braid) fails Problem {
   @add_half_twists(other.half_twists)
   layers = other.layers()
   spec passing = twists(@strands, other.half_twists)
-  for done, layer in layers {
-    invariant @follows(old self, passing + all_spelled(layers[..done]))
+  for index, layer in layers {
+    invariant @follows(old self, passing + all_spelled(layers[..index]))
 
     spec before = self
     @add_layer(layer)
     proof extending(
       before,
-      (old self).tangle() + passing + all_spelled(layers[..done]),
+      (old self).tangle() + passing + all_spelled(layers[..index]),
       spelled(layer),
       self,
     )

@@ -24,18 +24,18 @@ fn Braid.keeping(self, is_kept: [Bool]) -> Braid {
   var rest = Braid.untangled(count_kept(is_kept)), is_kept_here = copy is_kept
   proof erasing_starts(self, is_kept)
   if rest.strands < 2 { return rest }
-  for done, layer in @stack {
-    spec so_far = all_spelled(@stack[..done])
+  for index, layer in @stack {
+    spec so_far = all_spelled(@stack[..index])
 
     invariant rest.strands == kept_count(is_kept) == kept_count(is_kept_here)
-    invariant 0 <= rest.half_twists and rest.half_twists + rest.stack.size <= done
+    invariant 0 <= rest.half_twists and rest.half_twists + rest.stack.size <= index
     invariant is_kept_here == kept_along(so_far, is_kept)
       and rest.stands_for(erased(so_far, is_kept))
 
     kept = layer.keeping(is_kept_here)
     spec (before, added) = (rest, kept)
     rest.add_layer(kept)
-    proof erasing_one_more(before, @stack, done, is_kept, added, rest)
+    proof erasing_one_more(before, @stack, index, is_kept, added, rest)
     is_kept_here = layer.carry(is_kept_here)
   }
 

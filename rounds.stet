@@ -19,11 +19,11 @@ pub fn in_rounds(crossings: [Crossing]) -> List<List<Crossing>> {
     stays(strands, crossings)
   }
 
-  for done, crossing in crossings {
+  for index, crossing in crossings {
     invariant are_tight(rounds)
     invariant every strands: Strands {
       if all_fit(strands, crossings) {
-        is_as_good(strands, crossings, in_turn(rounds) + crossings[done..])
+        is_as_good(strands, crossings, in_turn(rounds) + crossings[index..])
       }
     }
 
@@ -31,10 +31,10 @@ pub fn in_rounds(crossings: [Crossing]) -> List<List<Crossing>> {
     add_to_rounds(edit rounds, crossing)
     prove every strands: Strands {
       if all_fit(strands, crossings) {
-        is_as_good(strands, crossings, in_turn(rounds) + crossings[done + 1..])
+        is_as_good(strands, crossings, in_turn(rounds) + crossings[index + 1..])
       }
     } by {
-      slipping_in(strands, crossings, done, in_turn(before), in_turn(rounds))
+      slipping_in(strands, crossings, index, in_turn(before), in_turn(rounds))
     }
   }
 

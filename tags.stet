@@ -34,7 +34,7 @@ pub fn count_in_doubt(strands: Strands, crossings: [Crossing], end: Size) -> Siz
     }
 
     cross_marks(edit marks, crossing.inverse())
-    uncross_factors(edit factors, crossing)
+    rewind_factors(edit factors, crossing)
     later_tags.add(tag(crossing, marks, factors))
   }
 
@@ -52,15 +52,17 @@ fn tag(crossing: Crossing, marks: [Mark], factors: [Mark]) -> Mark {
 }
 
 // Turns the factors after a crossing into those before it.
-fn uncross_factors(edit factors: [Mark], crossing: Crossing) {
+fn rewind_factors(edit factors: [Mark], crossing: Crossing) {
   require 0 <= crossing.position < factors.size - 1
   claim factors == factors_before(crossing, old factors)
 
   at = crossing.position
-  (factors[at], factors[at + 1]) = uncrossed(factors[at], factors[at + 1], crossing.over)
+  (factors[at], factors[at + 1]) =
+    pair_of_factors_before(factors[at], factors[at + 1], crossing.over)
 }
 
-fn uncrossed(on_left: Mark, on_right: Mark, over: Side) -> (Mark, Mark) {
+// Given the factors at a crossing's two positions after it, returns those before it.
+fn pair_of_factors_before(on_left: Mark, on_right: Mark, over: Side) -> (Mark, Mark) {
   under = if over is :left { on_left * left_weight } else { on_right * right_weight }
   (below, above) = (under.floor_mod(prime), (on_left + on_right - under).floor_mod(prime))
   if over is :left { (above, below) } else { (below, above) }
@@ -73,7 +75,7 @@ spec fn factors_before(crossing: Crossing, factors: [Mark]) -> [Mark] {
 
   at = crossing.position
   if not (0 <= at < factors.size - 1) { return factors }
-  (on_left, on_right) = uncrossed(factors[at], factors[at + 1], crossing.over)
+  (on_left, on_right) = pair_of_factors_before(factors[at], factors[at + 1], crossing.over)
   factors.with_item_at(at, on_left).with_item_at(at + 1, on_right)
 }
 

@@ -78,10 +78,10 @@ fn Braid.follow(self, strand: Size) -> Size {
   claim result == end_along(@tangle(), strand)
 
   var at = strand
-  for done, layer in @stack {
-    invariant at < @strands and at == end_along(all_spelled(@stack[..done]), strand)
+  for index, layer in @stack {
+    invariant at < @strands and at == end_along(all_spelled(@stack[..index]), strand)
 
-    proof following_one_more(@stack, done, strand, strand)
+    proof following_one_more(@stack, index, strand, strand)
     at = layer.ends[at]
   }
 
@@ -98,14 +98,14 @@ fn Braid.count_half_turns(self, first: Size, second: Size) -> Int {
   if first == second { return 0 }
 
   var in_layers: Size = 0, a = first, b = second
-  for done, layer in @stack {
-    spec so_far = all_spelled(@stack[..done])
+  for index, layer in @stack {
+    spec so_far = all_spelled(@stack[..index])
 
     invariant a < @strands and b < @strands and a != b
     invariant a == end_along(so_far, first) and b == end_along(so_far, second)
     invariant in_layers == half_turns_along(so_far, first, second)
 
-    proof following_one_more(@stack, done, first, second)
+    proof following_one_more(@stack, index, first, second)
     if (a < b) != (layer.ends[a] < layer.ends[b]) { in_layers += 1 }
     (a, b) = (layer.ends[a], layer.ends[b])
   }
@@ -124,13 +124,13 @@ fn Braid.stray(self, strand: Size) -> Size {
 
   backward = @backward_layers()
   var at = strand, stray: Size = 0
-  for done, layer in @stack {
-    invariant at < @strands and at == end_along(all_spelled(@stack[..done]), strand)
-    invariant every depth in 0..=done { (@lane(strand, depth) - strand).abs() <= stray }
+  for index, layer in @stack {
+    invariant at < @strands and at == end_along(all_spelled(@stack[..index]), strand)
+    invariant every depth in 0..=index { (@lane(strand, depth) - strand).abs() <= stray }
 
-    proof following_one_more(@stack, done, strand, strand)
+    proof following_one_more(@stack, index, strand, strand)
     at = layer.ends[at]
-    lane = if min(done + 1, backward) % 2 != 0 { @strands - 1 - at } else { at }
+    lane = if min(index + 1, backward) % 2 != 0 { @strands - 1 - at } else { at }
     stray = max(stray, (lane - strand).abs())
   }
 

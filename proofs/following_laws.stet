@@ -93,24 +93,24 @@ pub proof fn following_layer(layer: Layer, a: Int, b: Int) {
   }
 }
 
-pub proof fn following_one_more(layers: [Layer], done: Int, a: Int, b: Int) {
-  spec so_far = all_spelled(layers[..done])
-  spec further = all_spelled(layers[..done + 1])
+pub proof fn following_one_more(layers: [Layer], index: Int, a: Int, b: Int) {
+  spec so_far = all_spelled(layers[..index])
+  spec further = all_spelled(layers[..index + 1])
   spec at_a = end_along(so_far, a)
   spec at_b = end_along(so_far, b)
 
-  require 0 <= done < layers.size
-  require 0 <= at_a < layers[done].ends.size, 0 <= at_b < layers[done].ends.size
+  require 0 <= index < layers.size
+  require 0 <= at_a < layers[index].ends.size, 0 <= at_b < layers[index].ends.size
 
-  claim end_along(further, a) == layers[done].ends[at_a]
-    and end_along(further, b) == layers[done].ends[at_b]
+  claim end_along(further, a) == layers[index].ends[at_a]
+    and end_along(further, b) == layers[index].ends[at_b]
   claim half_turns_along(further, a, b)
     == half_turns_along(so_far, a, b)
-      + Int((at_a < at_b) != (layers[done].ends[at_a] < layers[done].ends[at_b]))
+      + Int((at_a < at_b) != (layers[index].ends[at_a] < layers[index].ends[at_b]))
 
-  above = all_spelled(layers[..done])
-  following_joins(above, spelled(layers[done]), a, b)
-  following_layer(layers[done], end_along(above, a), end_along(above, b))
+  above = all_spelled(layers[..index])
+  following_joins(above, spelled(layers[index]), a, b)
+  following_layer(layers[index], end_along(above, a), end_along(above, b))
 }
 
 pub proof fn following_twists(strands: Strands, count: Int, a: Int, b: Int) {

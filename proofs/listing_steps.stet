@@ -5,33 +5,33 @@ part of braids
 proof fn spelling_one_backward(
   strands: Strands,
   layers: [Layer],
-  done: Int,
+  index: Int,
   passed: Layer,
   so_far: [Crossing],
 ) {
-  require all_have(strands, layers), 0 <= done < layers.size
-  require passed == turned([layers[done]], done)[0]
-  require slides(strands, all_spelled(layers[..done]), so_far + twists(strands, done))
+  require all_have(strands, layers), 0 <= index < layers.size
+  require passed == turned([layers[index]], index)[0]
+  require slides(strands, all_spelled(layers[..index]), so_far + twists(strands, index))
   claim slides(
     strands,
-    all_spelled(layers[..done + 1]),
-    so_far + undoing(spelled(passed.rest_of_twist())) + twists(strands, done + 1),
+    all_spelled(layers[..index + 1]),
+    so_far + undoing(spelled(passed.rest_of_twist())) + twists(strands, index + 1),
   )
 
-  start = all_spelled(layers[..done + 1])
-  next = spelled(layers[done])
-  passing = twists(strands, done)
+  start = all_spelled(layers[..index + 1])
+  next = spelled(layers[index])
+  passing = twists(strands, index)
   twist = spelled(half_twist(strands))
   missing = spelled(passed.rest_of_twist())
-  inside(strands, [], all_spelled(layers[..done]), so_far + passing, next)
-  twists_pass(strands, done, [layers[done]])
+  inside(strands, [], all_spelled(layers[..index]), so_far + passing, next)
+  twists_pass(strands, index, [layers[index]])
   then(strands, start, so_far, passing + next, spelled(passed) + passing, [])
   undoing_cancels(strands, missing)
   then(strands, start, so_far, [], undoing(missing) + missing, spelled(passed) + passing)
   completes_a_twist(passed)
   then(strands, start, so_far + undoing(missing), missing + spelled(passed), twist, passing)
-  twists_add(strands, 1, done)
-  then(strands, start, so_far + undoing(missing), twist + passing, twists(strands, done + 1), [])
+  twists_add(strands, 1, index)
+  then(strands, start, so_far + undoing(missing), twist + passing, twists(strands, index + 1), [])
 }
 
 proof fn spelling_backward(strands: Strands, layers: [Layer]) {

@@ -47,17 +47,17 @@ proof fn parting_joins(above: [Crossing], below: [Crossing], is_left: [Bool]) {
   }
 }
 
-proof fn parting_one_more(tangle: [Crossing], done: Int, start: [Bool]) {
-  require 0 <= done < tangle.size, start.size <= 1 << 48
+proof fn parting_one_more(tangle: [Crossing], index: Int, start: [Bool]) {
+  require 0 <= index < tangle.size, start.size <= 1 << 48
 
-  spec is_left = kept_along(tangle[..done], start)
+  spec is_left = kept_along(tangle[..index], start)
   claim kept_count(is_left) == kept_count(start)
-  claim kept_along(tangle[..done + 1], start) == kept_after(tangle[done].position, is_left)
-  claim pulled_clear(tangle[..done + 1], start)
-    == pulled_clear(tangle[..done], start) + within_group(tangle[done], is_left)
+  claim kept_along(tangle[..index + 1], start) == kept_after(tangle[index].position, is_left)
+  claim pulled_clear(tangle[..index + 1], start)
+    == pulled_clear(tangle[..index], start) + within_group(tangle[index], is_left)
 
-  erasing_keeps_count(tangle[..done], start)
-  erasing_joins(tangle[..done], [tangle[done]], start)
+  erasing_keeps_count(tangle[..index], start)
+  erasing_joins(tangle[..index], [tangle[index]], start)
 }
 
 // A crossing takes each strand's lane along with it, unless both strands are of one group.
@@ -218,11 +218,11 @@ proof fn parting_where_groups_meet(strands: Strands, tangle: [Crossing], positio
 pub proof fn parting_at_a_bystander(
   strands: Strands,
   tangle: [Crossing],
-  lean: [Crossing],
+  other: [Crossing],
   position: Int,
 ) {
-  require all_fit(strands, tangle), all_fit(strands, lean), slides(strands, tangle, lean)
-  require crosses_at(tangle, position), not crosses_at(lean, position)
+  require all_fit(strands, tangle), all_fit(strands, other), slides(strands, tangle, other)
+  require crosses_at(tangle, position), not crosses_at(other, position)
 
   spec kept = pulled_clear(tangle, first_strands(strands, position + 1))
   claim all_fit(strands, kept) and slides(strands, tangle, kept) and kept.size < tangle.size
@@ -230,15 +230,15 @@ pub proof fn parting_at_a_bystander(
 
   is_left = first_strands(strands, position + 1)
   prove every route: Route {
-    if leads(strands, route.steps, tangle, lean) { part_alike(tangle, lean, is_left) }
+    if leads(strands, route.steps, tangle, other) { part_alike(tangle, other, is_left) }
   } by {
-    steps_part(route.steps, tangle, lean, is_left)
+    steps_part(route.steps, tangle, other, is_left)
   }
 
   parting_only_leaves_out(tangle, is_left)
   parting_where_groups_meet(strands, tangle, position)
-  parting_where_groups_meet(strands, lean, position)
+  parting_where_groups_meet(strands, other, position)
 
-  // Parting leaves `lean` as it is, so it slides into the parted tangle.
-  then(strands, tangle, [], lean, pulled_clear(tangle, is_left), [])
+  // Parting leaves `other` as it is, so it slides into the parted tangle.
+  then(strands, tangle, [], other, pulled_clear(tangle, is_left), [])
 }

@@ -2,13 +2,13 @@
 
 part of pulling_out
 
-proof fn erasing_the_next(tangle: [Crossing], done: Int, start: [Bool]) {
-  require 0 <= done < tangle.size, start.size <= 1 << 48
+proof fn erasing_the_next(tangle: [Crossing], index: Int, start: [Bool]) {
+  require 0 <= index < tangle.size, start.size <= 1 << 48
 
-  spec is_kept = kept_along(tangle[..done], start)
-  claim kept_along(tangle[..done + 1], start) == kept_after(tangle[done].position, is_kept)
-  claim erased(tangle[..done + 1], start)
-    == erased(tangle[..done], start) + remnant(tangle[done], is_kept)
+  spec is_kept = kept_along(tangle[..index], start)
+  claim kept_along(tangle[..index + 1], start) == kept_after(tangle[index].position, is_kept)
+  claim erased(tangle[..index + 1], start)
+    == erased(tangle[..index], start) + remnant(tangle[index], is_kept)
 }
 
 // `gone` has each removed strand before `end`, once.

@@ -16,28 +16,28 @@ proof fn erasing_starts(braid: Braid, is_kept: [Bool]) {
 proof fn erasing_one_more(
   before: Braid,
   layers: [Layer],
-  done: Int,
+  index: Int,
   is_kept: [Bool],
   kept: Layer,
   after: Braid,
 ) {
-  spec so_far = all_spelled(layers[..done])
-  spec further = all_spelled(layers[..done + 1])
+  spec so_far = all_spelled(layers[..index])
+  spec further = all_spelled(layers[..index + 1])
 
-  require 0 <= done < layers.size, layers[done].ends.size == is_kept.size
-  require is_kept_part(kept, layers[done], kept_along(so_far, is_kept)),
+  require 0 <= index < layers.size, layers[index].ends.size == is_kept.size
+  require is_kept_part(kept, layers[index], kept_along(so_far, is_kept)),
     kept.ends.size == before.strands
   require before.stands_for(erased(so_far, is_kept)), after.follows(before, spelled(kept))
 
   claim after.stands_for(erased(further, is_kept))
-  claim kept_along(further, is_kept) == layers[done].carried(kept_along(so_far, is_kept))
+  claim kept_along(further, is_kept) == layers[index].carried(kept_along(so_far, is_kept))
 
-  above = all_spelled(layers[..done])
+  above = all_spelled(layers[..index])
   here = kept_along(above, is_kept)
-  erasing_joins(above, spelled(layers[done]), is_kept)
-  layer_erases(kept, layers[done], here)
+  erasing_joins(above, spelled(layers[index]), is_kept)
+  layer_erases(kept, layers[index], here)
   extending(before, erased(above, is_kept), spelled(kept), after)
-  replacing_end(after, erased(above, is_kept), spelled(kept), erased(spelled(layers[done]), here))
+  replacing_end(after, erased(above, is_kept), spelled(kept), erased(spelled(layers[index]), here))
 }
 
 proof fn erasing_ends(braid: Braid, is_kept: [Bool], before: Braid, after: Braid) {

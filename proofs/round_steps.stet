@@ -23,23 +23,23 @@ spec fn is_slipped_in_at(
 proof fn slipping_in(
   strands: Strands,
   crossings: [Crossing],
-  done: Int,
+  index: Int,
   before: [Crossing],
   after: [Crossing],
 ) {
-  require 0 <= done < crossings.size, all_fit(strands, crossings)
-  require is_as_good(strands, crossings, before + crossings[done..])
-  require is_slipped_in(before, crossings[done], after)
-  claim is_as_good(strands, crossings, after + crossings[done + 1..])
+  require 0 <= index < crossings.size, all_fit(strands, crossings)
+  require is_as_good(strands, crossings, before + crossings[index..])
+  require is_slipped_in(before, crossings[index], after)
+  claim is_as_good(strands, crossings, after + crossings[index + 1..])
 
-  crossing = crossings[done]
-  rest = crossings[done + 1..]
+  crossing = crossings[index]
+  rest = crossings[index + 1..]
   prove every at in 0..=before.size {
     if is_slipped_in_at(before, crossing, after, at) {
       is_as_good(strands, crossings, after + rest)
     }
   } by {
-    prove before + crossings[done..] == before[..at] + before[at..] + [crossing] + rest
+    prove before + crossings[index..] == before[..at] + before[at..] + [crossing] + rest
     overtaking(strands, before[..at], before[at..], crossing, rest)
   }
 }

@@ -72,7 +72,7 @@ proof fn tag_is_the_change(crossing: Crossing, marks: [Mark], factors: [Mark]) {
 }
 
 proof fn pair_keeps_total(x: Mark, y: Mark, a: Mark, b: Mark, over: Side) {
-  spec factors = uncrossed(x, y, over)
+  spec factors = pair_of_factors_before(x, y, over)
   spec marks = crossed(a, b, over)
   claim (x * marks.0 + y * marks.1 - factors.0 * a - factors.1 * b).floor_mod(prime) == 0
 }

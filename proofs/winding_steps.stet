@@ -14,19 +14,19 @@ proof fn staying_apart(braid: Braid, a: Int, a_stray: Int, b: Int, b_stray: Int)
   following_twists(braid.strands, braid.half_twists, end_along(layers, a), end_along(layers, b))
 }
 
-proof fn apart_so_far(braid: Braid, a: Int, b: Int, done: Int) {
-  require 0 <= a < b < braid.strands, 0 <= done <= braid.stack.size
-  require every depth in 0..=done { braid.lane(a, depth) < braid.lane(b, depth) }
-  decreases done
+proof fn apart_so_far(braid: Braid, a: Int, b: Int, count: Int) {
+  require 0 <= a < b < braid.strands, 0 <= count <= braid.stack.size
+  require every depth in 0..=count { braid.lane(a, depth) < braid.lane(b, depth) }
+  decreases count
 
-  spec so_far = all_spelled(braid.stack[..done])
+  spec so_far = all_spelled(braid.stack[..count])
   claim 0 <= end_along(so_far, a) < braid.strands and 0 <= end_along(so_far, b) < braid.strands
-  claim half_turns_along(so_far, a, b) == min(done, braid.backward_layers())
+  claim half_turns_along(so_far, a, b) == min(count, braid.backward_layers())
 
-  if done > 0 {
-    apart_so_far(braid, a, b, done - 1)
-    following_one_more(braid.stack, done - 1, a, b)
-    prove braid.lane(a, done - 1) < braid.lane(b, done - 1)
-      and braid.lane(a, done) < braid.lane(b, done)
+  if count > 0 {
+    apart_so_far(braid, a, b, count - 1)
+    following_one_more(braid.stack, count - 1, a, b)
+    prove braid.lane(a, count - 1) < braid.lane(b, count - 1)
+      and braid.lane(a, count) < braid.lane(b, count)
   }
 }

@@ -51,18 +51,18 @@ test "a short tangle's list is as short as any that a search finds with its righ
 }
 
 test "a list comes back with its right_overs first, and nothing to spare" (sample: Sample) {
-  expect_lean(sample.strands, sample.crossings())
+  expect_good_listing(sample.strands, sample.crossings())
 }
 
 test "a long list comes back with nothing to spare too" (sample: LongSample) {
-  expect_lean(sample.strands, sample.crossings())
+  expect_good_listing(sample.strands, sample.crossings())
 }
 
 test "a wide list comes back with nothing to spare too" (sample: WideSample) {
-  expect_lean(sample.strands, sample.crossings())
+  expect_good_listing(sample.strands, sample.crossings())
 }
 
-fn expect_lean(strands: Size, crossings: [Crossing]) {
+fn expect_good_listing(strands: Size, crossings: [Crossing]) {
   spelled = Braid.of(strands, crossings).crossings()
   expect spelled == rights_first(spelled)
 

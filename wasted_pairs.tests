@@ -1,15 +1,16 @@
-import ./tests/words { LongSample, undone, word }
+import ./tests/lists { listed }
+import ./tests/words { LongSample, undone }
 
 // Bigelow's braid on six strands, from "The Burau representation is not faithful for n = 5". It's
 // tangled, but has the fingerprint of straight strands.
 fn hidden_tangle() -> List<Crossing> {
-  (a, b) = (word([4, -5, -2, 1]), word([-4, 5, 5, 2, -1, -1]))
-  (one, other) = (undone(a) + word([3]) + a, undone(b) + word([3]) + b)
+  (a, b) = (listed("L3 R4 R1 L0"), listed("R3 L4 L4 L1 R0 R0"))
+  (one, other) = (undone(a) + listed("L2") + a, undone(b) + listed("L2") + b)
   undone(one) + undone(other) + one + other
 }
 
 test "a tangle that fools the fingerprints is kept, and still loses its wasted pairs" {
-  crossings = word([1]) + hidden_tangle() + word([2, -2, -1])
+  crossings = listed("L0") + hidden_tangle() + listed("L1 R1 R0")
   braid = Braid.of(6, crossings)
   expect thinned(6, crossings, :fingerprints).is_empty() and not braid.is_untangled()
 

@@ -29,15 +29,15 @@ test "long braids obey the laws of a group" (seed: u64) {
 }
 
 test "order matters" {
-  expect braid(3, [1]).times(braid(3, [2])) != braid(3, [2]).times(braid(3, [1]))
+  expect braid(3, "L0").times(braid(3, "L1")) != braid(3, "L1").times(braid(3, "L0"))
 }
 
 test "appending a braid's copy to it leaves the copy as it was" {
-  var made = braid(3, [1, -2])
+  var made = braid(3, "L0 R1")
   kept = copy made
   made.append(kept)
   made.append(kept)
-  expect made == braid(3, [1, -2, 1, -2, 1, -2])
+  expect made == braid(3, "L0 R1 L0 R1 L0 R1")
   expect "{kept}" == "-1 half twists, then [0, 2, 1], then [1, 2, 0]"
 }
 
@@ -47,14 +47,14 @@ test "braids too thin to cross still multiply and invert" {
 }
 
 test "braids of different numbers of strands can't be joined" {
-  var made = braid(3, [1])
-  expect made.append(braid(4, [1])) fails :strand_counts_differ(3, 4)
-  expect made == braid(3, [1])
+  var made = braid(3, "L0")
+  expect made.append(braid(4, "L0")) fails :strand_counts_differ(3, 4)
+  expect made == braid(3, "L0")
 }
 
 // As many half twists as an Int can count, by repeated squaring.
 fn most_twisted() -> Braid {
-  twist = braid(3, [1, 2, 1])
+  twist = braid(3, "L0 L1 L0")
   var made = copy twist
   for _ in 0..62 { made = made.times(made).times(twist) }
   made
@@ -75,7 +75,7 @@ test "a braid at the limit has an inverse, and refuses to go past it" {
 }
 
 test "a crossing is refused at the limit, and not a step before it" {
-  twist = braid(3, [1, 2, 1])
+  twist = braid(3, "L0 L1 L0")
   var high = most_twisted().times(twist.inverse()), low = high.inverse()
 
   // The new layer counts toward the limit.

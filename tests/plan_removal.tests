@@ -1,8 +1,9 @@
 // Taking strands out of a plan.
 
 import braids { Braid, Crossing, Plan }
+import ./lists { listed }
 import ./model
-import ./plan_rules { expect_plan_for, is_lean, listed, planned, shown }
+import ./plan_rules { expect_plan_for, is_lean, planned, shown }
 import ./words { LongSample, Sample, WideSample, all_words }
 
 test "a removed strand's moves are dropped, and the old plan stays as it was" {

@@ -1,16 +1,9 @@
 // Ways to write plans, and to judge them by the models, which share nothing with the planner.
 
-import braids { Braid, Crossing, Move, Plan, left_over, right_over }
+import braids { Braid, Crossing, Move, Plan }
 import ./coordinates { coordinates }
+import ./lists { listed }
 import ./model
-
-// Reads crossings such as "L0 R1".
-pub fn listed(text: Str) -> List<Crossing> {
-  text.words().map(name => {
-    position = name[1..].to_int() else panic("no position in {name}")
-    if name.starts_with("L") { left_over(position) } else { right_over(position) }
-  })
-}
 
 pub fn planned(strands: Size, done: Str, wanted: Str) -> Plan {
   Plan.of(strands, listed(done), listed(wanted))

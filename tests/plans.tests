@@ -2,7 +2,8 @@
 
 import braids { Braid, Crossing, Plan, left_over, right_over }
 import random
-import ./plan_rules { expect_plan_for, listed, planned, shown, shown_move }
+import ./lists { listed }
+import ./plan_rules { expect_plan_for, planned, shown, shown_move }
 import ./words { LongSample, Sample, WideSample, all_words, random_word, undone }
 
 test "a weave is undone from its end, and a move prints who goes over whom" {

@@ -3,19 +3,19 @@ import ./model
 import ./words { LongSample, Sample, braid }
 
 test "a plait falls apart when any one strand is removed" {
-  expect braid(3, [1, -2, 1, -2, 1, -2]).without([each(0..3)]) == Braid.untangled(2)
+  expect braid(3, "L0 R1 L0 R1 L0 R1").without([each(0..3)]) == Braid.untangled(2)
 }
 
 test "the strands that are left close up, and stay wound" {
-  made = braid(4, [1, 2, 3, 3, 3])
-  expect made.without([1, 2]) == braid(2, [1, 1, 1])
-  expect made.without([2, 1, 2]) == braid(2, [1, 1, 1])
+  made = braid(4, "L0 L1 L2 L2 L2")
+  expect made.without([1, 2]) == braid(2, "L0 L0 L0")
+  expect made.without([2, 1, 2]) == braid(2, "L0 L0 L0")
   expect made.without([0]) == Braid.untangled(3)
   expect made.without([]) == made
 }
 
 test "one strand, or none, has no twists" {
-  twisted = braid(2, [-1, -1, -1])
+  twisted = braid(2, "R0 R0 R0")
   expect twisted.without([0]) == Braid.untangled(1)
   expect twisted.without([0, 1]) == Braid.untangled(0)
 }
@@ -45,7 +45,7 @@ test "removing strands from a long list leaves out their crossings" (
 
 test "a strand that isn't there can't be removed" {
   bad = each(-1, 3, Int.min_value())
-  expect braid(3, [1]).without([0, bad]) fails :no_such_strand(bad)
+  expect braid(3, "L0").without([0, bad]) fails :no_such_strand(bad)
 }
 
 test "it's refused even if there are too many strands to list" {

@@ -2,7 +2,8 @@
 
 import braids { Braid, Crossing, Move }
 import json
-import ./plan_rules { listed, planned }
+import ./lists { listed }
+import ./plan_rules { planned }
 
 test "a list of crossings is written by position and side" {
   text = `[{"position":0,"over":"left"},{"position":1,"over":"right"}]`

@@ -1,9 +1,10 @@
 import braids { Braid, Crossing, Strands, Winding }
+import ./lists { listed }
 import ./model
-import ./words { LongSample, Sample, WideSample, braid, word }
+import ./words { LongSample, Sample, WideSample, braid }
 
 test "a strand is named by where it starts" {
-  made = braid(3, [1, 2, 2, 2])
+  made = braid(3, "L0 L1 L1 L1")
   expect made.ends() == [2, 0, 1] and made.end_of(0) == 2
   expect made.windings() == [
     Winding { first: 0, second: 1, half_turns: 1 },
@@ -12,7 +13,7 @@ test "a strand is named by where it starts" {
 }
 
 test "a plait is tangled, though its strands end in order and no pair winds" {
-  plait = braid(3, [1, -2, 1, -2, 1, -2])
+  plait = braid(3, "L0 R1 L0 R1 L0 R1")
   expect plait.ends() == [0, 1, 2] and plait.windings().is_empty()
   expect not plait.is_untangled()
 }
@@ -30,9 +31,9 @@ test "a wide list's are too, though most of its strands never meet" (sample: Wid
 }
 
 test "strands that never meet still wind in a twist of them all" {
-  twist = braid(6, [1, 2, 1, 3, 2, 1, 4, 3, 2, 1, 5, 4, 3, 2, 1]).crossings()
+  twist = braid(6, "L0 L1 L0 L2 L1 L0 L3 L2 L1 L0 L4 L3 L2 L1 L0").crossings()
   twisting = each(twist, twist + twist, twist.map(crossing => crossing.inverse()))
-  expect_followed(6, twisting + word(each([], [1], [-1], [1, -2, 1], [-5, -5, 1])))
+  expect_followed(6, twisting + listed(each("", "L0", "R0", "L0 R1 L0", "R4 R4 L0")))
 }
 
 fn expect_followed(strands: Size, crossings: [Crossing]) {
@@ -54,7 +55,7 @@ fn expect_followed(strands: Size, crossings: [Crossing]) {
 }
 
 test "a strand that isn't there is refused" {
-  made = braid(3, [1])
+  made = braid(3, "L0")
   bad = each(-1, 3, Int.max_value())
   expect made.end_of(bad) fails :no_such_strand(bad)
   expect made.half_turns(0, bad) fails :no_such_strand(bad)
@@ -71,7 +72,7 @@ test "a count of strands that's in range makes a braid" {
 }
 
 test "a refusal names the first strand that isn't there" {
-  made = braid(3, [1])
+  made = braid(3, "L0")
   expect made.half_turns(7, -1) fails :no_such_strand(7)
   expect made.without([1, 7, -1, 9]) fails :no_such_strand(7)
 }

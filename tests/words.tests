@@ -2,13 +2,9 @@
 
 import braids { Braid, Crossing, Side, left_over, right_over }
 import random
+import ./lists { listed }
 
-// Reads the notation of the textbooks, where k is left_over(k - 1), and -k undoes it.
-pub fn word(letters: [Int]) -> List<Crossing> {
-  letters.map(k => if k > 0 { left_over(k - 1) } else { right_over(-k - 1) })
-}
-
-pub fn braid(strands: Size, letters: [Int]) -> Braid { Braid.of(strands, word(letters)) }
+pub fn braid(strands: Size, crossings: Str) -> Braid { Braid.of(strands, listed(crossings)) }
 
 pub fn undone(crossings: [Crossing]) -> List<Crossing> {
   crossings.reversed().map(crossing => crossing.inverse())

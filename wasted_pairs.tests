@@ -1,13 +1,5 @@
-import ./tests/lists { listed }
-import ./tests/words { LongSample, undone }
-
-// Bigelow's braid on six strands, from "The Burau representation is not faithful for n = 5". It's
-// tangled, but has the fingerprint of straight strands.
-fn hidden_tangle() -> List<Crossing> {
-  (a, b) = (listed("L3 R4 R1 L0"), listed("R3 L4 L4 L1 R0 R0"))
-  (one, other) = (undone(a) + listed("L2") + a, undone(b) + listed("L2") + b)
-  undone(one) + undone(other) + one + other
-}
+import ./tests/lists { hidden_tangle, listed }
+import ./tests/words { LongSample }
 
 test "a tangle that fools the fingerprints is kept, and still loses its wasted pairs" {
   crossings = listed("L0") + hidden_tangle() + listed("L1 R1 R0")

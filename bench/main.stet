@@ -1,15 +1,7 @@
 // Times the package on long random tangles, and on the slowest kinds that we know of.
 
-import braids { Braid, Crossing, left_over, right_over }
-import random
-
-fn random_crossings(strands: Size, length: Size) -> List<Crossing> {
-  var rng = random.new(1)
-  List.filled_by(length, _ => {
-    position = rng.below(strands - 1)
-    if rng.below(2) == 0 { left_over(position) } else { right_over(position) }
-  })
-}
+import braids { Braid, Crossing, left_over }
+import ../tests/lists { fixed_random_crossings, plait }
 
 fn time(title: Str, strands: Size, crossings: [Crossing]) {
   start = Clock.monotonic()
@@ -36,7 +28,7 @@ fn main() {
     (300, 2_000),
     (1_000, 10_000),
   ] {
-    time("random", strands, random_crossings(strands, length))
+    time("random", strands, fixed_random_crossings(strands, length))
   }
 
   // Each crossing of the second pair has to be slid past most of the first pair's.
@@ -47,6 +39,5 @@ fn main() {
   )
 
   // With strands to spare, each right_over of a plait has to be slid past every left_over.
-  plait = List.filled_by(2_000, i => if i % 2 == 0 { left_over(0) } else { right_over(1) })
-  time("a plait of three", 100, plait)
+  time("a plait of three", 100, plait(2_000))
 }

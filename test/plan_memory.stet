@@ -1,15 +1,8 @@
 // Checks that short plans take little memory, even if their braids' lists are very long.
 
-import braids { Crossing, Plan, left_over, right_over }
+import braids { Plan }
 import unix
-
-// L0, R1, L2 and so on, with each made `repeats` times.
-fn links(strands: Size, repeats: Size) -> List<Crossing> {
-  List.filled_by((strands - 1) * repeats, i => {
-    position = i / repeats
-    if position % 2 == 0 { left_over(position) } else { right_over(position) }
-  })
-}
+import ../tests/lists { links }
 
 fn check(job: Str, plan: Plan, moves: Size) {
   if plan.crossings().size != moves { panic("{job} took {plan.crossings().size} moves") }

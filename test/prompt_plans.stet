@@ -1,8 +1,9 @@
 // Checks that the largest jobs that are promised a prompt plan get one, and that it's right.
 // The same goes for removing strands from those plans.
 
-import braids { Braid, Crossing, Plan, left_over, right_over }
+import braids { Braid, Crossing, Plan, left_over }
 import random
+import ../tests/lists { listed, plait, random_crossings, repeated, shifted }
 
 fn check(strands: Size, done: [Crossing], wanted: [Crossing]) {
   job = "{done.size} done and {wanted.size} wanted on {strands} strands"
@@ -48,13 +49,13 @@ fn plan_within(limit: Duration, strands: Size, done: [Crossing], wanted: [Crossi
 
 fn check_small_changes(edit rng: random.Rng) {
   change = [left_over(0), left_over(1)].list()
-  plait = repeated([left_over(0), right_over(1)], 96_000)
-  forward = "{plan_within(2s, 3, plait, plait + change).rounds}"
+  plaited = plait(192_000)
+  forward = "{plan_within(2s, 3, plaited, plaited + change).rounds}"
   if forward != "[[0 over 1 at position 0], [0 over 2 at position 1]]" {
     panic("the change took {forward}")
   }
 
-  back = "{plan_within(2s, 3, plait + change, plait).rounds}"
+  back = "{plan_within(2s, 3, plaited + change, plaited).rounds}"
   if back != "[[0 over 2 at position 1], [0 over 1 at position 0]]" {
     panic("undoing it took {back}")
   }
@@ -66,22 +67,11 @@ fn check_small_changes(edit rng: random.Rng) {
 }
 
 fn check_change_of_pattern() {
-  done = repeated([left_over(2), left_over(0), left_over(1)], 1_666)
-  wanted = repeated([left_over(1), right_over(0), right_over(1), right_over(2)], 1_250)
+  done = repeated(listed("L2 L0 L1"), 4_998)
+  wanted = repeated(listed("L1 R0 R1 R2"), 5_000)
   moves = plan_within(10s, 4, done, wanted).crossings()
   if moves.size != 7_498 { panic("the change of pattern took {moves.size} moves") }
   if Braid.of(4, done + moves) != Braid.of(4, wanted) { panic("the change of pattern went astray") }
-}
-
-fn repeated(pattern: [Crossing], times: Size) -> List<Crossing> {
-  List.filled_by(pattern.size * times, i => pattern[i % pattern.size])
-}
-
-fn random_crossings(edit rng: random.Rng, strands: Size, length: Size) -> List<Crossing> {
-  List.filled_by(length, _ => {
-    position = rng.below(strands - 1)
-    if rng.below(2) == 0 { left_over(position) } else { right_over(position) }
-  })
 }
 
 fn main() {
@@ -91,13 +81,7 @@ fn main() {
     for cut in [0, 500, 1_000] { check(strands, drawn[..cut], drawn[cut..]) }
   }
 
-  for at in [0, 10, 21] {
-    check(
-      24,
-      List.filled_by(600, i => if i % 2 == 0 { left_over(at) } else { right_over(at + 1) }),
-      [],
-    )
-  }
+  for at in [0, 10, 21] { check(24, shifted(plait(600), at), []) }
 
   check_small_changes(edit rng)
   check_change_of_pattern()

@@ -1,6 +1,7 @@
 import braids { Braid, left_over, right_over }
 import random
-import ./words { Sample, braid, random_word }
+import ./lists { random_crossings, undone }
+import ./words { Sample, braid }
 
 test "a product is one list of crossings followed by the other" (sample: Sample) {
   crossings = sample.crossings()
@@ -12,16 +13,16 @@ test "a product is one list of crossings followed by the other" (sample: Sample)
 }
 
 test "an inverse undoes each crossing, from the last to the first" (sample: Sample) {
-  undoing = sample.crossings().reversed().map(crossing => crossing.inverse())
+  undoing = undone(sample.crossings())
   expect Braid.of(sample.strands, sample.crossings()).inverse() == Braid.of(sample.strands, undoing)
 }
 
 test "long braids obey the laws of a group" (seed: u64) {
   var rng = random.new(seed)
   strands = 2 + rng.below(12)
-  a = Braid.of(strands, random_word(edit rng, strands, 100))
-  b = Braid.of(strands, random_word(edit rng, strands, 100))
-  c = Braid.of(strands, random_word(edit rng, strands, 100))
+  a = Braid.of(strands, random_crossings(edit rng, strands, 100))
+  b = Braid.of(strands, random_crossings(edit rng, strands, 100))
+  c = Braid.of(strands, random_crossings(edit rng, strands, 100))
   expect a.times(a.inverse()).is_untangled() and a.inverse().times(a).is_untangled()
   expect a.times(b).times(c) == a.times(b.times(c))
   expect a.times(b).inverse() == b.inverse().times(a.inverse())
@@ -107,7 +108,7 @@ test "the strands of a braid at the limit can be followed and removed" {
 test "a long list gives the same braid as its crossings added one at a time" (seed: u64) {
   var rng = random.new(seed)
   strands = 2 + rng.below(12)
-  crossings = random_word(edit rng, strands, rng.below(300))
+  crossings = random_crossings(edit rng, strands, rng.below(300))
   var made = Braid.untangled(strands)
   for crossing in crossings { made.cross(crossing) }
   expect made == Braid.of(strands, crossings)

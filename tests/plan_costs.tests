@@ -3,19 +3,14 @@
 
 import braids { Braid, Crossing, Plan }
 import random
-import ./words { random_word }
+import ./lists { random_crossings, repeated, shifted }
 
 // A drawn pattern that's made at each position in turn, right across the strands. Its braid's list
 // is often far longer than it is.
 fn drifting(seed: u64, strands: Size) -> List<Crossing> {
   var rng = random.new(seed), crossings = List<Crossing>()
-  pattern = random_word(edit rng, 3, 2 + rng.below(4))
-  for offset in 0..strands - 2 by 2 {
-    for crossing in pattern {
-      crossings.push(Crossing { ..crossing, position: crossing.position + offset })
-    }
-  }
-
+  pattern = random_crossings(edit rng, 3, 2 + rng.below(4))
+  for offset in 0..strands - 2 by 2 { crossings.append(shifted(pattern, offset)) }
   crossings
 }
 
@@ -31,8 +26,7 @@ fn plan_drifting(seed: u64, strands: Size) -> Int {
 
 // Repeats a drawn pattern of `period` crossings.
 fn repeating(edit rng: random.Rng, strands: Size, period: Size, length: Size) -> List<Crossing> {
-  pattern = random_word(edit rng, strands, period)
-  List.filled_by(length, i => pattern[i % period])
+  repeated(random_crossings(edit rng, strands, period), length)
 }
 
 // Plans a small change after a history of this length, and removes a strand.
@@ -40,8 +34,8 @@ fn plan_after_history(seed: u64, length: Size) -> Int {
   var rng = random.new(seed)
   strands = 3 + rng.below(22)
   history = repeating(edit rng, strands, 2 << rng.below(12), length)
-  done = history + random_word(edit rng, strands, rng.below(5))
-  wanted = history + random_word(edit rng, strands, rng.below(5))
+  done = history + random_crossings(edit rng, strands, rng.below(5))
+  wanted = history + random_crossings(edit rng, strands, rng.below(5))
   Plan.of(strands, done, wanted).without([0]).rounds.size
 }
 

@@ -1,9 +1,9 @@
 // Taking strands out of a plan.
 
 import braids { Braid, Crossing, Plan }
-import ./lists { listed }
+import ./lists { listed, plait }
 import ./model
-import ./plan_rules { expect_plan_for, is_lean, planned, shown }
+import ./plan_rules { Job, expect_plan_for, is_lean, planned, shown }
 import ./words { LongSample, Sample, WideSample, all_words }
 
 test "a removed strand's moves are dropped, and the old plan stays as it was" {
@@ -109,8 +109,8 @@ test "removing strands in turn may give other moves than removing them together"
 }
 
 test "strands can be removed from a small change after a long history" {
-  history = "L0 R1 ".repeat(96_000)
-  plan = planned(3, history, "{history} L0 L1")
+  history = plait(192_000)
+  plan = Plan.of(3, history, history + listed("L0 L1"))
   expect plan.without([0]).rounds.is_empty()
   expect shown(plan.without([1]).rounds) == "L0 (0 over 1)"
   expect shown(plan.without([2]).rounds) == "L0 (0 over 1)"
@@ -155,16 +155,6 @@ fn subsets(strands: Size) -> List<List<Int>> {
 
 fn expect_good_removal(strands: Size, crossings: [Crossing], cut: Size, removed: [Int]) {
   _ = Job.of(strands, crossings, cut).checked_without(removed)
-}
-
-// A plan, and the lists that it's for.
-data Job { strands: Size, done: List<Crossing>, wanted: List<Crossing>, plan: Plan }
-
-// The crossings before the cut have been done, and the rest are wanted.
-fn Job.of(strands: Size, crossings: [Crossing], cut: Size) -> Job {
-  done = crossings[..cut % (crossings.size + 1)]
-  wanted = crossings[done.size..]
-  Job { strands, done, wanted, plan: Plan.of(strands, done, wanted) }
 }
 
 // Removes strands from the plan, and judges it by the lists that the model leaves.

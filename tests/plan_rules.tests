@@ -9,6 +9,16 @@ pub fn planned(strands: Size, done: Str, wanted: Str) -> Plan {
   Plan.of(strands, listed(done), listed(wanted))
 }
 
+// A plan, and the lists that it's for.
+pub data Job { strands: Size, done: List<Crossing>, wanted: List<Crossing>, plan: Plan }
+
+// The crossings before the cut have been done, and the rest are wanted.
+pub fn Job.of(strands: Size, crossings: [Crossing], cut: Size) -> Job {
+  done = crossings[..cut % (crossings.size + 1)]
+  wanted = crossings[done.size..]
+  Job { strands, done, wanted, plan: Plan.of(strands, done, wanted) }
+}
+
 pub fn shown(rounds: [List<Move>]) -> Text {
   rounds.map(round => round.map(shown_move).join(", ")).join(" | ")
 }

@@ -1,10 +1,9 @@
 // Plans of moves. They're judged by the models, which share nothing with the planner.
 
-import braids { Braid, Crossing, Plan, left_over, right_over }
-import random
-import ./lists { listed }
-import ./plan_rules { expect_plan_for, planned, shown, shown_move }
-import ./words { LongSample, Sample, WideSample, all_words, random_word, undone }
+import braids { Braid, Crossing, Plan, left_over }
+import ./lists { fixed_random_crossings, listed, plait, shifted, undone }
+import ./plan_rules { Job, expect_plan_for, planned, shown, shown_move }
+import ./words { LongSample, Sample, WideSample, all_words }
 
 test "a weave is undone from its end, and a move prints who goes over whom" {
   plan = planned(3, "L0 R1", "")
@@ -107,8 +106,7 @@ test "a shared start still names the strands, and is still checked" {
 }
 
 test "a long shared start adds no moves" {
-  var rng = random.new(1)
-  wanted = random_word(edit rng, 24, 10_200)
+  wanted = fixed_random_crossings(24, 10_200)
   expect Plan.of(24, wanted[..10_000], wanted).crossings().size <= 200
 }
 
@@ -145,23 +143,17 @@ test "a wide job gets a good plan" (sample: WideSample, cut: u8) {
 // makes the braid's own list a long one.
 test "a detour over a tangle is left out" (sample: Sample) {
   out = List.filled_by(sample.strands, position => left_over(position))
-  plait = List.filled_by(20, i => {
-    if i % 2 == 0 { left_over(sample.strands + 1) } else { right_over(sample.strands + 2) }
-  })
-
-  done = out + sample.crossings() + undone(out) + plait
+  beside = shifted(plait(20), sample.strands + 1)
+  done = out + sample.crossings() + undone(out) + beside
   plan = Plan.of(sample.strands + 4, done, [])
   expect plan.crossings().all(crossing => crossing.position != 0)
-  expect plan.crossings().size <= sample.crossings().size + plait.size
+  expect plan.crossings().size <= sample.crossings().size + beside.size
   expect_good_plan(sample.strands + 4, done, done.size)
 }
 
-// The crossings before the cut have been done, and the rest are wanted.
 fn expect_good_plan(strands: Size, crossings: [Crossing], cut: Size) {
-  done = crossings[..cut % (crossings.size + 1)]
-  wanted = crossings[done.size..]
-  plan = Plan.of(strands, done, wanted)
-  expect plan == Plan.of(strands, done, wanted)
-  expect plan.crossings().size <= crossings.size
-  expect_plan_for(strands, done, wanted, plan)
+  job = Job.of(strands, crossings, cut)
+  expect job.plan == Plan.of(strands, job.done, job.wanted)
+  expect job.plan.crossings().size <= crossings.size
+  expect_plan_for(strands, job.done, job.wanted, job.plan)
 }

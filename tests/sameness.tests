@@ -1,8 +1,9 @@
 import braids { Braid, Crossing }
 import random
 import ./coordinates { coordinates }
+import ./lists { random_crossings }
 import ./model
-import ./words { LongSample, Sample, WideSample, all_words, random_word }
+import ./words { LongSample, Sample, WideSample, all_words }
 
 test "short tangles have the same normal form exactly when they leave the same loops" {
   (strands, length) = each((2, 8), (3, 6), (4, 5), (5, 4))
@@ -89,9 +90,9 @@ fn slide(edit crossings: List<Crossing>, at: Size, spare: Crossing) {
 test "a long tangle keeps its normal form through much sliding, but not a change" (seed: u64) {
   var rng = random.new(seed)
   strands = 3 + rng.below(10)
-  var crossings = random_word(edit rng, strands, 200)
+  var crossings = random_crossings(edit rng, strands, 200)
   braid = Braid.of(strands, crossings)
-  for spare in random_word(edit rng, strands, 500) {
+  for spare in random_crossings(edit rng, strands, 500) {
     slide(edit crossings, rng.below(crossings.size), spare)
   }
 

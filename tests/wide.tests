@@ -3,13 +3,12 @@
 
 import braids { Braid, Crossing, Plan, Winding, left_over, right_over }
 import random
-import ./words { random_word }
+import ./lists { plait, random_crossings }
 
 test "a plait is reduced promptly beside many spare strands" {
-  plait = List.filled_by(60, i => if i % 2 == 0 { left_over(0) } else { right_over(1) })
-  made = Braid.of(3000, plait)
+  made = Braid.of(3000, plait(60))
   expect made.half_twists == -30 and made.layers().size == 60
-  expect made.without(List.filled_by(2997, i => i + 3)) == Braid.of(3, plait)
+  expect made.without(List.filled_by(2997, i => i + 3)) == Braid.of(3, plait(60))
 }
 
 test "a twisted pair is found promptly among many spare strands" {
@@ -21,7 +20,7 @@ test "a twisted pair is found promptly among many spare strands" {
 // A short tangle in up to three patches, which is the same however many strands lie between them.
 fn patches(strands: Size, seed: u64) -> List<Crossing> {
   var rng = random.new(seed)
-  kinds = random_word(edit rng, 4, 2 + rng.below(6)).map(crossing => {
+  kinds = random_crossings(edit rng, 4, 2 + rng.below(6)).map(crossing => {
     Crossing { ..crossing, position: crossing.position + rng.below(3) * (strands - 4) / 2 }
   })
 

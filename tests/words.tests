@@ -1,14 +1,10 @@
-// Ways to write and to generate lists of crossings.
+// The braids and the lists that the tests are run on.
 
 import braids { Braid, Crossing, Side, left_over, right_over }
 import random
-import ./lists { listed }
+import ./lists { listed, random_crossings }
 
 pub fn braid(strands: Size, crossings: Str) -> Braid { Braid.of(strands, listed(crossings)) }
-
-pub fn undone(crossings: [Crossing]) -> List<Crossing> {
-  crossings.reversed().map(crossing => crossing.inverse())
-}
 
 // Every list of at most `length` crossings.
 pub fn all_words(strands: Size, length: Size) -> List<List<Crossing>> {
@@ -35,13 +31,6 @@ pub fn Sample.crossings(self) -> List<Crossing> {
   @picks.map(((pick, over)) => Crossing { position: Int(pick) % (@strands - 1), over })
 }
 
-pub fn random_word(edit rng: random.Rng, strands: Size, length: Size) -> List<Crossing> {
-  List.filled_by(length, _ => {
-    position = rng.below(strands - 1)
-    if rng.below(2) == 0 { left_over(position) } else { right_over(position) }
-  })
-}
-
 type MoreStrands = Int where 2 <= it <= 10
 type Length = Int where 33 <= it <= 140
 type Kinds = Int where 1 <= it <= 40
@@ -50,19 +39,18 @@ type Kinds = Int where 1 <= it <= 40
 // crossing or many, so that some lists are lopsided and some mostly cancel.
 pub data LongSample { strands: MoreStrands, length: Length, kinds: Kinds, seed: u64 }
 
-pub fn LongSample.crossings(self) -> List<Crossing> {
-  var rng = random.new(@seed)
-  kinds = random_word(edit rng, @strands, @kinds)
-  List.filled_by(@length, _ => kinds[rng.below(kinds.size)])
-}
+pub fn LongSample.crossings(self) -> List<Crossing> { from_kinds(@seed, @strands, @kinds, @length) }
 
 type ManyStrands = Int where 13 <= it <= 40
 
 // A generated list on so many strands that `Braid.of` moves crossings in bulk.
 pub data WideSample { strands: ManyStrands, kinds: Kinds, seed: u64 }
 
-pub fn WideSample.crossings(self) -> List<Crossing> {
-  var rng = random.new(@seed)
-  kinds = random_word(edit rng, @strands, @kinds)
-  List.filled_by(40, _ => kinds[rng.below(kinds.size)])
+pub fn WideSample.crossings(self) -> List<Crossing> { from_kinds(@seed, @strands, @kinds, 40) }
+
+// Draws `count` kinds of crossing, and then a list of just those.
+fn from_kinds(seed: u64, strands: Size, count: Size, length: Size) -> List<Crossing> {
+  var rng = random.new(seed)
+  kinds = random_crossings(edit rng, strands, count)
+  List.filled_by(length, _ => kinds[rng.below(kinds.size)])
 }

@@ -4,7 +4,7 @@ Tells whether two series of crossings leave the same tangle, for cable routers, 
 
 Add it to your project with `stet add PATH/TO/THIS/FOLDER local/braids`, and then:
 
-```stet
+```stet name=compare
 import local/braids { Braid, left_over, right_over }
 
 fn main() {
@@ -51,7 +51,7 @@ A call fails with a `Problem` if it names a crossing or a strand that isn't ther
 
 Give `Plan.of` what's been done and what's wanted, both from the same straight start. To free the strands, want nothing.
 
-```stet
+```stet name=plan
 import local/braids { Plan, left_over, right_over }
 
 fn main() {
@@ -85,7 +85,7 @@ Two plans are equal exactly when their rounds are. A `Plan` can't be the key of 
 
 If you unplug a robot before the plan's first move, `without` gives a plan for the others, and leaves the old one as it was. Name strands by where they started, before anything was done. The rest close up and are numbered afresh, as in a braid.
 
-```stet
+```stet name=unplug
 import local/braids { Plan, left_over, right_over }
 
 fn main() {
@@ -106,7 +106,7 @@ The new plan has the old one's moves among the remaining strands, each in the ea
 
 Where the others close up depends on where the removed strands lie, which the rounds don't say. So to store removals, use a key like this one:
 
-```stet
+```stet name=removal_key
 import local/braids { Crossing, Move, Plan, left_over }
 
 data RemovalKey { strands: Int, done: List<Crossing>, rounds: List<List<Move>>, removed: List<Int> }
@@ -142,7 +142,7 @@ A list that mixes the two kinds may come back longer than yours, since this need
 
 **A count of strands that comes from outside.** `Braid.of`, `Braid.untangled` and `Plan.of` take a `Strands`, which is an Int from 0 to 2^48. Any other number, such as -1, panics at your call, and there's no `Problem` to catch. `Strands.of` returns none for such a number:
 
-```stet
+```stet name=strand_count
 import local/braids { Braid, Strands }
 
 fn main() {
@@ -162,7 +162,7 @@ A count that passes may still be too large to use, since one crossing among a bi
 
 With n strands, a half twist takes n(n - 1)/2 crossings. But `half_twists` alone doesn't tell you the length, because negative ones cancel against the first layers, one each, and leave only the crossings that those layers lack. `length_bound` allows for that, and spells nothing out. Its answer is never less than the list's length, or more than twice it:
 
-```stet
+```stet name=length_bound
 import local/braids { Braid, left_over, right_over }
 
 fn length_bound(braid: Braid) -> i128 {
@@ -193,7 +193,7 @@ fn main() {
 
 Crossings and moves can be written as JSON and read back. A `Braid` or a `Plan` can't, so save a braid's count of strands and its `crossings()`, or a plan's `rounds`.
 
-```stet
+```stet name=saving
 import json
 import local/braids { Braid, Crossing, Plan, left_over }
 

@@ -11,10 +11,18 @@ cp "$package/package.stet" .
 stet add "$package" local/braids > added 2>&1
 if grep 'unproved guard' added; then exit 1; fi
 
-# Builds the README's nth program as ./example.
+# Builds one of README.md's programs as ./example. Each is named on its opening line, as in
+# ```stet name=compare
 build_example() {
-  awk -v n="$1" '/^```/ { is_in = /stet/ && ++seen == n; next } is_in' "$package/README.md" > main.stet
+  awk -v opening='```stet name='"$1" '/^```/ { is_in = $0 == opening; next } is_in' \
+    "$package/README.md" > main.stet
+  if [ ! -s main.stet ]; then
+    echo "README.md has no program named $1"
+    exit 1
+  fi
+
   stet build main.stet --dev -o example
+  echo '```stet name='"$1" >> built
 }
 
 # Checks that it prints what its comments say.
@@ -24,17 +32,13 @@ check_comments() {
   diff promised printed
 }
 
-build_example 1
-check_comments
+for name in compare plan unplug saving; do
+  build_example $name
+  check_comments
+done
 
-build_example 2
-check_comments
-
-build_example 3
-check_comments
-
-# The fourth one's key tells apart equal plans whose removals differ.
-build_example 4
+# The key tells apart equal plans whose removals differ.
+build_example removal_key
 cat > main.tests << 'END'
 test "equal plans that follow different lists have different keys" {
   (long, short) = ([0, 1, 2].map(left_over), [1, 2].map(left_over))
@@ -50,14 +54,14 @@ stet test main.stet
 rm main.tests
 check_comments
 
-# The fifth one survives a bad count that it reads at run time.
-build_example 5
+# The program survives a bad count that it reads at run time.
+build_example strand_count
 printf '%s\n' 'not a count of strands' '3 strands' > promised
 ./example -1 3 > printed
 diff promised printed
 
-# The sixth one's bound is as close as README.md says, for drawn tangles too.
-build_example 6
+# The bound is as close as README.md says, for drawn tangles too.
+build_example length_bound
 check_comments
 cat > main.tests << 'END'
 test "the bound is from once to twice the length" (extra: u8, picks: List<(u8, Bool)>) {
@@ -74,5 +78,6 @@ END
 stet test main.stet
 rm main.tests
 
-build_example 7
-check_comments
+# No program in README.md was left out.
+grep '^```stet' "$package/README.md" | sort > shown
+sort built | diff shown -

@@ -282,7 +282,9 @@ bench/main.stet took about this long to reduce each list, on one core.
 | 4 | 10,000 of one pair, and then 10,000 of the other | 1 s |
 | 100 | 2,000 that plait three of the strands | 1.2 s |
 
-The last two rows are the slow kind: each new crossing has to be slid past many of the earlier ones, so twice as many take four times as long. With 10,000 crossings that plait takes over 30 s. This can happen to any long tangle that keeps to a few of the strands and uses both `left_over` and `right_over`. So leave out the strands that never cross, if you can: on just its own three, a plait of 100,000 takes 0.06 s.
+The last two rows are the slow kind: each new crossing has to be slid past many of the earlier ones, so twice as many take four times as long. With 10,000 crossings that plait takes over 30 s. This can happen to any long tangle that keeps to a few of the strands. So leave out the strands that never cross, if you can: on just its own three, a plait of 100,000 takes 0.06 s.
+
+It can happen with only one kind of crossing too, and `cross` can be far slower than `Braid.of`. On 5 strands, `[right_over(0), right_over(1)]` repeated 50,000 times takes about a minute by `cross`, and under 0.1 s by `Braid.of`. So if you have the whole list, give it to `Braid.of`.
 
 `crossings()` takes a few steps for each strand in each layer, and for each crossing that it returns.
 
@@ -320,4 +322,4 @@ When your two lists begin alike, that shared start only adds time in step with i
 
 - **Long lists with many wasted pairs,** such as random ones. The search for those pairs takes time that grows with the square of the length.
 - **Lists that are slow to reduce,** such as a plait or two twisted pairs among many strands, or a long chain of links. Planning reduces the lists, usually twice.
-- **Lists that fool the fingerprints,** as in the last two rows. These are the slowest of all. Wasted pairs are spotted by a cheap fingerprint, and the outcome is checked once against the normal form. If a tangle fools the fingerprint, each pair is checked by itself, so the plan is still right. Those rows have a known tangle of 44 crossings that does, beside 150 wasted pairs around a long plait. No drawn list in the tests has fooled it, but limit the time if your lists come from someone you don't trust.
+- **Lists that fool the fingerprints,** as in the last two rows. These are the slowest of all. Wasted pairs are spotted by a cheap fingerprint, and the outcome is checked once against the normal form. If a tangle fools the fingerprint, each pair is checked by itself, so the plan is still right. Those rows have a known tangle of 44 crossings that does, beside 150 wasted pairs around a long plait. But far fewer can do it. On 5 strands, R0 L3 R2 R2 R1 R1 R2 and R0 L1 L1 L3 L2 R1 R1 are different tangles with one fingerprint, where L3 is `left_over(3)` and R0 is `right_over(0)`. No drawn list in the tests has fooled it, but limit the time if your lists come from someone you don't trust.

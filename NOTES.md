@@ -19,7 +19,6 @@ None.
 13. A list of crossings, or a plan's rounds, reads back from JSON equal to what was written.
 
 ## Other rules that a user would notice
-- Half twists and layers are made of `left_over`s.
 - A braid with no strands, or one, is always untangled.
 - Braids with different numbers of strands are never equal.
 - A strand's half turns with itself are 0.

@@ -1,8 +1,14 @@
 # braids
 
-Tells whether two series of crossings leave the same tangle, for cable routers, weaving tools and planners for tethered robots. You list which neighboring strands cross, and which goes over. The `Braid` that you get is in Garside's normal form, so `==` says whether one tangle can be slid into another with the ends held, and a braid can be the key of a Map. A `Plan` gives the moves that free the strands, or reach another tangle.
+This package tells you whether two series of crossings leave the same tangle, and plans the moves that undo a tangle or turn it into another. It's for programs such as cable routers, weaving tools and planners for tethered robots.
 
-Add it to your project with `stet add PATH/TO/THIS/FOLDER local/braids`, and then:
+Add it to your project with `stet add PATH/TO/THIS/FOLDER local/braids`. Read the [warnings](#warnings) before you give it very long lists, or input that you don't trust.
+
+## Comparing two tangles
+
+Picture some strands lying side by side, at positions that count from 0 on the left. You describe a tangle by listing which neighbors cross, in order. In `left_over(1)`, the strands at positions 1 and 2 trade places, and the one from the left passes on top. In `right_over(1)`, the one from the right does.
+
+`Braid.of` turns such a list into a `Braid`. Two braids are equal exactly when one tangle can be slid into the other with the ends held, and a braid can be the key of a Map.
 
 ```stet name=compare
 import local/braids { Braid, left_over, right_over }
@@ -24,32 +30,14 @@ fn main() {
 }
 ```
 
-demo/main.stet is a longer example, with three tethered robots and how to free them. Build it with `stet build demo/main.stet -o tmp/demo`.
+A braid prints its *normal form*, which is Garside's standard way to write a tangle. Each tangle has just one, and working it out is called *reducing* the list. It's a count of half twists, followed by some layers:
 
-## Calls
+- A *half twist* turns the whole row of strands over, so that every pair crosses once, with the left strand on top. A negative count turns the row the other way.
+- A *layer* is a stretch of `left_over`s in which no two strands cross twice. It's written as the position where each strand ends, so in `[0, 2, 1]` the first strand stays put and the other two trade places.
 
-A strand is named by the position where it starts.
+## Planning a way out of a tangle
 
-| Call | What it does |
-|-|-|
-| `Braid.of(strands, crossings)` | Reduces a list of crossings. `Braid.untangled(strands)` has none. |
-| `a == b`, `is_untangled()` | Says whether a tangle can be slid into another, or pulled straight. |
-| `half_twists`, `layers()` | The normal form. Each layer has its strands' `ends` and its `crossings()`. |
-| `times(other)`, `inverse()` | Returns this braid followed by another, or the one that undoes it. |
-| `cross(crossing)`, `append(other)` | Adds to the end of a braid in place, which saves copying it. |
-| `ends()`, `end_of(strand)` | Says where strands end. |
-| `half_turns(a, b)` | Counts a pair's crossings, as +1 with the left strand over and -1 with the right. Two make a full turn. |
-| `windings()` | Lists the pairs whose count isn't 0. |
-| `without(strands)` | Pulls some strands out, and closes up the rest. |
-| `crossings()` | Returns a list that leaves the same tangle, which is a way to save a braid. |
-| `Plan.of(strands, done, wanted)` | Plans the moves from one list's tangle to another's. The plan has its `rounds` and its `crossings()`. |
-| `plan.without(strands)` | Returns a plan for the strands that remain when some are pulled out. |
-
-A call fails with a `Problem` if it names a crossing or a strand that isn't there, if it joins braids with different numbers of strands, or if the half twists might outgrow an Int.
-
-## Plans
-
-Give `Plan.of` what's been done and what's wanted, both from the same straight start. To free the strands, want nothing.
+Give `Plan.of` the crossings that have been done and the ones that are wanted, both from the same straight start. To free the strands, give an empty list as what's wanted. The plan comes in *rounds*, and the moves of a round can all be made at once.
 
 ```stet name=plan
 import local/braids { Plan, left_over, right_over }
@@ -77,138 +65,30 @@ A plan needn't be the shortest possible, but:
 - No two of its moves, however far apart, can both be left out.
 - If the job can be done with no crossing at some position, it has none there.
 
-**Plan from your own list if you still have it.** That usually gives far fewer moves than planning from a list that a braid gave back. Undoing 200 random crossings on 24 strands took 136 moves from the list itself, and 728 from its braid's `crossings()`.
+**Plan from your own list if you still have it.** Two lists for one tangle may give different plans, and yours usually gives far fewer moves than a list that a braid gave back. Undoing 200 random crossings on 24 strands took 136 moves from the list itself, and 728 from its braid's `crossings()`.
 
-Two plans are equal exactly when their rounds are. A `Plan` can't be the key of a Map or a Set, so use its `rounds` for that. **But don't store removals under the rounds alone.** Equal plans can give different answers when a strand is removed, so you could get another plan's moves. Such a key also needs the count of strands and the `done` list, as well as the strands that are removed. `removal_key` below has them all.
+demo/main.stet is a longer example, with three tethered robots and how to free them. Build it with `stet build demo/main.stet -o tmp/demo`.
 
-### Taking strands out of a plan
+## Calls
 
-If you unplug a robot before the plan's first move, `without` gives a plan for the others, and leaves the old one as it was. Name strands by where they started, before anything was done. The rest close up and are numbered afresh, as in a braid.
+A strand is named by the position where it starts.
 
-```stet name=unplug
-import local/braids { Plan, left_over, right_over }
+| Call | What it does |
+|-|-|
+| `Braid.of(strands, crossings)` | Reduces a list of crossings. `Braid.untangled(strands)` has none. |
+| `a == b`, `is_untangled()` | Says whether a tangle can be slid into another, or pulled straight. |
+| `half_twists`, `layers()` | These give the normal form. Each layer has its strands' `ends` and its `crossings()`. |
+| `times(other)`, `inverse()` | Returns this braid followed by another, or the one that undoes it. |
+| `cross(crossing)`, `append(other)` | Adds to the end of a braid in place, which saves copying it. For a long list, `Braid.of` can be far faster than `cross`. |
+| `ends()`, `end_of(strand)` | Says where strands end. |
+| `half_turns(a, b)` | Counts a pair's crossings, as +1 with the left strand over and -1 with the right. Two make a full turn. |
+| `windings()` | Lists the pairs whose count isn't 0. |
+| `without(strands)` | Pulls some strands out, and closes up the rest. |
+| `crossings()` | Returns a list that leaves the same tangle, which is a way to save a braid. |
+| `Plan.of(strands, done, wanted)` | Plans the moves from one list's tangle to another's. The plan has its `rounds` and its `crossings()`. |
+| `plan.without(strands)` | Returns a plan for the strands that remain when some are pulled out. |
 
-fn main() {
-  weave = [left_over(0), right_over(1)].list()
-  plan = Plan.of(3, weave, [])
-  Console.print("{plan.rounds}")  // [[2 over 0 at position 1], [0 over 1 at position 0]]
-
-  // Strand 1's move is dropped, and strand 2 becomes strand 1.
-  Console.print("{plan.without([1]).rounds}")  // [[1 over 0 at position 0]]
-
-  // A plait falls apart without one of its strands, so the other two needn't move at all.
-  plait = Plan.of(3, weave + weave + weave, [])
-  Console.print("{plait.rounds.size} {plait.without([1]).rounds.size}")  // 6 0
-}
-```
-
-The new plan has the old one's moves among the remaining strands, each in the earliest round that it can reach. But if two of those could now be left out, or they use a position that isn't needed, or outnumber the needed braid's `crossings()`, it's shortened as any plan is. Its moves may then be different ones, but there are never more.
-
-Where the others close up depends on where the removed strands lie, which the rounds don't say. So to store removals, use a key like this one:
-
-```stet name=removal_key
-import local/braids { Crossing, Move, Plan, left_over }
-
-data RemovalKey { strands: Int, done: List<Crossing>, rounds: List<List<Move>>, removed: List<Int> }
-
-// `strands` and `done` are what you gave to `Plan.of`.
-fn removal_key(strands: Int, done: [Crossing], plan: Plan, removed: [Int]) -> RemovalKey {
-  RemovalKey { strands, done, rounds: plan.rounds, removed }
-}
-
-fn main() {
-  (long, short) = ([0, 1, 2].map(left_over), [1, 2].map(left_over))
-  twist = [1, 1].map(left_over)
-  (one, other) = (Plan.of(4, long, long + twist), Plan.of(4, short, short + twist))
-  Console.print("{one == other} {one.without([0]) == other.without([0])}")  // true false
-
-  var removals = Map<RemovalKey, Plan>()
-  removals[removal_key(4, long, one, [0])] = one.without([0])
-  Console.print("{removals.has(removal_key(4, short, other, [0]))}")  // false
-}
-```
-
-For a second removal, pair the first one's key with the strands that you remove next.
-
-## The list from `crossings()`
-
-Every `right_over` in it comes before every `left_over`, and no list of that shape for the same tangle is shorter. Equal braids give the same list.
-
-So a list with only one kind of crossing comes back at its own length, and an untangled braid gives an empty list. No crossing comes back at a position that your list didn't use.
-
-A list that mixes the two kinds may come back longer than yours, since this needn't be the shortest list of any shape. `[left_over(0), right_over(1)]` comes back as `[right_over(1), right_over(0), left_over(1), left_over(0)]`.
-
-## Two things to check first
-
-**A count of strands that comes from outside.** `Braid.of`, `Braid.untangled` and `Plan.of` take a `Strands`, which is an Int from 0 to 2^48. Any other number, such as -1, panics at your call, and there's no `Problem` to catch. `Strands.of` returns none for such a number:
-
-```stet name=strand_count
-import local/braids { Braid, Strands }
-
-fn main() {
-  for arg in Env.args() {
-    if arg.to_int() is some(count) and Strands.of(count) is some(strands) {
-      Console.print("{Braid.untangled(strands).strands} strands")
-    } else {
-      Console.print("not a count of strands")
-    }
-  }
-}
-```
-
-A count that passes may still be too large to use, since one crossing among a billion strands takes 16 GB. So if you don't trust its source, set a limit of your own too.
-
-**The length of the list, before you call `crossings()`.** Each crossing takes about 9 bytes. One half twist that's been squared 40 times is still a tiny braid, but on three strands its list would take some 30 TB. If the list doesn't fit, the call uses up the memory and stops your program, with no `Problem`. No other call on a braid spells out half twists, so such a braid can still be compared, printed, multiplied and followed.
-
-With n strands, a half twist takes n(n - 1)/2 crossings. But `half_twists` alone doesn't tell you the length, because negative ones cancel against the first layers, one each, and leave only the crossings that those layers lack. `length_bound` allows for that, and spells nothing out. Its answer is never less than the list's length, or more than twice it:
-
-```stet name=length_bound
-import local/braids { Braid, left_over, right_over }
-
-fn length_bound(braid: Braid) -> i128 {
-  last = braid.strands - 1
-  var half_twists = braid.half_twists, bound: i128 = 0
-  for layer in braid.layers() {
-    cancels = half_twists < 0
-    if cancels { half_twists += 1 }
-    for start, end in layer.ends {
-      bound += (end - if cancels { last - start } else { start }).abs()
-    }
-  }
-
-  bound + i128(half_twists.abs()) * braid.strands * last / 2
-}
-
-fn main() {
-  pair = Braid.of(1000, List.filled(100, right_over(0)))
-  Console.print("{pair.half_twists} {length_bound(pair)} {pair.crossings().size}")  // -100 200 100
-
-  var twisted = Braid.of(3, [left_over(0), left_over(1), left_over(0)])
-  for _ in 0..40 { twisted = twisted.times(twisted) }
-  Console.print("{length_bound(twisted)}")  // 3298534883328
-}
-```
-
-## Saving as JSON
-
-Crossings and moves can be written as JSON and read back. A `Braid` or a `Plan` can't, so save a braid's count of strands and its `crossings()`, or a plan's `rounds`.
-
-```stet name=saving
-import json
-import local/braids { Braid, Crossing, Plan, left_over }
-
-fn main() {
-  braid = Braid.of(3, [left_over(1)])
-  saved = json.encode(braid.crossings())
-  Console.print(saved)  // [{"position":1,"over":"left"}]
-  Console.print("{Braid.of(3, json.decode<List<Crossing>>(saved)) == braid}")  // true
-
-  rounds = json.encode(Plan.of(3, [left_over(1)], []).rounds)
-  Console.print(rounds)  // [[{"crossing":{"position":1,"over":"right"},"over":1,"under":2}]]
-}
-```
-
-Reading refuses a missing field, or a side that isn't "left" or "right". It doesn't know how many strands you have, so a crossing that isn't there is only refused when you use it.
+A call fails with a `Problem` if it names a crossing or a strand that isn't there, if it joins braids with different numbers of strands, or if the half twists might outgrow an Int.
 
 ## What's proved
 
@@ -255,17 +135,158 @@ Two lists are "the same tangle" if one can be slid into the other by Artin's thr
 - If nothing else is wrong, `too_twisted` is given exactly when a change could pass a limit before anything cancels. The half twists can't go below -(2^63 - 1), and the half twists plus the layers can't go above 2^63 - 1. So `cross` only gives it for a braid that's already at the limit on that side.
 - Given a count that is a `Strands`, no call panics unless memory runs out. Reducing, multiplying, inverting, removing strands and planning always come to an end.
 
-**Only tested**
+`stet add` says that 4 loops may not terminate, because it doesn't use a package's claims. Those loops are in `push_and_settle`, `Layer.crossings`, `keeping_to` and `thinned`, and are proved to end. `stet prove deps` checks that in your project.
 
-- That a removal keeps the old plan's own moves among the remaining strands, unless they break a rule for plans. The proof would allow other moves that do the same job.
-- That two plans are equal exactly when their rounds are.
-- The names in the JSON, and what reading it refuses.
-- The printed text of a braid, a move and a `Problem`, and `length_bound` above.
-- Speed and memory. test/growth.sh checks that the work on a short tangle grows about in step with the number of strands. test/prompt_plans.stet checks that plans for 1,000 random crossings, or a plait of 600, take under 10 s, as does removing strands from them. It also times a small change after a long history, and a change of pattern. test/plan_memory.stet holds two wide plans to 200 MB. On drawn jobs, test/plan_costs.sh checks that a plan's memory goes with its braid's, and that its work grows in step with a shared start, and about with the square of a repeating list at worst.
+## What's only tested
+
+- A removal keeps the old plan's own moves among the remaining strands, unless they break a rule for plans. The proof would allow other moves that do the same job.
+- Two plans are equal exactly when their rounds are.
+- The JSON has the names shown below, and reading refuses what's malformed.
+- A braid, a move and a `Problem` print as they should, and `length_bound` below is as close as it says.
+- Speed and memory are checked by scripts. test/growth.sh checks that the work on a short tangle grows about in step with the number of strands. test/prompt_plans.stet checks that plans for 1,000 random crossings, or a plait of 600, take under 10 s, as does removing strands from them. It also times a small change after a long history, and a change of pattern. test/plan_memory.stet holds two wide plans to 200 MB. On drawn jobs, test/plan_costs.sh checks that a plan's memory goes with its braid's, and that its work grows in step with a shared start, and about with the square of a repeating list at worst.
 
 As a check on the definitions, the tests also compare sameness with two methods that share nothing with them: Artin's loops, up to 20 crossings, and Dynnikov's coordinates, from 33 to 140, where a list is reduced in halves. Ends, windings and removal are compared with plain models at those lengths too, and plans are judged by the coordinates and those models.
 
-`stet add` says that 4 loops may not terminate, because it doesn't use a package's claims. Those loops are in `push_and_settle`, `Layer.crossings`, `keeping_to` and `thinned`, and are proved to end. `stet prove deps` checks that in your project.
+## Taking strands out of a plan
+
+If you unplug a robot before the plan's first move, `without` gives a plan for the others, and leaves the old one as it was. Name strands by where they started, before anything was done. The rest close up and are numbered afresh, as in a braid.
+
+```stet name=unplug
+import local/braids { Plan, left_over, right_over }
+
+fn main() {
+  weave = [left_over(0), right_over(1)].list()
+  plan = Plan.of(3, weave, [])
+  Console.print("{plan.rounds}")  // [[2 over 0 at position 1], [0 over 1 at position 0]]
+
+  // Strand 1's move is dropped, and strand 2 becomes strand 1.
+  Console.print("{plan.without([1]).rounds}")  // [[1 over 0 at position 0]]
+
+  // A plait falls apart without one of its strands, so the other two needn't move at all.
+  plait = Plan.of(3, weave + weave + weave, [])
+  Console.print("{plait.rounds.size} {plait.without([1]).rounds.size}")  // 6 0
+}
+```
+
+The new plan has the old one's moves among the remaining strands, each in the earliest round that it can reach. But if two of those could now be left out, or they use a position that isn't needed, or outnumber the needed braid's `crossings()`, it's shortened as any plan is. Its moves may then be different ones, but there are never more.
+
+## The list from `crossings()`
+
+Every `right_over` in it comes before every `left_over`, and no list of that shape for the same tangle is shorter. Equal braids give the same list.
+
+So a list with only one kind of crossing comes back at its own length, and an untangled braid gives an empty list. No crossing comes back at a position that your list didn't use.
+
+A list that mixes the two kinds may come back longer than yours, since this needn't be the shortest list of any shape. `[left_over(0), right_over(1)]` comes back as `[right_over(1), right_over(0), left_over(1), left_over(0)]`.
+
+## Saving as JSON
+
+Crossings and moves can be written as JSON and read back. A `Braid` or a `Plan` can't, so save a braid's count of strands and its `crossings()`, or a plan's `rounds`.
+
+```stet name=saving
+import json
+import local/braids { Braid, Crossing, Plan, left_over }
+
+fn main() {
+  braid = Braid.of(3, [left_over(1)])
+  saved = json.encode(braid.crossings())
+  Console.print(saved)  // [{"position":1,"over":"left"}]
+  Console.print("{Braid.of(3, json.decode<List<Crossing>>(saved)) == braid}")  // true
+
+  rounds = json.encode(Plan.of(3, [left_over(1)], []).rounds)
+  Console.print(rounds)  // [[{"crossing":{"position":1,"over":"right"},"over":1,"under":2}]]
+}
+```
+
+Reading refuses a missing field, or a side that isn't "left" or "right". It doesn't know how many strands you have, so a crossing that isn't there is only refused when you use it.
+
+## Warnings
+
+### Some long lists are slow
+
+Reducing a list can take time that grows with the square of its length, even if it has only one kind of crossing. A plan for 1,000 crossings can take minutes, if they were chosen to be slow. [Speed](#speed) says which lists those are.
+
+### Check a count of strands that comes from outside
+
+`Braid.of`, `Braid.untangled` and `Plan.of` take a `Strands`, which is an Int from 0 to 2^48. Any other number, such as -1, panics at your call, and there's no `Problem` to catch. `Strands.of` returns none for such a number:
+
+```stet name=strand_count
+import local/braids { Braid, Strands }
+
+fn main() {
+  for arg in Env.args() {
+    if arg.to_int() is some(count) and Strands.of(count) is some(strands) {
+      Console.print("{Braid.untangled(strands).strands} strands")
+    } else {
+      Console.print("not a count of strands")
+    }
+  }
+}
+```
+
+A count that passes may still be too large to use, since one crossing among a billion strands takes 16 GB. So if you don't trust its source, set a limit of your own too.
+
+### Check the length of the list before you call `crossings()`
+
+Each crossing takes about 9 bytes. One half twist that's been squared 40 times is still a tiny braid, but on three strands its list would take some 30 TB. If the list doesn't fit, the call uses up the memory and stops your program, with no `Problem`. No other call on a braid spells out half twists, so such a braid can still be compared, printed, multiplied and followed.
+
+With n strands, a half twist takes n(n - 1)/2 crossings. But `half_twists` alone doesn't tell you the length, because negative ones cancel against the first layers, one each, and leave only the crossings that those layers lack. `length_bound` allows for that, and spells nothing out. Its answer is never less than the list's length, or more than twice it:
+
+```stet name=length_bound
+import local/braids { Braid, left_over, right_over }
+
+fn length_bound(braid: Braid) -> i128 {
+  last = braid.strands - 1
+  var half_twists = braid.half_twists, bound: i128 = 0
+  for layer in braid.layers() {
+    cancels = half_twists < 0
+    if cancels { half_twists += 1 }
+    for start, end in layer.ends {
+      bound += (end - if cancels { last - start } else { start }).abs()
+    }
+  }
+
+  bound + i128(half_twists.abs()) * braid.strands * last / 2
+}
+
+fn main() {
+  pair = Braid.of(1000, List.filled(100, right_over(0)))
+  Console.print("{pair.half_twists} {length_bound(pair)} {pair.crossings().size}")  // -100 200 100
+
+  var twisted = Braid.of(3, [left_over(0), left_over(1), left_over(0)])
+  for _ in 0..40 { twisted = twisted.times(twisted) }
+  Console.print("{length_bound(twisted)}")  // 3298534883328
+}
+```
+
+### Don't store removals under a plan's rounds alone
+
+Two plans are equal exactly when their rounds are. A `Plan` can't be the key of a Map or a Set, so use its `rounds` for that. But equal plans can give different answers when a strand is removed, so if you store removals under the rounds alone, you could get another plan's moves. Such a key also needs the count of strands and the `done` list, as well as the strands that are removed.
+
+Where the others close up depends on where the removed strands lie, which the rounds don't say. So to store removals, use a key like this one:
+
+```stet name=removal_key
+import local/braids { Crossing, Move, Plan, left_over }
+
+data RemovalKey { strands: Int, done: List<Crossing>, rounds: List<List<Move>>, removed: List<Int> }
+
+// `strands` and `done` are what you gave to `Plan.of`.
+fn removal_key(strands: Int, done: [Crossing], plan: Plan, removed: [Int]) -> RemovalKey {
+  RemovalKey { strands, done, rounds: plan.rounds, removed }
+}
+
+fn main() {
+  (long, short) = ([0, 1, 2].map(left_over), [1, 2].map(left_over))
+  twist = [1, 1].map(left_over)
+  (one, other) = (Plan.of(4, long, long + twist), Plan.of(4, short, short + twist))
+  Console.print("{one == other} {one.without([0]) == other.without([0])}")  // true false
+
+  var removals = Map<RemovalKey, Plan>()
+  removals[removal_key(4, long, one, [0])] = one.without([0])
+  Console.print("{removals.has(removal_key(4, short, other, [0]))}")  // false
+}
+```
+
+For a second removal, pair the first one's key with the strands that you remove next.
 
 ## Speed
 
@@ -320,6 +341,21 @@ Planning and removal take memory for your lists, and for reducing them as `Braid
 
 When your two lists begin alike, that shared start only adds time in step with its length. For the rest of them, these are the slowest kinds that we know of:
 
-- **Long lists with many wasted pairs,** such as random ones. The search for those pairs takes time that grows with the square of the length.
+- **Long lists with many wasted pairs,** such as random ones. A wasted pair is two crossings that can both be left out, and the search for those takes time that grows with the square of the length.
 - **Lists that are slow to reduce,** such as a plait or two twisted pairs among many strands, or a long chain of links. Planning reduces the lists, usually twice.
-- **Lists that fool the fingerprints,** as in the last two rows. These are the slowest of all. Wasted pairs are spotted by a cheap fingerprint, and the outcome is checked once against the normal form. If a tangle fools the fingerprint, each pair is checked by itself, so the plan is still right. Those rows have a known tangle of 44 crossings that does, beside 150 wasted pairs around a long plait. But far fewer can do it. On 5 strands, R0 L3 R2 R2 R1 R1 R2 and R0 L1 L1 L3 L2 R1 R1 are different tangles with one fingerprint, where L3 is `left_over(3)` and R0 is `right_over(0)`. No drawn list in the tests has fooled it, but limit the time if your lists come from someone you don't trust.
+- **Lists that fool the fingerprints,** as in the last two rows. These are the slowest of all. Wasted pairs are spotted by a cheap fingerprint, which tells nearly all tangles apart, and the outcome is checked once against the normal form. If a tangle fools the fingerprint, each pair is checked by itself, so the plan is still right. Those rows have a known tangle of 44 crossings that does, beside 150 wasted pairs around a long plait. But far fewer can do it. On 5 strands, R0 L3 R2 R2 R1 R1 R2 and R0 L1 L1 L3 L2 R1 R1 are different tangles with one fingerprint, where L3 is `left_over(3)` and R0 is `right_over(0)`. No drawn list in the tests has fooled it, but limit the time if your lists come from someone you don't trust.
+
+## Where things are
+
+| Files | What they hold |
+|-|-|
+| braids.stet | This is the module that callers import. Its parts are products.stet, windings.stet, removal.stet and listing.stet. |
+| crossing.stet, layer.stet, reordering.stet, stack.stet | These have crossings and layers, and keep the layers in normal form. |
+| planning.stet | This makes plans. bystanders.stet and wasted_pairs.stet shorten them, with help from fingerprint.stet and tags.stet, and rounds.stet gathers their rounds. |
+| closing_up.stet, pulling_out.stet, tally.stet | These pull strands out, and renumber the rest. |
+| sliding.stet, following.stet, erasing.stet, spelling.stet, counting.stet, commuting.stet, wasting.stet | These define the terms that the claims share, and are never compiled. |
+| proved.stet, proved_plans.stet, proved_removal.stet | These state the laws that compare calls. A claim about one call is at the top of its function. |
+| proofs/ | This has the lemmas that the claims rest on. `stet prove` checks them all. |
+| tests/ | This has the tests that `stet test` runs, their models, and the shared helpers in lists.stet. Tests of private code are in a .tests file beside that code. |
+| test/ | This has scripts, which only run with `stet test --scripts`. They measure time, work and memory, and run this page's programs from a new project. |
+| bench/, demo/ | These have the benchmarks and the longer example. |

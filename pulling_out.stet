@@ -15,11 +15,7 @@ pub fn which_are_kept(strands: Strands, removed: [Int]) -> List<Bool> {
   claim result == all_but(strands, removed)
 
   var is_kept = List.filled(strands, true)
-  for at, strand in removed {
-    invariant is_kept == all_but(strands, removed[..at])
-
-    is_kept[strand] = false
-  }
+  for strand in removed { is_kept[strand] = false }
 
   is_kept
 }
@@ -57,6 +53,8 @@ fn among_members(edit group: Tally, crossings: [Crossing]) -> List<Crossing> {
   var rest = List<Crossing>()
   for at, crossing in crossings {
     invariant group.is_member == kept_along(crossings[..at], start)
+
+    // The list has the group's own crossings so far.
     invariant rest == erased(crossings[..at], start)
 
     proof erasing_the_next(crossings, at, start)

@@ -26,10 +26,8 @@ pub fn Tally.of(is_member: [Bool]) -> Tally {
 pub fn Tally.of_first(strands: Strands, count: Size) -> Tally {
   claim result.is_member == first_strands(strands, count)
 
-  spec is_member = first_strands(strands, count)
-  prove every at in 0..=strands { rank(is_member, at) == min(at, count) }
   before: List<Size> = List.filled_by(strands + 1, at => min(at, count))
-  Tally { before, is_member: proof_only(is_member) }
+  Tally { before, is_member: proof_only(first_strands(strands, count)) }
 }
 
 // Makes the strands at `at` and `at + 1` trade places, and returns whose they are.
@@ -40,6 +38,7 @@ pub fn Tally.cross(edit self, at: Int) -> Meeting {
   claim @is_member == kept_after(at, was_member)
   claim result == meeting_at(at, was_member)
 
+  // The counts on either side of the pair differ by how many of the two are in the group.
   proof ranks_after(at, was_member, @before)
   @is_member = proof_only(kept_after(at, was_member))
   match @before[at + 2] - @before[at] {

@@ -25,6 +25,7 @@ pub fn ranks(is_kept: [Bool]) -> List<Size> {
   claim are_ranks(result, is_kept)
 
   var ranks: List<Size> = [0]
+  ranks.reserve(is_kept.size)
   for index, keeps in is_kept { ranks.push(ranks[index] + Int(keeps)) }
 
   ranks

@@ -4,12 +4,15 @@
 import braids { Crossing, left_over, right_over }
 import random
 
+pub data NotACrossing { name: Text }
+
 // Reads crossings such as "L0 R1", which is `left_over(0)` and then `right_over(1)`.
-pub fn listed(text: Str) -> List<Crossing> {
-  text.words().map(name => {
-    position = name[1..].to_int() else panic("no position in {name}")
-    if name.starts_with("L") { left_over(position) } else { right_over(position) }
-  })
+pub fn listed(text: Str) -> List<Crossing> { text.words().map(name => read_crossing(name)) }
+
+fn read_crossing(name: Str) -> Crossing {
+  if name.strip_prefix("L")?.to_int() is some(position) { return left_over(position) }
+  if name.strip_prefix("R")?.to_int() is some(position) { return right_over(position) }
+  fail NotACrossing { name }
 }
 
 pub fn undone(crossings: [Crossing]) -> List<Crossing> {
